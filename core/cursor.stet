@@ -1,0 +1,87 @@
+// A position in one sorted list, which only moves forward.
+
+import ./buffer { Buffer }
+import ./bus { Bus }
+import ./memory { Entry, SortedList }
+
+// The head of a stream that has run out. It's above every key and no target is above it, so
+// comparisons need no special case for it.
+pub const ended = Int.max_value()
+
+pub type Cursor { buffer: Buffer, at: Int, pub readonly head: Int }
+  claim 0 <= @at <= @buffer.size() and @head == head_at(@buffer.list.entries, @at)
+
+spec fn head_at(entries: [Entry], index: Int) -> Int {
+  if 0 <= index < entries.size { entries[index].key } else { ended }
+}
+
+// Whether this key is still to come.
+pub spec fn Cursor.has(self, key: Int) -> Bool {
+  any index in 0..@buffer.size() { index >= @at and @buffer.list.entries[index].key == key }
+}
+
+pub proof fn head_is_least(cursor: Cursor) {
+  claim cursor.head == ended or cursor.has(cursor.head)
+  claim every key: Int {
+    if cursor.has(key) { cursor.head <= key < ended }
+  }
+}
+
+pub fn Cursor.new(take list: Frozen<SortedList>, edit bus: Bus) -> Cursor {
+  claim every key: Int {
+    result.has(key) == any entry in (old list).entries { entry.key == key }
+  }
+
+  var buffer = Buffer(list)
+  head = probe(edit buffer, 0, edit bus)
+  Cursor { buffer, at: 0, head }
+}
+
+// Returns the head's value, and moves to the next entry.
+pub fn Cursor.pull(edit self, edit bus: Bus) -> Int {
+  proved require @head != ended
+
+  claim every entry in @buffer.list.entries {
+    if entry.key == old @head { result == entry.value }
+  }
+
+  claim every key: Int { @has(key) == ((old self).has(key) and key > old @head) }
+
+  value = @buffer.load(@at, edit bus).value
+  @at += 1
+  @head = probe(edit @buffer, @at, edit bus)
+  value
+}
+
+// Drops the keys below the target. It gallops in doubling strides until it overshoots, and then
+// halves the last stride, so passing n entries takes about 2 log n probes.
+pub fn Cursor.skip(edit self, target: Int, edit bus: Bus) {
+  claim every key: Int { @has(key) == ((old self).has(key) and key >= target) }
+  claim @head >= target
+  claim terminates
+
+  if @head >= target { return }
+  var low = @at, high = @at, head = @head, stride = 1
+  while head < target {
+    low = high
+    high = min(low + stride, @buffer.size())
+    head = probe(edit @buffer, high, edit bus)
+    stride *= 2
+  }
+
+  while low + 1 < high {
+    middle = (low + high) / 2
+    key = probe(edit @buffer, middle, edit bus)
+    if key < target { low = middle } else { (high, head) = (middle, key) }
+  }
+
+  (@at, @head) = (high, head)
+}
+
+// Returns the key at an index. The index just after the last reads nothing, and gives `ended`.
+inline fn probe(edit buffer: Buffer, index: Int, edit bus: Bus) -> Int {
+  proved require 0 <= index <= buffer.size()
+
+  bus.spend_comparison()
+  if index == buffer.size() { ended } else { buffer.load(index, edit bus).key }
+}
