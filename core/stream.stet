@@ -1,0 +1,150 @@
+// A stream of keys and values, which is a list or the combined output of two other streams. Every
+// stream keeps its next key, called its head, ready.
+
+import ./bus { Bus }
+import ./cursor { Cursor, ended }
+import ./operation { Operation }
+
+pub type Kind = intersection | merge
+pub type Stream = list(Cursor) | junction(Box<Junction>)
+
+pub type Junction { kind: Kind, operation: Operation, left: Stream, right: Stream, head: Int }
+  claim @head == next_head(@kind, @left.head(), @right.head())
+  claim if @kind is :intersection { @left.head() == @right.head() or @head == ended }
+
+// Whether this key is still to come. This is what it means to intersect or merge.
+pub spec fn Stream.has(self, key: Int) -> Bool {
+  match self {
+    :list(cursor) => cursor.has(key)
+    :junction(junction) => match junction.kind {
+      :intersection => junction.left.has(key) and junction.right.has(key)
+      :merge => junction.left.has(key) or junction.right.has(key)
+    }
+  }
+}
+
+pub inline fn Stream.head(self) -> Int {
+  match self {
+    :list(cursor) => cursor.head
+    :junction(junction) => junction.head
+  }
+}
+
+pub proof fn head_is_least(stream: Stream) {
+  claim stream.head() == ended or stream.has(stream.head())
+  claim every key: Int {
+    if stream.has(key) { stream.head() <= key < ended }
+  }
+
+  match stream {
+    :list(list) => cursor.head_is_least(list)
+    :junction(junction) => {
+      head_is_least(junction.left)
+      head_is_least(junction.right)
+    }
+  }
+}
+
+pub fn Stream.connect(
+  kind: Kind,
+  operation: Operation,
+  take left: Stream,
+  take right: Stream,
+  edit bus: Bus,
+) -> Stream {
+  claim every key: Int {
+    result.has(key) == match kind {
+      :intersection => (old left).has(key) and (old right).has(key)
+      :merge => (old left).has(key) or (old right).has(key)
+    }
+  }
+
+  head = settle(kind, edit left, edit right, edit bus)
+  :junction(Box.of(Junction { kind, operation, left, right, head }))
+}
+
+// Returns the head's value, and moves to the next key. The value is none if it overflowed.
+pub fn Stream.pull(edit self, edit bus: Bus) -> Int? {
+  proved require @head() != ended
+
+  claim every key: Int {
+    @has(key) == ((old self).has(key) and key > (old self).head())
+  }
+
+  match edit self {
+    :list(cursor) => cursor.pull(edit bus)
+    :junction(junction) => {
+      proof head_is_least(junction.left)
+      proof head_is_least(junction.right)
+      value = if junction.left.head() < junction.right.head() {
+        junction.left.pull(edit bus)
+      } else if junction.right.head() < junction.left.head() {
+        junction.right.pull(edit bus)
+      } else {
+        left = junction.left.pull(edit bus)
+        right = junction.right.pull(edit bus)
+        combine(junction.operation, left, right)
+      }
+
+      junction.head = settle(junction.kind, edit junction.left, edit junction.right, edit bus)
+      value
+    }
+  }
+}
+
+// Drops the keys below the target.
+pub fn Stream.skip(edit self, target: Int, edit bus: Bus) {
+  claim every key: Int { @has(key) == ((old self).has(key) and key >= target) }
+
+  match edit self {
+    :list(cursor) => cursor.skip(target, edit bus)
+    :junction(junction) => if junction.head < target {
+      // allow(may-not-terminate): Each skip is on an input of the stream that made it.
+      junction.left.skip(target, edit bus)
+
+      // An intersection's right input catches up as it settles, which may take it further.
+      if junction.kind is :merge { junction.right.skip(target, edit bus) }
+      junction.head = settle(junction.kind, edit junction.left, edit junction.right, edit bus)
+    }
+  }
+
+  proof head_is_least(old self)
+}
+
+// Returns a junction's head after its inputs have moved. An intersection's inputs first leapfrog
+// each other, until they agree or one runs out.
+fn settle(kind: Kind, edit left: Stream, edit right: Stream, edit bus: Bus) -> Int {
+  claim result == next_head(kind, left.head(), right.head())
+  claim if kind is :merge { identical(left, old left) and identical(right, old right) }
+  claim if kind is :intersection { left.head() == right.head() or result == ended }
+  claim share_same_keys(left, right, old left, old right)
+
+  loop {
+    invariant if kind is :merge { identical(left, old left) and identical(right, old right) }
+    invariant share_same_keys(left, right, old left, old right)
+
+    bus.spend_comparison()
+    head = next_head(kind, left.head(), right.head())
+    if kind is :merge or left.head() == right.head() or head == ended { return head }
+    proof head_is_least(left)
+    proof head_is_least(right)
+    if left.head() < head { left.skip(head, edit bus) } else { right.skip(head, edit bus) }
+  }
+}
+
+spec fn share_same_keys(left: Stream, right: Stream, old_left: Stream, old_right: Stream) -> Bool {
+  every key: Int {
+    (left.has(key) and right.has(key)) == (old_left.has(key) and old_right.has(key))
+  }
+}
+
+fn next_head(kind: Kind, left: Int, right: Int) -> Int {
+  match kind {
+    :intersection => max(left, right)
+    :merge => min(left, right)
+  }
+}
+
+fn combine(operation: Operation, left: Int?, right: Int?) -> Int? {
+  operation.apply(try left, try right)
+}

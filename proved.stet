@@ -1,0 +1,63 @@
+// Laws about several calls. This file is only here for its proofs, and users can't import it.
+
+import ./core/bus { Bus }
+import ./core/cursor { ended }
+import ./core/operation { Operation }
+import ./core/stream { Stream, head_is_least }
+
+// An intersection yields exactly the keys that are in both inputs, in order.
+pub fn intersection_keys(
+  take left: Stream,
+  take right: Stream,
+  operation: Operation,
+  edit bus: Bus,
+) -> List<Int> {
+  claim every key: Int {
+    result.has(key) == ((old left).has(key) and (old right).has(key))
+  }
+
+  claim strictly_rise(result)
+
+  both = Stream.connect(:intersection, operation, left, right, edit bus)
+  pull_all(both, edit bus)
+}
+
+// A merge yields exactly the keys that are in either input, in order, once each.
+pub fn merged_keys(
+  take left: Stream,
+  take right: Stream,
+  operation: Operation,
+  edit bus: Bus,
+) -> List<Int> {
+  claim every key: Int {
+    result.has(key) == ((old left).has(key) or (old right).has(key))
+  }
+
+  claim strictly_rise(result)
+
+  either = Stream.connect(:merge, operation, left, right, edit bus)
+  pull_all(either, edit bus)
+}
+
+fn pull_all(take rest: Stream, edit bus: Bus) -> List<Int> {
+  claim every key: Int { result.has(key) == (old rest).has(key) }
+  claim strictly_rise(result)
+
+  var keys = List<Int>()
+  while rest.head() != ended {
+    invariant every key: Int { (keys.has(key) or rest.has(key)) == (old rest).has(key) }
+    invariant strictly_rise(keys) and every key in keys { key < rest.head() }
+
+    proof head_is_least(rest)
+    keys.push(rest.head())
+    _ = rest.pull(edit bus)
+    proof head_is_least(rest)
+  }
+
+  proof head_is_least(rest)
+  keys
+}
+
+spec fn strictly_rise(keys: [Int]) -> Bool {
+  every index in 1..keys.size { keys[index - 1] < keys[index] }
+}
