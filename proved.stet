@@ -4,6 +4,7 @@ import ./core/bus { Bus }
 import ./core/cursor { ended }
 import ./core/operation { Operation }
 import ./core/stream { Stream, head_is_least }
+import ./core/wiring { StreamRegister, Wiring }
 
 // An intersection yields exactly the keys that are in both inputs, in order.
 pub fn intersection_keys(
@@ -60,4 +61,16 @@ fn pull_all(take rest: Stream, edit bus: Bus) -> List<Int> {
 
 spec fn strictly_rise(keys: [Int]) -> Bool {
   every index in 1..keys.size { keys[index - 1] < keys[index] }
+}
+
+// However the registers came to be wired, a chain in which each stream reads the next never comes
+// back to its first.
+pub proof fn no_stream_feeds_itself(wired: Wiring, chain: [StreamRegister]) {
+  require chain.size >= 2
+  require every link in 1..chain.size { wired.sources[chain[link - 1]].reads(chain[link]) }
+
+  claim chain[chain.size - 1] != chain[0]
+  claim wired.sources[chain[chain.size - 1]].depth() < wired.sources[chain[0]].depth()
+
+  if chain.size > 2 { no_stream_feeds_itself(wired, chain[..chain.size - 1]) }
 }

@@ -1,0 +1,69 @@
+// The stream registers, and what each stream instruction does to them.
+
+import ./bus { Bus }
+import ./cursor { Cursor, ended }
+import ./memory { SortedList }
+import ./stream { Stream }
+import ./trap { Trap }
+import ./wiring { Connection, StreamRegister, Wiring, stream_count }
+
+pub data Row { key: Int, value: Int }
+
+// A junction owns its inputs, so a register holds a stream here only while the program may read it.
+pub type StreamUnit { pub readonly wiring: Wiring, streams: [Stream?; stream_count] }
+
+pub fn StreamUnit.new() -> StreamUnit {
+  StreamUnit { wiring: Wiring(), streams: [none; stream_count] }
+}
+
+pub fn StreamUnit.open(
+  edit self,
+  register: StreamRegister,
+  take list: Frozen<SortedList>,
+  edit bus: Bus,
+) fails Trap {
+  claim if fails { identical(self, old self) and identical(bus, old bus) }
+
+  @wiring.open(register)
+  @streams[register] = :list(Cursor(list, edit bus))
+}
+
+pub fn StreamUnit.connect(
+  edit self,
+  register: StreamRegister,
+  connection: Connection,
+  edit bus: Bus,
+) fails Trap {
+  claim (fails :feeds_itself(_)) == (old @wiring).would_loop(register, connection)
+  claim if fails { identical(self, old self) and identical(bus, old bus) }
+
+  @wiring.connect(register, connection)
+  left = @streams[connection.left].take() else panic("a readable register holds a stream")
+  right = @streams[connection.right].take() else panic("a readable register holds a stream")
+  @streams[register] = Stream.connect(connection.kind, connection.operation, left, right, edit bus)
+}
+
+pub fn StreamUnit.close(edit self, register: StreamRegister) fails Trap {
+  claim if fails { identical(self, old self) }
+
+  @wiring.close(register)
+  @streams[register] = none
+}
+
+// Returns none if the stream has run out.
+pub fn StreamUnit.pull(edit self, register: StreamRegister, edit bus: Bus) -> Row? fails Trap {
+  edit found = @streams[register] else fail why_unreadable(@wiring, register)
+  key = found.head()
+  if key == ended { return none }
+  Row { key, value: found.pull(edit bus) else fail :overflow }
+}
+
+pub fn StreamUnit.skip(edit self, register: StreamRegister, target: Int, edit bus: Bus) fails Trap {
+  edit found = @streams[register] else fail why_unreadable(@wiring, register)
+  found.skip(target, edit bus)
+}
+
+fn why_unreadable(current: Wiring, register: StreamRegister) -> Trap {
+  current.check_readable(register) catch cause { return cause }
+  panic("a readable register holds a stream")
+}

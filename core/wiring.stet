@@ -1,0 +1,112 @@
+// What each stream register names, and the rules for changing that. None of it depends on the
+// data, so the scalar translator can follow the same rules before a program runs.
+
+import ./operation { Operation }
+import ./stream as streams { Kind }
+import ./trap { Trap }
+
+pub const stream_count = 32
+
+pub type StreamRegister = u8 where it < stream_count
+
+pub data Connection {
+  kind: Kind,
+  left: StreamRegister,
+  right: StreamRegister,
+  operation: Operation,
+}
+
+// A junction's number is its depth, which counts the junctions on the longest path down to a list.
+pub type Source = closed | list | junction(Connection, u8)
+
+pub type Wiring { pub readonly sources: [Source; stream_count] }
+  // Depths fall along every path, so no path can come back to where it began.
+  claim every reader: StreamRegister {
+    every input: StreamRegister {
+      if @sources[reader].reads(input) { @sources[input].depth() < @sources[reader].depth() }
+    }
+  }
+
+pub fn Source.reads(self, input: StreamRegister) -> Bool {
+  self is :junction(connection, _) and (connection.left == input or connection.right == input)
+}
+
+pub fn Source.depth(self) -> u8 {
+  if self is :junction(_, depth) { depth } else { 0 }
+}
+
+pub fn Wiring.new() -> Wiring { Wiring { sources: [:closed; stream_count] } }
+
+// Fails unless the program may pull from this stream, skip it or make it an input.
+pub fn Wiring.check_readable(self, stream: StreamRegister) fails Trap {
+  if @sources[stream] is :closed { fail :not_open(stream) }
+  @check_unused(stream)
+}
+
+pub fn Wiring.open(edit self, stream: StreamRegister) fails Trap {
+  @check_unused(stream)
+  @close_with_inputs(stream)
+  @sources[stream] = :list
+}
+
+pub fn Wiring.connect(edit self, stream: StreamRegister, connection: Connection) fails Trap {
+  (left, right) = (connection.left, connection.right)
+  if @draws_on(left, stream) or @draws_on(right, stream) { fail :feeds_itself(stream) }
+  @check_readable(left)
+  @check_readable(right)
+  if left == right { fail :in_use(right) }
+  @check_unused(stream)
+
+  @close_with_inputs(stream)
+  depth = max(@sources[left].depth(), @sources[right].depth()) + 1
+  @sources[stream] = :junction(connection, depth)
+}
+
+pub fn Wiring.close(edit self, stream: StreamRegister) fails Trap {
+  @check_unused(stream)
+  @close_with_inputs(stream)
+}
+
+pub spec fn Wiring.would_loop(self, stream: StreamRegister, connection: Connection) -> Bool {
+  @flows_to(stream, connection.left) or @flows_to(stream, connection.right)
+}
+
+// Whether `origin` is `stream`, or feeds it through any number of junctions.
+pub spec fn Wiring.flows_to(self, origin: StreamRegister, stream: StreamRegister) -> Bool {
+  decreases @sources[stream].depth()
+
+  origin == stream
+    or (@sources[stream] is :junction(inputs, _)
+      and (@flows_to(origin, inputs.left) or @flows_to(origin, inputs.right)))
+}
+
+fn Wiring.draws_on(self, stream: StreamRegister, origin: StreamRegister) -> Bool {
+  decreases @sources[stream].depth()
+
+  claim result == @flows_to(origin, stream)
+  claim terminates
+
+  if stream == origin { return true }
+  :junction(connection, _) = @sources[stream] else return false
+  @draws_on(connection.left, origin) or @draws_on(connection.right, origin)
+}
+
+fn Wiring.check_unused(self, stream: StreamRegister) fails Trap {
+  if @sources.any(source => source.reads(stream)) { fail :in_use(stream) }
+}
+
+// The inputs close too, since an intersection has already dropped keys that they never yielded.
+fn Wiring.close_with_inputs(edit self, stream: StreamRegister) {
+  decreases @sources[stream].depth()
+
+  claim terminates
+  claim every each: StreamRegister {
+    @sources[each] is :closed or @sources[each] == (old @sources)[each]
+  }
+
+  source = replace(edit @sources[stream], :closed)
+  if source is :junction(connection, _) {
+    @close_with_inputs(connection.left)
+    @close_with_inputs(connection.right)
+  }
+}
