@@ -4,11 +4,37 @@
 pub module
 
 import ./core/hardware
+import ./core/machine
 import ./core/memory
-
-pub type Positive = hardware.Positive
+import ./core/operation
+import ./core/program
+import ./core/stream_unit
+import ./core/trap
+import ./core/wiring
 
 pub type Entry = memory.Entry
 pub type Memory = memory.Memory
 pub type OutOfOrder = memory.OutOfOrder
+
+pub type Builder = program.Builder
+pub type Program = program.Program
+pub type Register = program.Register
+pub type StreamRegister = wiring.StreamRegister
+pub type Base = program.Base
+pub type Label = program.Label
+pub type Condition = program.Condition
+pub type Operation = operation.Operation
+pub type BadLabel = program.BadLabel
+
 pub type Hardware = hardware.Hardware
+pub type Positive = hardware.Positive
+pub type Report = machine.Report
+pub type Row = stream_unit.Row
+pub type Trap = trap.Trap
+pub type Trapped = machine.Trapped
+
+// Runs a program until it halts, on a fresh processor with empty buffers.
+pub fn run(program: Program, memory: Memory, hardware: Hardware = Hardware {}) -> Report
+    fails Trapped {
+  machine.run(program, memory, hardware)
+}

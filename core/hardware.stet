@@ -1,4 +1,4 @@
-// The costs and sizes that an experiment can vary. None of them changes a program's answers.
+// The costs and sizes that an experiment can vary. No cost or size changes a program's answers.
 
 pub type Positive = u16 where it > 0
 
@@ -15,4 +15,6 @@ pub data Hardware {
   // What the stream unit takes to test a key from a list, or to compare two streams' heads.
   compare_cycles: u16 = 1,
   mispredict_cycles: u16 = 12,
+  // A watchdog, which traps a program that tries to run more instructions than this.
+  instruction_limit: Size? = none,
 } where read_ahead_lines < buffer_lines, "a buffer must hold its current line and those read ahead"

@@ -16,7 +16,7 @@ pub spec fn keys_rise(entries: [Entry]) -> Bool {
 // The key at this index isn't greater than the one before it.
 pub data OutOfOrder { index: Int }
 
-OutOfOrder is Shown {
+pub OutOfOrder is Shown {
   fn text(self) -> Text {
     "the key of entry {@index} isn't greater than the one before it"
   }

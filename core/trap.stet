@@ -7,7 +7,11 @@ pub type Trap =
   // The stream already feeds another, which would miss whatever was taken from it.
   | in_use(StreamRegister)
   | not_open(StreamRegister)
+  | no_such_list(Int)
+  | not_attached
+  | outside_list(Int)
   | overflow
+  | instruction_limit
 
 pub Trap is Shown {
   fn text(self) -> Text {
@@ -15,7 +19,11 @@ pub Trap is Shown {
       :feeds_itself(stream) => "stream {stream} would feed itself"
       :in_use(stream) => "stream {stream} already feeds another stream"
       :not_open(stream) => "stream {stream} isn't open"
+      :no_such_list(number) => "there's no list {number}"
+      :not_attached => "the base isn't attached to a list"
+      :outside_list(index) => "index {index} is outside the list"
       :overflow => "a result doesn't fit"
+      :instruction_limit => "the program reached the hardware's instruction_limit"
     }
   }
 }

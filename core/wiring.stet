@@ -88,6 +88,8 @@ fn Wiring.draws_on(self, stream: StreamRegister, origin: StreamRegister) -> Bool
 
   if stream == origin { return true }
   :junction(connection, _) = @sources[stream] else return false
+
+  // allow(deep-input): A path visits each of the 32 registers at most once.
   @draws_on(connection.left, origin) or @draws_on(connection.right, origin)
 }
 
@@ -106,6 +108,7 @@ fn Wiring.close_with_inputs(edit self, stream: StreamRegister) {
 
   source = replace(edit @sources[stream], :closed)
   if source is :junction(connection, _) {
+    // allow(deep-input): A path visits each of the 32 registers at most once.
     @close_with_inputs(connection.left)
     @close_with_inputs(connection.right)
   }

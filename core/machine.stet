@@ -1,0 +1,126 @@
+// Runs a program on an in-order core. An instruction takes one cycle, and then waits for any
+// memory, stream work or mispredicted branch of its own.
+
+import ./buffer { Buffer }
+import ./bus { Bus }
+import ./hardware { Hardware }
+import ./memory { Entry, Memory, SortedList }
+import ./program { Program }
+import ./stream_unit { Row }
+import ./trap { Trap }
+
+pub data Report {
+  // The rows that the program emitted, in order.
+  answers: List<Row>,
+  cycles: Int,
+  // This includes lines that were read ahead and never used.
+  bytes_fetched: Int,
+  instructions: Int,
+  mispredictions: Int,
+  // The cycles that the processor spent waiting for a line.
+  stall_cycles: Int,
+  // The cycles that lines spent waiting for the port, added up over all lines.
+  queue_cycles: Int,
+}
+
+// The address counts instructions from 0. The report has all that was done before the trap.
+pub data Trapped { cause: Trap, address: Int, so_far: Report }
+
+pub Trapped is Shown {
+  fn text(self) -> Text { "instruction {@address} trapped: {@cause.text()}" }
+}
+
+// A two-bit counter, of which each branch has its own.
+type Predictor { confidence: u8 = 1 }
+
+// Returns whether it guessed right.
+inline fn Predictor.learn(edit self, is_taken: Bool) -> Bool {
+  guess = @confidence >= 2
+  @confidence = if is_taken { min(@confidence, 2) + 1 } else { max(@confidence, 1) - 1 }
+  guess == is_taken
+}
+
+type Machine {
+  bus: Bus,
+  address: Int = 0,
+  answers: List<Row> = [],
+  instructions: Int = 0,
+  mispredictions: Int = 0,
+}
+
+pub fn run(program: Program, memory: Memory, hardware: Hardware) -> Report fails Trapped {
+  var machine = Machine { bus: Bus(hardware) }
+  machine.execute(program, memory) catch cause {
+    fail Trapped { cause, address: machine.address, so_far: machine.into_report() }
+  }
+
+  machine.into_report()
+}
+
+fn Machine.execute(edit self, program: Program, memory: Memory) fails Trap {
+  var values = copy program.initial_values
+  var buffers = List<Buffer?>.filled(program.base_count, none)
+  var predictors = List.filled(program.instructions.size, Predictor {})
+  limit = @bus.hardware.instruction_limit
+  loop {
+    if @instructions == limit { fail :instruction_limit }
+    @instructions += 1
+    @bus.spend(1)
+    var next = @address + 1
+    match program.instructions[@address] {
+      :compute(to, operation, left, right) => {
+        result = operation.apply(values[left.number], values[right.number])
+        values[to.number] = result else fail :overflow
+      }
+      :branch(left, condition, right, to) => {
+        is_taken = condition.holds(values[left.number], values[right.number])
+        if not predictors[@address].learn(is_taken) {
+          @mispredictions += 1
+          @bus.spend(@bus.hardware.mispredict_cycles)
+        }
+
+        if is_taken { next = program.label_addresses[to.number] }
+      }
+      :jump(to) => next = program.label_addresses[to.number]
+      :attach(base, list, size) => {
+        buffer = Buffer(find_list(memory, values[list.number]))
+        values[size.number] = buffer.size()
+        buffers[base.number] = buffer
+      }
+      :load_key(to, base, index) => {
+        values[to.number] = load(edit buffers[base.number], values[index.number], edit @bus).key
+      }
+      :load_value(to, base, index) => {
+        values[to.number] = load(edit buffers[base.number], values[index.number], edit @bus).value
+      }
+      :emit(key, value) => {
+        @answers.push(Row { key: values[key.number], value: values[value.number] })
+      }
+      :halt => return
+    }
+
+    @address = next
+  }
+}
+
+fn find_list(memory: Memory, number: Int) -> Frozen<SortedList> fails Trap {
+  memory.list(number) else fail :no_such_list(number)
+}
+
+inline fn load(edit attached: Buffer?, index: Int, edit bus: Bus) -> Entry fails Trap {
+  edit buffer = attached else fail :not_attached
+  if not 0 <= index < buffer.size() { fail :outside_list(index) }
+  buffer.load(index, edit bus)
+}
+
+fn Machine.into_report(take self) -> Report {
+  Report {
+    answers: @answers,
+    cycles: @bus.now,
+    bytes_fetched: @bus.bytes_fetched,
+    instructions: @instructions,
+    mispredictions: @mispredictions,
+    stall_cycles: @bus.stall_cycles,
+    queue_cycles: @bus.queue_cycles,
+  }
+}

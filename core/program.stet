@@ -1,0 +1,151 @@
+// The instruction set, and the builder that programs are written with.
+
+import ./operation { Operation }
+
+// A 64-bit register. A program has as many as it asks for, so scalar code never pays for a spill.
+pub type Register { internal number: u32 }
+
+// A register that names a list for scalar loads. It has a buffer of its own, as a stream does.
+pub type Base { internal number: u32 }
+
+pub type Label { internal number: u32 }
+pub type Condition = equal | not_equal | less | at_most | greater | at_least
+
+internal inline fn Condition.holds(self, left: Int, right: Int) -> Bool {
+  match self {
+    :equal => left == right
+    :not_equal => left != right
+    :less => left < right
+    :at_most => left <= right
+    :greater => left > right
+    :at_least => left >= right
+  }
+}
+
+// Each case has the operands of the Builder method with its name.
+internal type Instruction =
+  | compute(Register, Operation, Register, Register)
+  | branch(Register, Condition, Register, Label)
+  | jump(Label)
+  | attach(Base, Register, Register)
+  | load_key(Register, Base, Register)
+  | load_value(Register, Base, Register)
+  | emit(Register, Register)
+  | halt
+
+// A finished program. Its last instruction is a halt.
+pub type Program {
+  internal instructions: List<Instruction>,
+  internal initial_values: List<Int>,
+  internal label_addresses: List<Int>,
+  internal base_count: u32,
+}
+
+// Registers, bases and labels belong to the builder that made them, and mean nothing to another.
+pub type Builder {
+  instructions: List<Instruction> = [],
+  initial_values: List<Int> = [],
+  // Where each label has been placed, which has to be exactly once.
+  placements: List<List<Int>> = [],
+  base_count: u32 = 0,
+}
+
+// Labels are numbered from 0, in the order that they were made.
+pub type BadLabel = never_placed(Int) | placed_twice(Int)
+
+pub BadLabel is Shown {
+  fn text(self) -> Text {
+    match self {
+      :never_placed(number) => "label {number} was never placed"
+      :placed_twice(number) => "label {number} was placed more than once"
+    }
+  }
+}
+
+pub fn Builder.new() -> Builder { Builder {} }
+
+// Makes a register, which holds this value when the program starts. Constants are made this way.
+pub fn Builder.register(edit self, value: Int = 0) -> Register {
+  number = u32(@initial_values.size)
+  @initial_values.push(value)
+  Register { number }
+}
+
+pub fn Builder.base(edit self) -> Base {
+  @base_count += 1
+  Base { number: @base_count - 1 }
+}
+
+// Makes a label, to be placed later.
+pub fn Builder.label(edit self) -> Label {
+  number = u32(@placements.size)
+  @placements.push([])
+  Label { number }
+}
+
+// Puts a label at the next instruction.
+pub fn Builder.place(edit self, label: Label) { @placements[label.number].push(@instructions.size) }
+
+// Makes a label at the next instruction.
+pub fn Builder.here(edit self) -> Label {
+  label = @label()
+  @place(label)
+  label
+}
+
+pub fn Builder.compute(
+  edit self,
+  to: Register,
+  operation: Operation,
+  left: Register,
+  right: Register,
+) {
+  @append(:compute(to, operation, left, right))
+}
+
+pub fn Builder.move(edit self, to: Register, from: Register) { @compute(to, :left, from, from) }
+
+pub fn Builder.branch(edit self, left: Register, condition: Condition, right: Register, to: Label) {
+  @append(:branch(left, condition, right, to))
+}
+
+pub fn Builder.jump(edit self, to: Label) { @append(:jump(to)) }
+
+// Points a base at the list whose number is in `list`, and sets `size` to its count of entries.
+pub fn Builder.attach(edit self, base: Base, list: Register, size: Register) {
+  @append(:attach(base, list, size))
+}
+
+pub fn Builder.load_key(edit self, to: Register, base: Base, index: Register) {
+  @append(:load_key(to, base, index))
+}
+
+pub fn Builder.load_value(edit self, to: Register, base: Base, index: Register) {
+  @append(:load_value(to, base, index))
+}
+
+// Adds a row to the program's answers.
+pub fn Builder.emit(edit self, key: Register, value: Register) { @append(:emit(key, value)) }
+
+// Ends the program, as running past its last instruction does.
+pub fn Builder.halt(edit self) { @append(:halt) }
+
+internal fn Builder.append(edit self, instruction: Instruction) { @instructions.push(instruction) }
+
+pub fn Builder.finish(self) -> Program fails BadLabel {
+  var label_addresses = List<Int>()
+  for number, addresses in @placements {
+    match addresses {
+      [] => fail :never_placed(number)
+      [address] => label_addresses.push(address)
+      else => fail :placed_twice(number)
+    }
+  }
+
+  Program {
+    instructions: @instructions + [:halt],
+    initial_values: @initial_values,
+    label_addresses,
+    base_count: @base_count,
+  }
+}
