@@ -6,7 +6,7 @@ import ./bus { Bus }
 import ./hardware { Hardware }
 import ./memory { Entry, Memory, SortedList }
 import ./program { Program }
-import ./stream_unit { Row }
+import ./stream_unit { Row, StreamUnit }
 import ./trap { Trap }
 
 pub data Report {
@@ -58,7 +58,7 @@ pub fn run(program: Program, memory: Memory, hardware: Hardware) -> Report fails
 }
 
 fn Machine.execute(edit self, program: Program, memory: Memory) fails Trap {
-  var values = copy program.initial_values
+  var values = copy program.initial_values, streams = StreamUnit()
   var buffers = List<Buffer?>.filled(program.base_count, none)
   var predictors = List.filled(program.instructions.size, Predictor {})
   limit = @bus.hardware.instruction_limit
@@ -74,11 +74,7 @@ fn Machine.execute(edit self, program: Program, memory: Memory) fails Trap {
       }
       :branch(left, condition, right, to) => {
         is_taken = condition.holds(values[left.number], values[right.number])
-        if not predictors[@address].learn(is_taken) {
-          @mispredictions += 1
-          @bus.spend(@bus.hardware.mispredict_cycles)
-        }
-
+        @resolve_branch(edit predictors[@address], is_taken)
         if is_taken { next = program.label_addresses[to.number] }
       }
       :jump(to) => next = program.label_addresses[to.number]
@@ -97,9 +93,30 @@ fn Machine.execute(edit self, program: Program, memory: Memory) fails Trap {
         @answers.push(Row { key: values[key.number], value: values[value.number] })
       }
       :halt => return
+      :open(stream, list) => streams.open(stream, find_list(memory, values[list.number]), edit @bus)
+      :connect(stream, connection) => streams.connect(stream, connection, edit @bus)
+      :pull(key, value, stream, at_end) => {
+        pulled = streams.pull(stream, edit @bus)
+        @resolve_branch(edit predictors[@address], pulled is none)
+        if pulled is some(row) {
+          values[key.number] = row.key
+          values[value.number] = row.value
+        } else {
+          next = program.label_addresses[at_end.number]
+        }
+      }
+      :skip(stream, target) => streams.skip(stream, values[target.number], edit @bus)
+      :close(stream) => streams.close(stream)
     }
 
     @address = next
+  }
+}
+
+inline fn Machine.resolve_branch(edit self, edit predictor: Predictor, is_taken: Bool) {
+  if not predictor.learn(is_taken) {
+    @mispredictions += 1
+    @bus.spend(@bus.hardware.mispredict_cycles)
   }
 }
 

@@ -1,6 +1,7 @@
 // The instruction set, and the builder that programs are written with.
 
 import ./operation { Operation }
+import ./wiring { Connection, StreamRegister }
 
 // A 64-bit register. A program has as many as it asks for, so scalar code never pays for a spill.
 pub type Register { internal number: u32 }
@@ -32,6 +33,12 @@ internal type Instruction =
   | load_value(Register, Base, Register)
   | emit(Register, Register)
   | halt
+  | open(StreamRegister, Register)
+  // This is both intersect and merge.
+  | connect(StreamRegister, Connection)
+  | pull(Register, Register, StreamRegister, Label)
+  | skip(StreamRegister, Register)
+  | close(StreamRegister)
 
 // A finished program. Its last instruction is a halt.
 pub type Program {
@@ -129,6 +136,64 @@ pub fn Builder.emit(edit self, key: Register, value: Register) { @append(:emit(k
 
 // Ends the program, as running past its last instruction does.
 pub fn Builder.halt(edit self) { @append(:halt) }
+
+// Starts a stream at the beginning of the list whose number is in `list`. Like `intersect` and
+// `merge`, it closes whatever the register named before.
+pub fn Builder.open(edit self, stream: StreamRegister, list: Register) {
+  @append(:open(stream, list))
+}
+
+// Makes a stream of the remaining keys that are in both inputs, with their two values combined.
+// The inputs are in use until that stream is closed.
+pub fn Builder.intersect(
+  edit self,
+  stream: StreamRegister,
+  left: StreamRegister,
+  right: StreamRegister,
+  operation: Operation,
+) {
+  @append(:connect(stream, Connection { kind: :intersection, left, right, operation }))
+}
+
+// The same for the keys that are in either input. A key that's in just one keeps its value.
+pub fn Builder.merge(
+  edit self,
+  stream: StreamRegister,
+  left: StreamRegister,
+  right: StreamRegister,
+  operation: Operation,
+) {
+  @append(:connect(stream, Connection { kind: :merge, left, right, operation }))
+}
+
+// Takes a stream's next key and value. If there's none, it leaves both registers alone and jumps.
+pub fn Builder.pull(
+  edit self,
+  key: Register,
+  value: Register,
+  stream: StreamRegister,
+  at_end: Label,
+) {
+  @append(:pull(key, value, stream, at_end))
+}
+
+// Drops a stream's keys that are below the number in `target`. It never moves backward.
+pub fn Builder.skip(edit self, stream: StreamRegister, target: Register) {
+  @append(:skip(stream, target))
+}
+
+// Frees a stream register, and all those that feed it.
+pub fn Builder.close(edit self, stream: StreamRegister) { @append(:close(stream)) }
+
+// Writes a loop that pulls and emits all of a stream's remaining rows.
+pub fn Builder.emit_all(edit self, stream: StreamRegister) {
+  (key, value, done) = (@register(), @register(), @label())
+  again = @here()
+  @pull(key, value, stream, done)
+  @emit(key, value)
+  @jump(again)
+  @place(done)
+}
 
 internal fn Builder.append(edit self, instruction: Instruction) { @instructions.push(instruction) }
 

@@ -1,0 +1,43 @@
+import streamcpu { Builder, Entry, Memory, Program, Row, Trapped }
+import ./model { Outcome, Scenario }
+
+fn outcome_of(program: Program, scenario: Scenario) -> Outcome {
+  report = streamcpu.run(program, scenario.memory(), scenario.hardware) catch Trapped(trapped) {
+    return Outcome { answers: trapped.so_far.answers, trap: trapped.cause }
+  }
+
+  Outcome { answers: report.answers, trap: none }
+}
+
+test "random programs give the model's answers and traps" {
+  scenario = Scenario(u64(each(0..1500)))
+  expect outcome_of(scenario.program(), scenario) == scenario.expected()
+}
+
+test "the random programs often nest and finish, and reach each trap of a stream" {
+  scenarios = List.filled_by(500, seed => Scenario(u64(seed)))
+  expect scenarios.count(scenario => scenario.largest_stream() >= 7) > 50
+  outcomes = scenarios.map(scenario => scenario.expected())
+  expect outcomes.count(outcome => outcome.trap is none and outcome.answers.size > 3) > 100
+  traps = outcomes.filter_map(outcome => outcome.trap)
+  expect traps.any(trap => trap is :feeds_itself(_)) and traps.any(trap => trap is :in_use(_))
+  expect traps.any(trap => trap is :not_open(_)) and traps.any(trap => trap is :no_such_list(_))
+  expect traps.has(:overflow)
+}
+
+test "a small join costs what it does when worked by hand" {
+  var memory = Memory(), code = Builder()
+  left = memory.add([Entry { key: 1, value: 10 }, Entry { key: 4, value: 40 }])
+  right = memory.add([Entry { key: 4, value: 2 }])
+  code.open(0, code.register(left))
+  code.open(1, code.register(right))
+  code.intersect(2, 0, 1, :multiply)
+  code.emit_all(2)
+  report = streamcpu.run(code.finish(), memory)
+  expect report.answers == [Row { key: 4, value: 80 }]
+
+  // There are three keys and two ends to test, and three comparisons of heads.
+  (instructions, comparisons, stalls, last_pull) = (8, 5 + 3, (2 + 40) + (1 + 40), 12)
+  expect report.cycles == instructions + comparisons + stalls + last_pull
+  expect report.bytes_fetched == 24
+}
