@@ -9,6 +9,7 @@ import ./core/memory
 import ./core/operation
 import ./core/program
 import ./core/stream_unit
+import ./core/translate
 import ./core/trap
 import ./core/wiring
 
@@ -32,9 +33,18 @@ pub type Report = machine.Report
 pub type Row = stream_unit.Row
 pub type Trap = trap.Trap
 pub type Trapped = machine.Trapped
+pub type TooLarge = translate.TooLarge
+
+pub const default_max_added = 1_000_000
 
 // Runs a program until it halts, on a fresh processor with empty buffers.
 pub fn run(program: Program, memory: Memory, hardware: Hardware = Hardware {}) -> Report
     fails Trapped {
   machine.run(program, memory, hardware)
+}
+
+// Returns a program with the same answers and traps, in which compare-and-branch loops replace the
+// stream instructions. It fails if that would add more than `max_added` instructions.
+pub fn to_scalar(program: Program, max_added: Size = default_max_added) -> Program fails TooLarge {
+  translate.to_scalar(program, max_added)
 }

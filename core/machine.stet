@@ -107,6 +107,7 @@ fn Machine.execute(edit self, program: Program, memory: Memory) fails Trap {
       }
       :skip(stream, target) => streams.skip(stream, values[target.number], edit @bus)
       :close(stream) => streams.close(stream)
+      :trap(cause) => fail cause
     }
 
     @address = next

@@ -1,6 +1,7 @@
 // The instruction set, and the builder that programs are written with.
 
 import ./operation { Operation }
+import ./trap { Trap }
 import ./wiring { Connection, StreamRegister }
 
 // A 64-bit register. A program has as many as it asks for, so scalar code never pays for a spill.
@@ -39,6 +40,8 @@ internal type Instruction =
   | pull(Register, Register, StreamRegister, Label)
   | skip(StreamRegister, Register)
   | close(StreamRegister)
+  // The translator writes this in place of a stream instruction that would trap.
+  | trap(Trap)
 
 // A finished program. Its last instruction is a halt.
 pub type Program {
@@ -70,6 +73,13 @@ pub BadLabel is Shown {
 }
 
 pub fn Builder.new() -> Builder { Builder {} }
+
+internal fn Builder.with_registers_of(program: Program) -> Builder {
+  Builder { initial_values: program.initial_values, base_count: program.base_count }
+}
+
+// How many instructions have been written, which is the address of the next.
+pub fn Builder.size(self) -> Size { @instructions.size }
 
 // Makes a register, which holds this value when the program starts. Constants are made this way.
 pub fn Builder.register(edit self, value: Int = 0) -> Register {

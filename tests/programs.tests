@@ -14,6 +14,11 @@ test "random programs give the model's answers and traps" {
   expect outcome_of(scenario.program(), scenario) == scenario.expected()
 }
 
+test "their scalar translations give the model's answers and traps too" {
+  scenario = Scenario(u64(each(0..1500)))
+  expect outcome_of(streamcpu.to_scalar(scenario.program()), scenario) == scenario.expected()
+}
+
 test "the random programs often nest and finish, and reach each trap of a stream" {
   scenarios = List.filled_by(500, seed => Scenario(u64(seed)))
   expect scenarios.count(scenario => scenario.largest_stream() >= 7) > 50

@@ -1,0 +1,131 @@
+// Turns any program into one that gives the same answers and traps with no stream instructions.
+//
+// The code for a pull depends on how the registers are wired. So this follows the wiring along
+// every path, and writes a block again for each wiring that can reach it. Most blocks have only
+// one.
+
+import ./program { Builder, Instruction, Label, Program }
+import ./scalar_loops { Writer }
+import ./trap { Trap }
+import ./wiring { Wiring }
+
+// Each branch that changes the wiring can double the code after it, so the growth has a limit.
+pub data TooLarge { max_added: Int }
+
+pub TooLarge is Shown {
+  fn text(self) -> Text {
+    "the scalar program needs more than max_added = {@max_added} further instructions"
+  }
+}
+
+// The original program from this address on, when it's reached with this wiring.
+type Block { address: Int, wiring: Wiring }
+
+type Version { label: Label, is_written: Bool = false }
+
+type Translator {
+  writer: Writer,
+  label_addresses: List<Int>,
+  versions: Map<Block, Version> = Map(),
+  pending: Heap<Block> = Heap(),
+}
+
+pub fn to_scalar(program: Program, max_added: Size) -> Program fails TooLarge {
+  var translator = Translator {
+    writer: Writer(Builder.with_registers_of(program)),
+    label_addresses: program.label_addresses,
+  }
+
+  jump_targets = Set.of(program.label_addresses)
+  _ = translator.label_for(Block { address: 0, wiring: Wiring() })
+  while translator.pending.pop(is_earlier) is some(block) {
+    if translator.versions[block].is_written { continue }
+    translator.write_from(block, program.instructions, jump_targets)
+    if translator.writer.code.size() - program.instructions.size > max_added {
+      fail TooLarge { max_added }
+    }
+  }
+
+  translator.writer.code.finish() catch _ { panic("every block is written exactly once") }
+}
+
+// Writing blocks in their original order keeps each fall-through free of a jump.
+fn is_earlier(a: Block, b: Block) -> Bool { a.address < b.address }
+
+// Writes straight-line code until it jumps, stops or joins code that's already written.
+fn Translator.write_from(
+  edit self,
+  take block: Block,
+  instructions: [Instruction],
+  jump_targets: Set<Int>,
+) {
+  var falls_through = @enter(block)
+  while falls_through {
+    falls_through = @write(instructions[block.address], edit block.wiring) catch cause {
+      @writer.code.append(:trap(cause))
+      false
+    }
+
+    block.address += 1
+    if falls_through and jump_targets.has(block.address) { falls_through = @enter(block) }
+  }
+
+  @writer.write_list_ends()
+}
+
+// Starts a block here and returns true, or else jumps to where it's already written.
+fn Translator.enter(edit self, block: Block) -> Bool {
+  label = @label_for(block)
+  is_new = not replace(edit @versions[block].is_written, true)
+  if is_new { @writer.code.place(label) } else { @writer.code.jump(label) }
+  is_new
+}
+
+// Returns whether the next instruction can follow this one. It fails if this one is sure to trap.
+fn Translator.write(edit self, instruction: Instruction, edit wiring: Wiring) -> Bool fails Trap {
+  match instruction {
+    :compute(..) | :attach(..) | :load_key(..) | :load_value(..) | :emit(..) | :halt | :trap(_) => {
+      @writer.code.append(instruction)
+    }
+    :branch(left, condition, right, to) => {
+      target = @destination(to, wiring)
+      @writer.code.branch(left, condition, right, target)
+    }
+    :jump(to) => {
+      target = @destination(to, wiring)
+      @writer.code.jump(target)
+    }
+    :open(stream, list) => {
+      @writer.open(stream, list)  // This comes first, since a missing list is the first to trap.
+      wiring.open(stream)
+    }
+    :connect(stream, connection) => {
+      wiring.connect(stream, connection)
+      @writer.settle(wiring, stream, connection)
+    }
+    :pull(key, value, stream, at_end) => {
+      wiring.check_readable(stream)
+      target = @destination(at_end, wiring)
+      @writer.pull(wiring, key, value, stream, target)
+    }
+    :skip(stream, target) => {
+      wiring.check_readable(stream)
+      @writer.skip(wiring, stream, target)
+    }
+    :close(stream) => wiring.close(stream)
+  }
+
+  not (instruction is :jump(_) | :halt | :trap(_))
+}
+
+fn Translator.destination(edit self, original: Label, wiring: Wiring) -> Label {
+  @label_for(Block { address: @label_addresses[original.number], wiring })
+}
+
+fn Translator.label_for(edit self, block: Block) -> Label {
+  if @versions.get(block) is some(version) { return version.label }
+  label = @writer.code.label()
+  @versions[block] = Version { label }
+  @pending.push(block, is_earlier)
+  label
+}

@@ -1,0 +1,61 @@
+import ./hardware { Hardware }
+import ./machine
+import ./memory { Entry, Memory }
+import ./stream { Kind }
+import ./wiring { Connection, StreamRegister }
+
+test "the deepest streams translate to modest code, with no stream instruction left" {
+  kinds = [each(Kind.all), each(Kind.all)]
+  leans_left = each(true, false)
+  var memory = Memory(), code = Builder()
+  for list in 0..16 {
+    keys = List.filled_by(100, n => n).filter(key => key % 20 != list)
+    number = memory.add(keys.map(key => Entry { key: u32(key), value: i32(list) }))
+    code.open(StreamRegister(list + 1), code.register(number))
+  }
+
+  for level in 1..16 {
+    (deep, list) = (StreamRegister(15 + level), StreamRegister(level))
+    (left, right) = if leans_left { (deep, list) } else { (list, deep) }
+    connection = Connection { kind: kinds[level % 2], left, right, operation: :subtract }
+    code.append(:connect(deep + 1, connection))
+  }
+
+  code.emit_all(31)
+  scalar = to_scalar(code.finish(), 5000)
+  expect not scalar.instructions.any(found => {
+    found is :open(..) | :connect(..) | :pull(..) | :skip(..) | :close(_)
+  })
+
+  answers = machine.run(code.finish(), memory, Hardware {}).answers
+  expect answers.size >= 20
+  expect machine.run(scalar, memory, Hardware {}).answers == answers
+}
+
+test "a program whose branches multiply its wirings is refused" {
+  var code = Builder()
+  for register in 0..32 {
+    after = code.label()
+    code.branch(code.register(), :less, code.register(), after)
+    code.open(StreamRegister(register), code.register())
+    code.place(after)
+  }
+
+  expect to_scalar(code.finish(), 2000) fails TooLarge { max_added: 2000 }
+}
+
+test "translation adds no cost to code that has no streams" {
+  var code = Builder()
+  (count, otherwise, joined) = (code.register(), code.label(), code.label())
+  again = code.here()
+  code.branch(count, :less, code.register(4), otherwise)
+  code.emit(count, count)
+  code.jump(joined)
+  code.place(otherwise)
+  code.emit(count, code.register(-1))
+  code.place(joined)
+  code.compute(count, :add, count, code.register(1))
+  code.branch(count, :less, code.register(9), again)
+  expect machine.run(to_scalar(code.finish(), 0), Memory(), Hardware {})
+    == machine.run(code.finish(), Memory(), Hardware {})
+}
