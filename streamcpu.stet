@@ -8,6 +8,7 @@ import ./core/machine
 import ./core/memory
 import ./core/operation
 import ./core/program
+import ./core/scalar_loops
 import ./core/stream_unit
 import ./core/translate
 import ./core/trap
@@ -33,6 +34,7 @@ pub type Report = machine.Report
 pub type Row = stream_unit.Row
 pub type Trap = trap.Trap
 pub type Trapped = machine.Trapped
+pub type Search = scalar_loops.Search
 pub type TooLarge = translate.TooLarge
 
 pub const default_max_added = 1_000_000
@@ -45,6 +47,29 @@ pub fn run(program: Program, memory: Memory, hardware: Hardware = Hardware {}) -
 
 // Returns a program with the same answers and traps, in which compare-and-branch loops replace the
 // stream instructions. It fails if that would add more than `max_added` instructions.
-pub fn to_scalar(program: Program, max_added: Size = default_max_added) -> Program fails TooLarge {
-  translate.to_scalar(program, max_added)
+pub fn to_scalar(program: Program, search: Search, max_added: Size = default_max_added) -> Program
+    fails TooLarge {
+  translate.to_scalar(program, search, max_added)
+}
+
+pub data Comparison {
+  streams: Report,
+  // Ordinary compare-and-branch loops.
+  scalar: Report,
+  // Scalar code that searches as a stream does, which shows how much needs no new instructions.
+  galloping: Report,
+}
+
+// Runs a program and its two scalar translations on the same hardware.
+pub fn compare(
+  program: Program,
+  memory: Memory,
+  hardware: Hardware = Hardware {},
+  max_added: Size = default_max_added,
+) -> Comparison fails Trapped | TooLarge {
+  Comparison {
+    streams: run(program, memory, hardware),
+    scalar: run(to_scalar(program, :linear, max_added), memory, hardware),
+    galloping: run(to_scalar(program, :galloping, max_added), memory, hardware),
+  }
 }

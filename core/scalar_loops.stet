@@ -7,6 +7,9 @@ import ./cursor { ended }
 import ./program { Base, Builder, Label, Register }
 import ./wiring { Connection, StreamRegister, Wiring, stream_count }
 
+// How scalar code looks for a key: one entry at a time, or with the probes that a stream makes.
+pub type Search = linear | galloping
+
 // The registers that stand in for one stream register.
 type StreamState {
   head: Register,
@@ -23,6 +26,7 @@ type ListEnd { entry: Label, head: Register, resume: Label }
 
 pub type Writer {
   pub code: Builder,
+  search: Search,
   states: List<StreamState>,
   list_ends: List<ListEnd> = [],
   zero: Register,
@@ -30,7 +34,7 @@ pub type Writer {
   ended: Register,
 }
 
-pub fn Writer.new(take code: Builder) -> Writer {
+pub fn Writer.new(take code: Builder, search: Search) -> Writer {
   states = List.filled_by(stream_count, _ => StreamState {
     head: code.register(),
     base: code.base(),
@@ -40,7 +44,7 @@ pub fn Writer.new(take code: Builder) -> Writer {
   })
 
   (zero, one, end) = (code.register(0), code.register(1), code.register(ended))
-  Writer { code, states, zero, one, ended: end }
+  Writer { code, search, states, zero, one, ended: end }
 }
 
 pub fn Writer.open(edit self, stream: StreamRegister, list: Register) {
@@ -66,6 +70,8 @@ pub fn Writer.pull(
 pub fn Writer.skip(edit self, wiring: Wiring, stream: StreamRegister, target: Register) {
   done = @code.label()
   @code.branch(@head(stream), :at_least, target, done)
+
+  // allow(may-not-terminate): It only goes down the wiring, which has no loop.
   @advance(wiring, stream, target)
   @code.place(done)
 }
@@ -103,6 +109,7 @@ fn Writer.pull_value(edit self, wiring: Wiring, stream: StreamRegister, value: R
 
   match inputs.kind {
     :intersection => {
+      // allow(may-not-terminate): It only goes down the wiring, which has no loop.
       @pull_value(wiring, inputs.left, value)
       @pull_value(wiring, inputs.right, state.operand)
       @code.compute(value, inputs.operation, value, state.operand)
@@ -149,7 +156,15 @@ pub fn Writer.settle(edit self, wiring: Wiring, stream: StreamRegister, inputs: 
 
 // Skips a stream whose head is known to be below the target.
 fn Writer.advance(edit self, wiring: Wiring, stream: StreamRegister, target: Register) {
-  :junction(inputs, _) = wiring.sources[stream] else return @scan(@states[stream], target)
+  :junction(inputs, _) = wiring.sources[stream] else {
+    match @search {
+      :linear => @scan(@states[stream], target)
+      :galloping => @gallop(@states[stream], target)
+    }
+
+    return
+  }
+
   match inputs.kind {
     :intersection => @leapfrog(wiring, @head(stream), inputs, target)
     :merge => {
@@ -197,4 +212,33 @@ fn Writer.scan(edit self, list: StreamState, target: Register) {
   again = @code.here()
   @step(list)
   @code.branch(list.head, :less, target, again)
+}
+
+// This is Cursor.skip in scalar instructions, with the list's index as the upper bound.
+fn Writer.gallop(edit self, list: StreamState, target: Register) {
+  (low, stride) = (@code.register(), @code.register())
+  @code.move(stride, @one)
+  double = @code.here()
+  @code.move(low, list.index)
+  @code.compute(list.index, :add, low, stride)
+  @code.compute(list.index, :min, list.index, list.size)
+  @load_head(list)
+  @code.compute(stride, :add, stride, stride)
+  @code.branch(list.head, :less, target, double)
+
+  (middle, key) = (@code.register(), @code.register())
+  (is_below, done) = (@code.label(), @code.label())
+  halve = @code.here()
+  @code.compute(middle, :midpoint, low, list.index)
+  @code.branch(middle, :equal, low, done)
+  @code.load_key(key, list.base, middle)
+  @code.branch(key, :less, target, is_below)
+  @code.move(list.index, middle)
+  @code.move(list.head, key)
+  @code.jump(halve)
+
+  @code.place(is_below)
+  @code.move(low, middle)
+  @code.jump(halve)
+  @code.place(done)
 }

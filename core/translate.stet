@@ -5,7 +5,7 @@
 // one.
 
 import ./program { Builder, Instruction, Label, Program }
-import ./scalar_loops { Writer }
+import ./scalar_loops { Search, Writer }
 import ./trap { Trap }
 import ./wiring { Wiring }
 
@@ -30,9 +30,9 @@ type Translator {
   pending: Heap<Block> = Heap(),
 }
 
-pub fn to_scalar(program: Program, max_added: Size) -> Program fails TooLarge {
+pub fn to_scalar(program: Program, search: Search, max_added: Size) -> Program fails TooLarge {
   var translator = Translator {
-    writer: Writer(Builder.with_registers_of(program)),
+    writer: Writer(Builder.with_registers_of(program), search),
     label_addresses: program.label_addresses,
   }
 
@@ -55,11 +55,11 @@ fn is_earlier(a: Block, b: Block) -> Bool { a.address < b.address }
 // Writes straight-line code until it jumps, stops or joins code that's already written.
 fn Translator.write_from(
   edit self,
-  take block: Block,
+  start: Block,
   instructions: [Instruction],
   jump_targets: Set<Int>,
 ) {
-  var falls_through = @enter(block)
+  var block = start, falls_through = @enter(start)
   while falls_through {
     falls_through = @write(instructions[block.address], edit block.wiring) catch cause {
       @writer.code.append(:trap(cause))

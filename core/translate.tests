@@ -22,7 +22,10 @@ test "the deepest streams translate to modest code, with no stream instruction l
   }
 
   code.emit_all(31)
-  scalar = to_scalar(code.finish(), 5000)
+
+  // There are about 270 searches, and a gallop is three times as long as a scan.
+  (search, max_added) = each((Search.linear, 5000), (Search.galloping, 10_000))
+  scalar = to_scalar(code.finish(), search, max_added)
   expect not scalar.instructions.any(found => {
     found is :open(..) | :connect(..) | :pull(..) | :skip(..) | :close(_)
   })
@@ -41,7 +44,7 @@ test "a program whose branches multiply its wirings is refused" {
     code.place(after)
   }
 
-  expect to_scalar(code.finish(), 2000) fails TooLarge { max_added: 2000 }
+  expect to_scalar(code.finish(), :linear, 2000) fails TooLarge { max_added: 2000 }
 }
 
 test "translation adds no cost to code that has no streams" {
@@ -56,6 +59,6 @@ test "translation adds no cost to code that has no streams" {
   code.place(joined)
   code.compute(count, :add, count, code.register(1))
   code.branch(count, :less, code.register(9), again)
-  expect machine.run(to_scalar(code.finish(), 0), Memory(), Hardware {})
+  expect machine.run(to_scalar(code.finish(), :linear, 0), Memory(), Hardware {})
     == machine.run(code.finish(), Memory(), Hardware {})
 }

@@ -1,4 +1,4 @@
-import streamcpu { Builder, Entry, Memory, Program, Row, Trapped }
+import streamcpu { Builder, Entry, Memory, Program, Row, Search, Trapped }
 import ./model { Outcome, Scenario }
 
 fn outcome_of(program: Program, scenario: Scenario) -> Outcome {
@@ -16,7 +16,15 @@ test "random programs give the model's answers and traps" {
 
 test "their scalar translations give the model's answers and traps too" {
   scenario = Scenario(u64(each(0..1500)))
-  expect outcome_of(streamcpu.to_scalar(scenario.program()), scenario) == scenario.expected()
+  scalar = streamcpu.to_scalar(scenario.program(), each(Search.all))
+  expect outcome_of(scalar, scenario) == scenario.expected()
+}
+
+test "galloping scalar code fetches exactly as many bytes as the streams do" {
+  scenario = Scenario(u64(each(0..500)))
+  if scenario.expected().trap is not none { return }
+  costs = streamcpu.compare(scenario.program(), scenario.memory(), scenario.hardware)
+  expect costs.galloping.bytes_fetched == costs.streams.bytes_fetched
 }
 
 test "the random programs often nest and finish, and reach each trap of a stream" {
