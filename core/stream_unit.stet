@@ -12,6 +12,11 @@ pub data Row { key: Int, value: Int }
 // A junction owns its inputs, so a register holds a stream here only while the program may read it.
 pub type StreamUnit { pub readonly wiring: Wiring, streams: [Stream?; stream_count] }
 
+// Whether the program can still get this key from this register.
+pub spec fn StreamUnit.has(self, register: StreamRegister, key: Int) -> Bool {
+  @streams[register] is some(found) and found.has(key)
+}
+
 pub fn StreamUnit.new() -> StreamUnit {
   StreamUnit { wiring: Wiring(), streams: [none; stream_count] }
 }
@@ -23,6 +28,11 @@ pub fn StreamUnit.open(
   edit bus: Bus,
 ) fails Trap {
   claim if fails { identical(self, old self) and identical(bus, old bus) }
+  claim if succeeds {
+    every key: Int {
+      @has(register, key) == any entry in (old list).entries { entry.key == key }
+    }
+  }
 
   @wiring.open(register)
   @streams[register] = :list(Cursor(list, edit bus))
@@ -36,6 +46,15 @@ pub fn StreamUnit.connect(
 ) fails Trap {
   claim (fails :feeds_itself(_)) == (old @wiring).would_loop(register, connection)
   claim if fails { identical(self, old self) and identical(bus, old bus) }
+  claim if succeeds {
+    every key: Int {
+      @has(register, key) == match connection.kind {
+        :intersection =>
+          (old self).has(connection.left, key) and (old self).has(connection.right, key)
+        :merge => (old self).has(connection.left, key) or (old self).has(connection.right, key)
+      }
+    }
+  }
 
   @wiring.connect(register, connection)
   left = @streams[connection.left].take() else panic("a readable register holds a stream")
@@ -52,13 +71,31 @@ pub fn StreamUnit.close(edit self, register: StreamRegister) fails Trap {
 
 // Returns none if the stream has run out.
 pub fn StreamUnit.pull(edit self, register: StreamRegister, edit bus: Bus) -> Row? fails Trap {
+  claim if succeeds and result is none {
+    every each: Int { not (old self).has(register, each) }
+  }
+
+  claim if succeeds and result is some(row) {
+    every each: Int {
+      (old self).has(register, each) == (each == row.key or @has(register, each))
+        and (each > row.key or not @has(register, each))
+    }
+  }
+
   edit found = @streams[register] else fail why_unreadable(@wiring, register)
+  proof stream.head_is_least(found)
   key = found.head()
   if key == ended { return none }
   Row { key, value: found.pull(edit bus) else fail :overflow }
 }
 
 pub fn StreamUnit.skip(edit self, register: StreamRegister, target: Int, edit bus: Bus) fails Trap {
+  claim if succeeds {
+    every key: Int {
+      @has(register, key) == ((old self).has(register, key) and key >= target)
+    }
+  }
+
   edit found = @streams[register] else fail why_unreadable(@wiring, register)
   found.skip(target, edit bus)
 }
