@@ -42,6 +42,8 @@ pub fn Memory.new() -> Memory { Memory { lists: [] } }
 // Stores a list whose keys strictly rise, and returns the number that programs name it by. Lists
 // are numbered from 0, in the order that they're added.
 pub fn Memory.add(edit self, take entries: List<Entry>) -> Int fails OutOfOrder {
+  claim succeeds == keys_rise(old entries)
+
   @lists.push(Frozen.of(SortedList.new(entries)))
   @lists.size - 1
 }

@@ -45,6 +45,10 @@ pub fn StreamUnit.connect(
   edit bus: Bus,
 ) fails Trap {
   claim (fails :feeds_itself(_)) == (old @wiring).would_loop(register, connection)
+  claim if succeeds {
+    @wiring.sources[register] is :junction(made, _) and made == connection
+  }
+
   claim if fails { identical(self, old self) and identical(bus, old bus) }
   claim if succeeds {
     every key: Int {
