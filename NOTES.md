@@ -15,3 +15,21 @@
 5. The scalar program gives the same answers as the stream program that it's measured against.
 6. The comparison is fair: both programs pay the same for memory, the port carries one line at a
    time, and no entry is used before it has arrived.
+
+## Other rules
+- Opening or connecting a register closes what it named before, along with all that fed it.
+- A stream that's partly read brings only its remaining keys to a connection.
+- To join a list with itself, open it in two registers. One register can't be both inputs.
+- A stream that has ended can be pulled again. It jumps again, and leaves both registers alone.
+- Values are only combined for rows that are pulled, so a row that's skipped can't overflow. Both
+  values are read even for `:left` and `:right`, and `:pack` overflows unless its right fits a u32.
+- A connection that's wrong in several ways traps as `feeds_itself` first.
+- An instruction that traps is counted, with its one cycle, and so is the final halt.
+- Buffers share nothing, and start empty on each `open` or `attach`. There's no cache behind them.
+- Bytes fetched include lines that were read ahead and never used.
+- `instruction_limit` applies to each of `compare`'s three runs, and the scalar ones run more
+  instructions. A trap in a translation has an address in the translation.
+- A translation repeats code for each wiring that can reach it, and fails with `TooLarge` if that
+  adds more than `max_added` instructions. That's a million unless the caller says otherwise.
+- A register, base or label only has a meaning in the builder that made it. Using one in another
+  names that builder's of the same number, or panics if there's none.
