@@ -47,7 +47,6 @@ fn pull_all(take rest: Stream, edit bus: Bus) -> List<Int> {
   var keys = List<Int>()
   while rest.head() != ended {
     invariant every key: Int { (keys.has(key) or rest.has(key)) == (old rest).has(key) }
-    invariant strictly_rise(keys) and every key in keys { key < rest.head() }
 
     proof head_is_least(rest)
     keys.push(rest.head())

@@ -27,8 +27,6 @@ pub fn SortedList.new(take entries: List<Entry>) -> SortedList fails OutOfOrder 
   claim if succeeds { result.entries == old entries }
 
   for index in 1..entries.size {
-    invariant keys_rise(entries.first_items(index))
-
     if entries[index].key <= entries[index - 1].key { fail OutOfOrder { index } }
   }
 

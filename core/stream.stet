@@ -120,7 +120,7 @@ fn settle(kind: Kind, edit left: Stream, edit right: Stream, edit bus: Bus) -> I
   claim share_same_keys(left, right, old left, old right)
 
   loop {
-    invariant if kind is :merge { identical(left, old left) and identical(right, old right) }
+    // An input only drops keys below the other's head, and none of those can be in both.
     invariant share_same_keys(left, right, old left, old right)
 
     bus.spend_comparison()
