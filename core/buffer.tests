@@ -1,3 +1,4 @@
+import /tests/plain_memory { PlainMemory }
 import ./hardware { Hardware }
 
 fn buffer_of(size: Size) -> Buffer {
@@ -28,65 +29,6 @@ test "one buffer's reading ahead delays another buffer" {
   expect bus.now == 5 * 8
 }
 
-// A plain model of the memory system, which moves bytes one cycle at a time.
-type Transfer { bytes_left: Int, delay_left: Int }
-
-type Model {
-  hardware: Hardware,
-  list_size: Int,
-  transfers: List<Transfer> = [],
-  // Each buffer's lines, with their transfers, from the least recently used to the most.
-  held: List<List<(Int, Int)>> = [[], []],
-  last_line: List<Int> = [-1, -1],
-  now: Int = 0,
-  bytes: Int = 0,
-  queue_cycles: Int = 0,
-}
-
-fn Model.tick(edit self) {
-  var is_port_busy = false
-  for edit transfer in @transfers {
-    if transfer.bytes_left <= 0 {
-      transfer.delay_left -= 1
-    } else if is_port_busy {
-      @queue_cycles += 1
-    } else {
-      transfer.bytes_left -= @hardware.port_bytes_per_cycle
-      is_port_busy = true
-    }
-  }
-
-  @now += 1
-}
-
-fn Model.touch(edit self, buffer: Int, line: Int) -> Int {
-  var transfer = @transfers.size
-  if @held[buffer].find_where(pair => pair.0 == line) is some(at) {
-    transfer = @held[buffer].remove(at).1
-  } else {
-    bytes = 8 * List.filled_by(@list_size, n => n).count(n => n / @hardware.line_entries == line)
-    @bytes += bytes
-    @transfers.push(Transfer { bytes_left: bytes, delay_left: @hardware.latency_cycles })
-  }
-
-  @held[buffer].push((line, transfer))
-  if @held[buffer].size > @hardware.buffer_lines { _ = @held[buffer].remove(0) }
-  transfer
-}
-
-fn Model.load(edit self, buffer: Int, index: Int) {
-  line = index / @hardware.line_entries
-  if line == @last_line[buffer] { return }
-  wanted = @touch(buffer, line)
-  if line == @last_line[buffer] + 1 {
-    last = min(line + @hardware.read_ahead_lines, (@list_size - 1) / @hardware.line_entries)
-    for ahead in line + 1..=last { _ = @touch(buffer, ahead) }
-  }
-
-  @last_line[buffer] = line
-  while @transfers[wanted].bytes_left > 0 or @transfers[wanted].delay_left > 0 { @tick() }
-}
-
 type Few = u16 where it < 5
 type Load { is_second: Bool, index: u8, pause: Few }
 
@@ -100,17 +42,17 @@ test "buffers keep the same time as a model that ticks" (knobs: [Few; 5], loads:
   }
 
   var bus = Bus(hardware), buffers = [buffer_of(23), buffer_of(23)]
-  var model = Model { hardware, list_size: 23 }
+  var model = PlainMemory(hardware)
+  for _ in buffers { _ = model.add_buffer(23) }
   for load in loads {
     index = Int(load.index) % 23
     expect buffers[Int(load.is_second)].load(index, edit bus).key == index
     model.load(Int(load.is_second), index)
     expect (bus.now, bus.bytes_fetched) == (model.now, model.bytes)
     bus.spend(load.pause)
-    for _ in 0..load.pause { model.tick() }
+    model.pass(load.pause)
   }
 
   expect bus.stall_cycles == model.now - loads.sum(load => Int(load.pause))
-  while model.transfers.any(transfer => transfer.bytes_left > 0) { model.tick() }
-  expect bus.queue_cycles == model.queue_cycles
+  expect bus.queue_cycles == model.final_queue_cycles()
 }
