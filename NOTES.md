@@ -25,8 +25,21 @@
   values are read even for `:left` and `:right`, and `:pack` overflows unless its right fits a u32.
 - A connection that's wrong in several ways traps as `feeds_itself` first.
 - An instruction that traps is counted, with its one cycle, and so is the final halt.
+- A list tests one key when it's opened and one after each pull. Finding its end costs a test too,
+  and fetches nothing. A key is paid for before its line is asked for.
+- A skip of a list tests the keys 1, 3, 7, 15, … entries ahead until one is high enough, and then
+  halves the last gap, rounding down. A skip of any stream that's already there takes no further time.
+- A junction compares its inputs' heads when it's connected, pulled or moved by a skip, and the left
+  input always moves first. An intersection then skips its lower input to the other's head and
+  compares again, until they agree or one ends. A skip of an intersection only moves its left input
+  before that.
+- A predictor starts by weakly guessing that there's no jump. A pull's wrong guess is paid for after
+  its stream has moved, and one that overflows makes no guess.
+- A buffer only reads ahead when its first load is from line 0, or it moves to the very next line. A
+  line holds the port for a whole number of cycles.
 - Buffers share nothing, and start empty on each `open` or `attach`. There's no cache behind them.
-- Bytes fetched include lines that were read ahead and never used.
+- Bytes fetched and queue cycles include lines that were read ahead and never used, even those that
+  are still waiting when the program stops. The cycles don't wait for them.
 - `instruction_limit` applies to each of `compare`'s three runs, and the scalar ones run more
   instructions. A trap in a translation has an address in the translation.
 - A translation repeats code for each wiring that can reach it, and fails with `TooLarge` if that

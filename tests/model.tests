@@ -19,7 +19,7 @@ type Step =
 const repeats = 6
 
 pub data Outcome { answers: List<Row>, trap: Trap? }
-pub type Scenario { lists: List<List<Entry>>, steps: List<Step>, pub hardware: Hardware }
+pub type Scenario { pub lists: List<List<Entry>>, steps: List<Step>, pub hardware: Hardware }
 
 // A value is none if it overflowed.
 type PlainStream { rows: Map<Int, Int?>, inputs: List<StreamRegister> = [] }

@@ -1,0 +1,60 @@
+// Holds every number in a report against the plain model of the machine.
+
+import streamcpu {
+  Builder, Entry, Hardware, Memory, Program, Report, Search, StreamRegister, Trapped,
+}
+import /core/plain_machine { expected_report }
+import ./model { Scenario }
+
+fn report_of(program: Program, scenario: Scenario) -> Report {
+  streamcpu.run(program, scenario.memory(), scenario.hardware) catch Trapped(trapped) {
+    trapped.so_far
+  }
+}
+
+fn expect_plain_report(program: Program, scenario: Scenario) {
+  expect report_of(program, scenario) == expected_report(program, scenario.lists, scenario.hardware)
+}
+
+test "random programs cost what the plain machine says" {
+  scenario = Scenario(u64(each(0..600)))
+  expect_plain_report(scenario.program(), scenario)
+}
+
+test "their scalar translations do too" {
+  scenario = Scenario(u64(each(0..200)))
+  expect_plain_report(streamcpu.to_scalar(scenario.program(), each(Search.all)), scenario)
+}
+
+test "so do runs that the instruction limit cuts short" (seed: u64, limit: u8) {
+  var scenario = Scenario(seed)
+  scenario.hardware.instruction_limit = Size(limit)
+  expect_plain_report(scenario.program(), scenario)
+}
+
+const most: u16 = 65_535
+
+// The random programs have short lists, and hardware with small numbers.
+test "so do long skips, on hardware at the ends of its ranges" {
+  hardware = each(
+    Hardware {},
+    Hardware { line_entries: most, port_bytes_per_cycle: 1 },
+    Hardware { buffer_lines: most, read_ahead_lines: most - 1, port_bytes_per_cycle: most },
+    Hardware { line_entries: 1000, latency_cycles: most, mispredict_cycles: most },
+    Hardware { line_entries: 1, buffer_lines: 1, read_ahead_lines: 0, compare_cycles: 1000 },
+  )
+
+  lists = [List.filled_by(3000, n => u32(n)), [5, 700, 701, 2900, 4000]].map(
+    keys => keys.map(key => Entry { key, value: 1 })
+  )
+  var memory = Memory(), code = Builder()
+  for stream, entries in lists {
+    code.open(StreamRegister(stream), code.register(memory.add(entries)))
+  }
+
+  code.intersect(31, 0, 1, :add)
+  code.emit_all(31)
+  for program in [code.finish(), streamcpu.to_scalar(code.finish(), :galloping)] {
+    expect streamcpu.run(program, memory, hardware) == expected_report(program, lists, hardware)
+  }
+}
