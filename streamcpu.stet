@@ -67,6 +67,12 @@ pub fn compare(
   hardware: Hardware = Hardware {},
   max_added: Size = default_max_added,
 ) -> Comparison fails Trapped | TooLarge {
+  claim if succeeds {
+    result.streams == run(program, memory, hardware)
+      and result.scalar == run(to_scalar(program, :linear, max_added), memory, hardware)
+      and result.galloping == run(to_scalar(program, :galloping, max_added), memory, hardware)
+  }
+
   Comparison {
     streams: run(program, memory, hardware),
     scalar: run(to_scalar(program, :linear, max_added), memory, hardware),

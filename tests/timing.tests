@@ -26,6 +26,17 @@ test "their scalar translations do too" {
   expect_plain_report(streamcpu.to_scalar(scenario.program(), each(Search.all)), scenario)
 }
 
+test "so do all three runs of a comparison, on the caller's hardware" {
+  scenario = Scenario(u64(each(0..100)))
+  if scenario.expected().trap is not none { return }
+  (program, lists, hardware) = (scenario.program(), scenario.lists, scenario.hardware)
+  expect streamcpu.compare(program, scenario.memory(), hardware) == streamcpu.Comparison {
+    streams: expected_report(program, lists, hardware),
+    scalar: expected_report(streamcpu.to_scalar(program, :linear), lists, hardware),
+    galloping: expected_report(streamcpu.to_scalar(program, :galloping), lists, hardware),
+  }
+}
+
 test "so do runs that the instruction limit cuts short" (seed: u64, limit: u8) {
   var scenario = Scenario(seed)
   scenario.hardware.instruction_limit = Size(limit)

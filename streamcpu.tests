@@ -1,0 +1,43 @@
+// A program that skips to the last of 1000 keys, and its memory.
+fn long_skip() -> (Program, Memory) {
+  var memory = Memory(), code = Builder()
+  list = memory.add(List.filled_by(1000, n => Entry { key: u32(n), value: 1 }))
+  code.open(0, code.register(list))
+  code.skip(0, code.register(999))
+  code.emit_all(0)
+  (code.finish(), memory)
+}
+
+test "the instruction limit applies to each run of a comparison" {
+  (skipping, lists) = long_skip()
+  needed = compare(skipping, lists).scalar.instructions
+  expect compare(skipping, lists, Hardware { instruction_limit: Size(needed) }) succeeds
+  expect compare(skipping, lists, Hardware { instruction_limit: Size(needed - 1) }) fails Trapped {
+    cause: :instruction_limit,
+    ..,
+  }
+}
+
+test "max_added applies to each translation of a comparison" {
+  (skipping, lists) = long_skip()
+  expect compare(skipping, lists, max_added: 0) fails TooLarge { max_added: 0 }
+
+  // This is room for a scan, but not for a gallop.
+  expect to_scalar(skipping, :linear, 25) succeeds
+  expect compare(skipping, lists, max_added: 25) fails TooLarge { max_added: 25 }
+}
+
+test "the example in README.md costs what it says" {
+  var lists = Memory(), code = Builder()
+  prices = lists.add(List.filled_by(100_000, n => Entry { key: u32(n), value: 5 }))
+  orders = lists.add([Entry { key: 7, value: 2 }, Entry { key: 90_000, value: 3 }])
+  code.open(0, code.register(prices))
+  code.open(1, code.register(orders))
+  code.intersect(2, 0, 1, :multiply)
+  code.emit_all(2)
+
+  costs = compare(code.finish(), lists)
+  expect costs.streams.answers == [Row { key: 7, value: 10 }, Row { key: 90_000, value: 15 }]
+  expect (costs.streams.cycles, costs.streams.bytes_fetched) == (1306, 2064)
+  expect (costs.scalar.cycles, costs.scalar.bytes_fetched) == (360_242, 720_272)
+}
