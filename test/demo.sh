@@ -1,0 +1,11 @@
+#!/bin/sh
+# Runs the built demo at its full size, and checks every number that it prints. The plain machine
+# vouches for what a given program costs, but a translation that got clumsier would still agree with
+# it, and would flatter the streams. README.md quotes these, so change the two together.
+set -eu
+
+folder=$(mktemp -d)
+trap 'rm -r "$folder"' EXIT
+stet build demo/main.stet -o "$folder/demo"
+"$folder/demo" > "$folder/printed"
+diff test/demo.expected "$folder/printed"
