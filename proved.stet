@@ -18,6 +18,7 @@ pub fn intersection_keys(
   }
 
   claim strictly_rise(result)
+  claim terminates
 
   both = Stream.connect(:intersection, operation, left, right, edit bus)
   pull_all(both, edit bus)
@@ -35,6 +36,7 @@ pub fn merged_keys(
   }
 
   claim strictly_rise(result)
+  claim terminates
 
   either = Stream.connect(:merge, operation, left, right, edit bus)
   pull_all(either, edit bus)
@@ -43,9 +45,12 @@ pub fn merged_keys(
 fn pull_all(take rest: Stream, edit bus: Bus) -> List<Int> {
   claim every key: Int { result.has(key) == (old rest).has(key) }
   claim strictly_rise(result)
+  claim terminates
 
   var keys = List<Int>()
   while rest.head() != ended {
+    decreases ended - rest.head()
+
     invariant every key: Int { (keys.has(key) or rest.has(key)) == (old rest).has(key) }
 
     proof head_is_least(rest)

@@ -23,6 +23,16 @@ pub spec fn Stream.has(self, key: Int) -> Bool {
   }
 }
 
+// How many junctions are on the longest path down to a list.
+pub spec fn Stream.height(self) -> Int {
+  claim result >= 0
+
+  match self {
+    :list(_) => 0
+    :junction(junction) => 1 + max(junction.left.height(), junction.right.height())
+  }
+}
+
 pub inline fn Stream.head(self) -> Int {
   match self {
     :list(cursor) => cursor.head
@@ -59,6 +69,8 @@ pub fn Stream.connect(
     }
   }
 
+  claim terminates
+
   head = settle(kind, edit left, edit right, edit bus)
   :junction(Box.of(Junction { kind, operation, left, right, head }))
 }
@@ -70,6 +82,8 @@ pub fn Stream.pull(edit self, edit bus: Bus) -> Int? {
   claim every key: Int {
     @has(key) == ((old self).has(key) and key > (old self).head())
   }
+
+  claim terminates
 
   match edit self {
     :list(cursor) => cursor.pull(edit bus)
@@ -94,12 +108,17 @@ pub fn Stream.pull(edit self, edit bus: Bus) -> Int? {
 
 // Drops the keys below the target.
 pub fn Stream.skip(edit self, target: Int, edit bus: Bus) {
+  decreases 2 * @height()
+
   claim every key: Int { @has(key) == ((old self).has(key) and key >= target) }
+  claim @head() >= target
+  claim @height() == (old self).height()
+  claim terminates
 
   match edit self {
     :list(cursor) => cursor.skip(target, edit bus)
     :junction(junction) => if junction.head < target {
-      // allow(may-not-terminate): Each skip is on an input of the stream that made it.
+      // allow(deep-input): Each skip is on an input of the last, and there are only 32 registers.
       junction.left.skip(target, edit bus)
 
       // An intersection's right input catches up as it settles, which may take it further.
@@ -114,12 +133,23 @@ pub fn Stream.skip(edit self, target: Int, edit bus: Bus) {
 // Returns a junction's head after its inputs have moved. An intersection's inputs first leapfrog
 // each other, until they agree or one runs out.
 fn settle(kind: Kind, edit left: Stream, edit right: Stream, edit bus: Bus) -> Int {
+  decreases 2 * max(left.height(), right.height()) + 1
+
   claim result == next_head(kind, left.head(), right.head())
   claim if kind is :merge { identical(left, old left) and identical(right, old right) }
   claim if kind is :intersection { left.head() == right.head() or result == ended }
   claim share_same_keys(left, right, old left, old right)
+  claim left.head() >= (old left).head()
+  claim left.height() == (old left).height() and right.height() == (old right).height()
+  claim terminates
 
   loop {
+    // Each leap raises the lower head, and no head is above `ended`.
+    decreases (ended - left.head()) + (ended - right.head())
+
+    invariant left.head() >= (old left).head()
+    invariant left.height() == (old left).height() and right.height() == (old right).height()
+
     // An input only drops keys below the other's head, and none of those can be in both.
     invariant share_same_keys(left, right, old left, old right)
 

@@ -34,6 +34,8 @@ pub fn StreamUnit.open(
     }
   }
 
+  claim terminates
+
   @wiring.open(register)
   @streams[register] = :list(Cursor(list, edit bus))
 }
@@ -60,6 +62,8 @@ pub fn StreamUnit.connect(
     }
   }
 
+  claim terminates
+
   @wiring.connect(register, connection)
   left = @streams[connection.left].take() else panic("a readable register holds a stream")
   right = @streams[connection.right].take() else panic("a readable register holds a stream")
@@ -68,6 +72,8 @@ pub fn StreamUnit.connect(
 
 pub fn StreamUnit.close(edit self, register: StreamRegister) fails Trap {
   claim if fails { identical(self, old self) }
+
+  claim terminates
 
   @wiring.close(register)
   @streams[register] = none
@@ -86,6 +92,8 @@ pub fn StreamUnit.pull(edit self, register: StreamRegister, edit bus: Bus) -> Ro
     }
   }
 
+  claim terminates
+
   edit found = @streams[register] else fail why_unreadable(@wiring, register)
   proof stream.head_is_least(found)
   key = found.head()
@@ -99,6 +107,8 @@ pub fn StreamUnit.skip(edit self, register: StreamRegister, target: Int, edit bu
       @has(register, key) == ((old self).has(register, key) and key >= target)
     }
   }
+
+  claim terminates
 
   edit found = @streams[register] else fail why_unreadable(@wiring, register)
   found.skip(target, edit bus)
