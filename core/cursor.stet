@@ -20,6 +20,8 @@ pub spec fn Cursor.has(self, key: Int) -> Bool {
   any index in 0..@buffer.size() { index >= @at and @buffer.list.entries[index].key == key }
 }
 
+pub spec fn Cursor.value(self, key: Int) -> Int? { @buffer.list.value(key) }
+
 pub proof fn head_is_least(cursor: Cursor) {
   claim cursor.head == ended or cursor.has(cursor.head)
   claim every key: Int {
@@ -31,6 +33,8 @@ pub fn Cursor.new(take list: Frozen<SortedList>, edit bus: Bus) -> Cursor {
   claim every key: Int {
     result.has(key) == any entry in (old list).entries { entry.key == key }
   }
+
+  claim every key: Int { result.value(key) == (old list).value(key) }
 
   var buffer = Buffer(list)
   head = probe(edit buffer, 0, edit bus)
@@ -46,6 +50,8 @@ pub fn Cursor.pull(edit self, edit bus: Bus) -> Int {
   }
 
   claim every key: Int { @has(key) == ((old self).has(key) and key > old @head) }
+  claim result == (old self).value(old @head)
+  claim every key: Int { @value(key) == (old self).value(key) }
 
   value = @buffer.load(@at, edit bus).value
   @at += 1
@@ -57,6 +63,7 @@ pub fn Cursor.pull(edit self, edit bus: Bus) -> Int {
 // halves the last stride, so passing n entries takes about 2 log n probes.
 pub fn Cursor.skip(edit self, target: Int, edit bus: Bus) {
   claim every key: Int { @has(key) == ((old self).has(key) and key >= target) }
+  claim every key: Int { @value(key) == (old self).value(key) }
   claim @head >= target
   claim terminates
 

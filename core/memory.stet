@@ -13,6 +13,16 @@ pub spec fn keys_rise(entries: [Entry]) -> Bool {
   }
 }
 
+// The value that's stored with a key, or none if the key isn't there.
+pub spec fn SortedList.value(self, key: Int) -> Int? {
+  claim every entry in @entries {
+    if entry.key == key { result == Int(entry.value) }
+  }
+
+  index = try @entries.find_where(entry => entry.key == key)
+  Int(@entries[index].value)
+}
+
 // The key at this index isn't greater than the one before it.
 pub data OutOfOrder { index: Int }
 

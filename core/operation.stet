@@ -13,8 +13,34 @@ pub type Operation =
   // left * 2^32 + right, which lets a join keep both row numbers. The right has to fit in a u32.
   | pack
 
+// What an operation means, in arithmetic that has no limits.
+pub spec fn Operation.exact(self, left: Int, right: Int) -> Int {
+  match self {
+    :add => left + right
+    :subtract => left - right
+    :multiply => left * right
+    :min => if left < right { left } else { right }
+    :max => if left > right { left } else { right }
+    :midpoint => (left + right).floor_div(2)
+    :left => left
+    :right => right
+    :pack => left * 4_294_967_296 + right
+  }
+}
+
+// The exact result, or none if it overflows.
+pub spec fn Operation.outcome(self, left: Int, right: Int) -> Int? {
+  opaque
+
+  if self is :pack and not 0 <= right < 4_294_967_296 { return none }
+  exact = @exact(left, right)
+  if Int.min_value() <= exact <= Int.max_value() { exact } else { none }
+}
+
 // Returns none if the result doesn't fit.
 internal inline fn Operation.apply(self, left: Int, right: Int) -> Int? {
+  claim result == @outcome(left, right)
+
   match self {
     :add => left.checked_add(right)
     :subtract => left.checked_sub(right)

@@ -23,6 +23,28 @@ pub spec fn Stream.has(self, key: Int) -> Bool {
   }
 }
 
+// The value that will come with a key that the stream has, or none if it overflows.
+pub spec fn Stream.value(self, key: Int) -> Int? {
+  match self {
+    :list(cursor) => cursor.value(key)
+    :junction(junction) => joined_value(junction.operation, junction.left, junction.right, key)
+  }
+}
+
+// A key that's in both inputs gets their two values combined, and any other keeps the one it has.
+pub spec fn joined_value(operation: Operation, left: Stream, right: Stream, key: Int) -> Int? {
+  if not right.has(key) { return left.value(key) }
+  if not left.has(key) { return right.value(key) }
+  operation.outcome(try left.value(key), try right.value(key))
+}
+
+// Whether each key that's still to come has the value that it had before.
+pub spec fn Stream.keeps_values_of(self, before: Stream) -> Bool {
+  every key: Int {
+    if @has(key) { @value(key) == before.value(key) }
+  }
+}
+
 // How many junctions are on the longest path down to a list.
 pub spec fn Stream.height(self) -> Int {
   claim result >= 0
@@ -69,6 +91,12 @@ pub fn Stream.connect(
     }
   }
 
+  claim every key: Int {
+    if result.has(key) {
+      result.value(key) == joined_value(operation, old left, old right, key)
+    }
+  }
+
   claim terminates
 
   head = settle(kind, edit left, edit right, edit bus)
@@ -83,6 +111,8 @@ pub fn Stream.pull(edit self, edit bus: Bus) -> Int? {
     @has(key) == ((old self).has(key) and key > (old self).head())
   }
 
+  claim result == (old self).value((old self).head())
+  claim @keeps_values_of(old self)
   claim terminates
 
   match edit self {
@@ -111,6 +141,7 @@ pub fn Stream.skip(edit self, target: Int, edit bus: Bus) {
   decreases 2 * @height()
 
   claim every key: Int { @has(key) == ((old self).has(key) and key >= target) }
+  claim @keeps_values_of(old self)
   claim @head() >= target
   claim @height() == (old self).height()
   claim terminates
@@ -139,6 +170,7 @@ fn settle(kind: Kind, edit left: Stream, edit right: Stream, edit bus: Bus) -> I
   claim if kind is :merge { identical(left, old left) and identical(right, old right) }
   claim if kind is :intersection { left.head() == right.head() or result == ended }
   claim share_same_keys(left, right, old left, old right)
+  claim left.keeps_values_of(old left) and right.keeps_values_of(old right)
   claim left.head() >= (old left).head()
   claim left.height() == (old left).height() and right.height() == (old right).height()
   claim terminates
@@ -147,6 +179,7 @@ fn settle(kind: Kind, edit left: Stream, edit right: Stream, edit bus: Bus) -> I
     // Each leap raises the lower head, and no head is above `ended`.
     decreases (ended - left.head()) + (ended - right.head())
 
+    invariant left.keeps_values_of(old left) and right.keeps_values_of(old right)
     invariant left.head() >= (old left).head()
     invariant left.height() == (old left).height() and right.height() == (old right).height()
 
