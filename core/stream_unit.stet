@@ -50,6 +50,8 @@ pub fn StreamUnit.open(
   take list: Frozen<SortedList>,
   edit bus: Bus,
 ) fails Trap {
+  claim succeeds == not (old @wiring).is_input(register)
+  claim if fails cause { cause == :in_use(register) }
   claim if fails { identical(self, old self) and identical(bus, old bus) }
   claim if succeeds {
     every key: Int {
@@ -73,6 +75,11 @@ pub fn StreamUnit.connect(
   connection: Connection,
   edit bus: Bus,
 ) fails Trap {
+  claim succeeds == (old @wiring).can_connect(register, connection)
+  claim if fails cause {
+    cause == (old @wiring).trap_for_connecting(register, connection)
+  }
+
   claim (fails :feeds_itself(_)) == (old @wiring).would_loop(register, connection)
   claim if succeeds {
     @wiring.sources[register] is :junction(made, _) and made == connection
@@ -106,6 +113,8 @@ pub fn StreamUnit.connect(
 }
 
 pub fn StreamUnit.close(edit self, register: StreamRegister) fails Trap {
+  claim succeeds == not (old @wiring).is_input(register)
+  claim if fails cause { cause == :in_use(register) }
   claim if fails { identical(self, old self) }
 
   claim terminates

@@ -35,10 +35,45 @@ pub fn Source.depth(self) -> u8 {
   if self is :junction(_, depth) { depth } else { 0 }
 }
 
+// Whether some junction reads this stream.
+pub spec fn Wiring.is_input(self, stream: StreamRegister) -> Bool {
+  any reader: StreamRegister { @sources[reader].reads(stream) }
+}
+
+pub spec fn Wiring.is_readable(self, stream: StreamRegister) -> Bool {
+  @sources[stream] is not :closed and not @is_input(stream)
+}
+
+// The trap for reading a stream that isn't readable.
+pub spec fn Wiring.trap_for_reading(self, stream: StreamRegister) -> Trap {
+  if @sources[stream] is :closed { :not_open(stream) } else { :in_use(stream) }
+}
+
+// A valid connection has three different registers, two open inputs, and nothing that's in use.
+pub spec fn Wiring.can_connect(self, stream: StreamRegister, inputs: Connection) -> Bool {
+  stream != inputs.left
+    and stream != inputs.right
+    and inputs.left != inputs.right
+    and @is_readable(inputs.left)
+    and @is_readable(inputs.right)
+    and not @is_input(stream)
+}
+
+// The trap for a connection that isn't valid.
+pub spec fn Wiring.trap_for_connecting(self, stream: StreamRegister, inputs: Connection) -> Trap {
+  if @would_loop(stream, inputs) { return :feeds_itself(stream) }
+  if not @is_readable(inputs.left) { return @trap_for_reading(inputs.left) }
+  if not @is_readable(inputs.right) { return @trap_for_reading(inputs.right) }
+  :in_use(if inputs.left == inputs.right { inputs.left } else { stream })
+}
+
 pub fn Wiring.new() -> Wiring { Wiring { sources: [:closed; stream_count] } }
 
 // Fails unless the program may pull from this stream, skip it or make it an input.
 pub fn Wiring.check_readable(self, stream: StreamRegister) fails Trap {
+  claim succeeds == @is_readable(stream)
+  claim if fails cause { cause == @trap_for_reading(stream) }
+
   if @sources[stream] is :closed { fail :not_open(stream) }
   @check_unused(stream)
 }
@@ -50,6 +85,9 @@ pub fn Wiring.open(edit self, stream: StreamRegister) fails Trap {
 }
 
 pub fn Wiring.connect(edit self, stream: StreamRegister, connection: Connection) fails Trap {
+  claim succeeds == (old self).can_connect(stream, connection)
+  claim if fails cause { cause == (old self).trap_for_connecting(stream, connection) }
+
   (left, right) = (connection.left, connection.right)
   if @draws_on(left, stream) or @draws_on(right, stream) { fail :feeds_itself(stream) }
   @check_readable(left)
@@ -75,6 +113,8 @@ pub spec fn Wiring.would_loop(self, stream: StreamRegister, connection: Connecti
 pub spec fn Wiring.flows_to(self, origin: StreamRegister, stream: StreamRegister) -> Bool {
   decreases @sources[stream].depth()
 
+  claim if result and origin != stream { @is_input(origin) }
+
   origin == stream
     or (@sources[stream] is :junction(inputs, _)
       and (@flows_to(origin, inputs.left) or @flows_to(origin, inputs.right)))
@@ -94,6 +134,9 @@ fn Wiring.draws_on(self, stream: StreamRegister, origin: StreamRegister) -> Bool
 }
 
 fn Wiring.check_unused(self, stream: StreamRegister) fails Trap {
+  claim fails == @is_input(stream)
+  claim if fails cause { cause == :in_use(stream) }
+
   if @sources.any(source => source.reads(stream)) { fail :in_use(stream) }
 }
 
