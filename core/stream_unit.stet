@@ -40,6 +40,13 @@ pub spec fn StreamUnit.next_row_overflows(self, register: StreamRegister) -> Boo
   @streams[register] is some(found) and found.head() != ended and found.value(found.head()) is none
 }
 
+// Whether every other register holds what it did, down to its place in each list and its buffers.
+pub spec fn StreamUnit.changed_only(self, registers: [StreamRegister], before: StreamUnit) -> Bool {
+  every other: StreamRegister {
+    registers.has(other) or identical(@streams[other], before.streams[other])
+  }
+}
+
 pub fn StreamUnit.new() -> StreamUnit {
   StreamUnit { wiring: Wiring(), streams: [none; stream_count] }
 }
@@ -63,6 +70,9 @@ pub fn StreamUnit.open(
     every entry in (old list).entries { @value(register, entry.key) == Int(entry.value) }
   }
 
+  claim @changed_only([register], old self)
+  claim if succeeds { @wiring.closed_only_inputs_of(register, old @wiring) }
+  claim if succeeds { @wiring.sources[register] is :list }
   claim terminates
 
   @wiring.open(register)
@@ -104,6 +114,8 @@ pub fn StreamUnit.connect(
     }
   }
 
+  claim @changed_only([register, connection.left, connection.right], old self)
+  claim if succeeds { @wiring.closed_only_inputs_of(register, old @wiring) }
   claim terminates
 
   @wiring.connect(register, connection)
@@ -117,6 +129,9 @@ pub fn StreamUnit.close(edit self, register: StreamRegister) fails Trap {
   claim if fails cause { cause == :in_use(register) }
   claim if fails { identical(self, old self) }
 
+  claim @changed_only([register], old self)
+  claim if succeeds { @wiring.closed_only_inputs_of(register, old @wiring) }
+  claim if succeeds { @wiring.sources[register] is :closed }
   claim terminates
 
   @wiring.close(register)
@@ -141,6 +156,7 @@ pub fn StreamUnit.pull(edit self, register: StreamRegister, edit bus: Bus) -> Ro
 
   // Only the row that's pulled can overflow.
   claim (fails :overflow) == (old self).next_row_overflows(register)
+  claim @changed_only([register], old self) and @wiring == old @wiring
   claim terminates
 
   edit found = @streams[register] else fail why_unreadable(@wiring, register)
@@ -158,6 +174,7 @@ pub fn StreamUnit.skip(edit self, register: StreamRegister, target: Int, edit bu
   }
 
   claim @keeps_values_of(old self, register)
+  claim @changed_only([register], old self) and @wiring == old @wiring
   claim terminates
 
   edit found = @streams[register] else fail why_unreadable(@wiring, register)

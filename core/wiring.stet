@@ -1,6 +1,8 @@
 // What each stream register names, and the rules for changing that. None of it depends on the
 // data, so the scalar translator can follow the same rules before a program runs.
 
+part proofs/wiring
+
 import ./operation { Operation }
 import ./stream as streams { Kind }
 import ./trap { Trap }
@@ -24,6 +26,23 @@ pub type Wiring { pub readonly sources: [Source; stream_count] }
   claim every reader: StreamRegister {
     every input: StreamRegister {
       if @sources[reader].reads(input) { @sources[input].depth() < @sources[reader].depth() }
+    }
+  }
+
+  // The junctions form trees: each reads two different open streams, which nothing else reads.
+  claim every reader: StreamRegister {
+    if @sources[reader] is :junction(inputs, _) {
+      inputs.left != inputs.right
+        and @sources[inputs.left] is not :closed
+        and @sources[inputs.right] is not :closed
+    }
+  }
+
+  claim every input: StreamRegister {
+    every first: StreamRegister {
+      every second: StreamRegister {
+        if @sources[first].reads(input) and @sources[second].reads(input) { first == second }
+      }
     }
   }
 
@@ -65,6 +84,17 @@ pub spec fn Wiring.trap_for_connecting(self, stream: StreamRegister, inputs: Con
   if not @is_readable(inputs.left) { return @trap_for_reading(inputs.left) }
   if not @is_readable(inputs.right) { return @trap_for_reading(inputs.right) }
   :in_use(if inputs.left == inputs.right { inputs.left } else { stream })
+}
+
+// Whether all that fed this stream before is now closed, and every other register is as it was. It
+// says nothing of the stream itself.
+pub spec fn Wiring.closed_only_inputs_of(self, stream: StreamRegister, before: Wiring) -> Bool {
+  every other: StreamRegister {
+    if other != stream {
+      @sources[other]
+        == if before.flows_to(other, stream) { :closed } else { before.sources[other] }
+    }
+  }
 }
 
 pub fn Wiring.new() -> Wiring { Wiring { sources: [:closed; stream_count] } }
@@ -144,15 +174,21 @@ fn Wiring.check_unused(self, stream: StreamRegister) fails Trap {
 fn Wiring.close_with_inputs(edit self, stream: StreamRegister) {
   decreases @sources[stream].depth()
 
+  proved require not @is_input(stream)
+
   claim terminates
-  claim every each: StreamRegister {
-    @sources[each] is :closed or @sources[each] == (old @sources)[each]
-  }
+  claim @sources[stream] is :closed and @closed_only_inputs_of(stream, old self)
 
   source = replace(edit @sources[stream], :closed)
   if source is :junction(connection, _) {
+    spec whole = self
+    proof same_feeders(old self, whole, connection.left)
+    proof same_feeders(old self, whole, connection.right)
+    proof trees_are_apart(whole, connection.left, connection.right)
+
     // allow(deep-input): A path visits each of the 32 registers at most once.
     @close_with_inputs(connection.left)
+    proof same_feeders(whole, self, connection.right)
     @close_with_inputs(connection.right)
   }
 }
