@@ -11,6 +11,9 @@ pub data Row { key: Int, value: Int }
 
 // A junction owns its inputs, so a register holds a stream here only while the program may read it.
 pub type StreamUnit { pub readonly wiring: Wiring, streams: [Stream?; stream_count] }
+  claim every register: StreamRegister {
+    (@streams[register] is not none) == @wiring.is_readable(register)
+  }
 
 // Whether the program can still get this key from this register.
 pub spec fn StreamUnit.has(self, register: StreamRegister, key: Int) -> Bool {
@@ -156,6 +159,15 @@ pub fn StreamUnit.pull(edit self, register: StreamRegister, edit bus: Bus) -> Ro
 
   // Only the row that's pulled can overflow.
   claim (fails :overflow) == (old self).next_row_overflows(register)
+  claim if (old @wiring).is_readable(register) {
+    succeeds or fails :overflow
+  } else {
+    fails cause
+      and cause == (old @wiring).trap_for_reading(register)
+      and identical(self, old self)
+      and identical(bus, old bus)
+  }
+
   claim @changed_only([register], old self) and @wiring == old @wiring
   claim terminates
 
@@ -167,6 +179,9 @@ pub fn StreamUnit.pull(edit self, register: StreamRegister, edit bus: Bus) -> Ro
 }
 
 pub fn StreamUnit.skip(edit self, register: StreamRegister, target: Int, edit bus: Bus) fails Trap {
+  claim succeeds == (old @wiring).is_readable(register)
+  claim if fails cause { cause == (old @wiring).trap_for_reading(register) }
+  claim if fails { identical(self, old self) and identical(bus, old bus) }
   claim if succeeds {
     every key: Int {
       @has(register, key) == ((old self).has(register, key) and key >= target)

@@ -109,6 +109,12 @@ pub fn Wiring.check_readable(self, stream: StreamRegister) fails Trap {
 }
 
 pub fn Wiring.open(edit self, stream: StreamRegister) fails Trap {
+  claim if succeeds {
+    every each: StreamRegister {
+      @is_readable(each) == (each == stream or (old self).is_readable(each))
+    }
+  }
+
   @check_unused(stream)
   @close_with_inputs(stream)
   @sources[stream] = :list
@@ -117,6 +123,15 @@ pub fn Wiring.open(edit self, stream: StreamRegister) fails Trap {
 pub fn Wiring.connect(edit self, stream: StreamRegister, connection: Connection) fails Trap {
   claim succeeds == (old self).can_connect(stream, connection)
   claim if fails cause { cause == (old self).trap_for_connecting(stream, connection) }
+  claim if succeeds {
+    every each: StreamRegister {
+      @is_readable(each)
+        == (each == stream
+          or ((old self).is_readable(each)
+            and each != connection.left
+            and each != connection.right))
+    }
+  }
 
   (left, right) = (connection.left, connection.right)
   if @draws_on(left, stream) or @draws_on(right, stream) { fail :feeds_itself(stream) }
@@ -178,6 +193,9 @@ fn Wiring.close_with_inputs(edit self, stream: StreamRegister) {
 
   claim terminates
   claim @sources[stream] is :closed and @closed_only_inputs_of(stream, old self)
+  claim every each: StreamRegister {
+    @is_readable(each) == (each != stream and (old self).is_readable(each))
+  }
 
   source = replace(edit @sources[stream], :closed)
   if source is :junction(connection, _) {
