@@ -1,5 +1,9 @@
 // The stream registers, and what each stream instruction does to them.
+//
+// The functions that are excepted from `never panics` keep the 64-bit counts of cycles, bytes and
+// uses of a line, which an endless run would overflow.
 
+import ./buffer
 import ./bus { Bus }
 import ./cursor { Cursor, ended }
 import ./memory { SortedList }
@@ -77,6 +81,13 @@ pub fn StreamUnit.open(
   claim if succeeds { @wiring.closed_only_inputs_of(register, old @wiring) }
   claim if succeeds { @wiring.sources[register] is :list }
   claim terminates
+  claim never panics except [
+    Bus.spend,
+    Bus.fetch,
+    Bus.wait_until,
+    buffer.HeldLines.request,
+    "deep recursion",
+  ]
 
   @wiring.open(register)
   @streams[register] = :list(Cursor(list, edit bus))
@@ -120,6 +131,13 @@ pub fn StreamUnit.connect(
   claim @changed_only([register, connection.left, connection.right], old self)
   claim if succeeds { @wiring.closed_only_inputs_of(register, old @wiring) }
   claim terminates
+  claim never panics except [
+    Bus.spend,
+    Bus.fetch,
+    Bus.wait_until,
+    buffer.HeldLines.request,
+    "deep recursion",
+  ]
 
   @wiring.connect(register, connection)
   left = @streams[connection.left].take() else panic("a readable register holds a stream")
@@ -136,6 +154,7 @@ pub fn StreamUnit.close(edit self, register: StreamRegister) fails Trap {
   claim if succeeds { @wiring.closed_only_inputs_of(register, old @wiring) }
   claim if succeeds { @wiring.sources[register] is :closed }
   claim terminates
+  claim never panics except ["deep recursion"]
 
   @wiring.close(register)
   @streams[register] = none
@@ -170,6 +189,13 @@ pub fn StreamUnit.pull(edit self, register: StreamRegister, edit bus: Bus) -> Ro
 
   claim @changed_only([register], old self) and @wiring == old @wiring
   claim terminates
+  claim never panics except [
+    Bus.spend,
+    Bus.fetch,
+    Bus.wait_until,
+    buffer.HeldLines.request,
+    "deep recursion",
+  ]
 
   edit found = @streams[register] else fail why_unreadable(@wiring, register)
   proof stream.head_is_least(found)
@@ -191,6 +217,13 @@ pub fn StreamUnit.skip(edit self, register: StreamRegister, target: Int, edit bu
   claim @keeps_values_of(old self, register)
   claim @changed_only([register], old self) and @wiring == old @wiring
   claim terminates
+  claim never panics except [
+    Bus.spend,
+    Bus.fetch,
+    Bus.wait_until,
+    buffer.HeldLines.request,
+    "deep recursion",
+  ]
 
   edit found = @streams[register] else fail why_unreadable(@wiring, register)
   found.skip(target, edit bus)

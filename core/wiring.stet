@@ -46,6 +46,13 @@ pub type Wiring { pub readonly sources: [Source; stream_count] }
     }
   }
 
+  // Depths leave no gaps, so 32 registers keep them small.
+  claim every reader: StreamRegister {
+    if @sources[reader] is :junction(inputs, depth) {
+      depth == 1 + max(@sources[inputs.left].depth(), @sources[inputs.right].depth())
+    }
+  }
+
 pub fn Source.reads(self, input: StreamRegister) -> Bool {
   self is :junction(connection, _) and (connection.left == input or connection.right == input)
 }
@@ -141,6 +148,8 @@ pub fn Wiring.connect(edit self, stream: StreamRegister, connection: Connection)
   @check_unused(stream)
 
   @close_with_inputs(stream)
+  proof depth_is_small(self, left)
+  proof depth_is_small(self, right)
   depth = max(@sources[left].depth(), @sources[right].depth()) + 1
   @sources[stream] = :junction(connection, depth)
 }

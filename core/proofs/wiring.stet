@@ -65,3 +65,30 @@ proof fn flows_through_reader(wired: Wiring, stream: StreamRegister) {
     flows_through_reader(wired, inputs.right)
   }
 }
+
+// A stream's depth is at most the count of registers that are shallower.
+proof fn depth_is_small(wired: Wiring, stream: StreamRegister) {
+  decreases wired.sources[stream].depth()
+
+  spec depth = wired.sources[stream].depth()
+
+  claim depth <= wired.sources[..].count(source => source.depth() < depth)
+
+  if wired.sources[stream] is :junction(inputs, _) {
+    deeper = if wired.sources[inputs.left].depth() == depth - 1 {
+      inputs.left
+    } else {
+      inputs.right
+    }
+
+    depth_is_small(wired, deeper)
+    count_grows(wired.sources[..], deeper, depth)
+  }
+}
+
+proof fn count_grows(sources: [Source], at: Int, depth: Int) {
+  require 0 <= at < sources.size, sources[at].depth() == depth - 1
+
+  claim sources.count(source => source.depth() < depth - 1)
+    < sources.count(source => source.depth() < depth)
+}
