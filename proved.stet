@@ -2,9 +2,12 @@
 
 import ./core/bus { Bus }
 import ./core/cursor { ended }
+import ./core/memory { SortedList }
 import ./core/operation { Operation }
 import ./core/stream { Stream, head_is_least }
-import ./core/wiring { StreamRegister, Wiring }
+import ./core/stream_unit { Row, StreamUnit }
+import ./core/trap { Trap }
+import ./core/wiring { Connection, StreamRegister, Wiring }
 
 // An intersection yields exactly the keys that are in both inputs, in order.
 pub fn intersection_keys(
@@ -65,6 +68,35 @@ fn pull_all(take rest: Stream, edit bus: Bus) -> List<Int> {
 
 spec fn strictly_rise(keys: [Int]) -> Bool {
   every index in 1..keys.size { keys[index - 1] < keys[index] }
+}
+
+// A join never loses a match or mixes up its rows. This is said of the lists' own entries, so it
+// doesn't rest on the definitions that the instructions' claims use.
+pub fn look_up_difference(left: SortedList, right: SortedList, key: u32, edit bus: Bus) -> Row?
+    fails Trap {
+  claim succeeds
+  claim every a in left.entries {
+    every b in right.entries {
+      if a.key == key and b.key == key {
+        succeeds and result is some(row) and row.key == key and row.value == a.value - b.value
+      }
+    }
+  }
+
+  var unit = StreamUnit()
+  unit.open(0, Frozen.of(left), edit bus)
+  unit.open(1, Frozen.of(right), edit bus)
+  unit.connect(
+    2,
+    Connection { kind: :intersection, left: 0, right: 1, operation: :subtract },
+    edit bus,
+  )
+  prove every each: Int {
+    if unit.has(2, each) { unit.value(2, each) is not none }
+  }
+
+  unit.skip(2, key, edit bus)
+  unit.pull(2, edit bus)
 }
 
 // However the registers came to be wired, a chain in which each stream reads the next never comes

@@ -44,7 +44,11 @@ pub spec fn StreamUnit.keeps_values_of(self, before: StreamUnit, register: Strea
 }
 
 pub spec fn StreamUnit.next_row_overflows(self, register: StreamRegister) -> Bool {
-  @streams[register] is some(found) and found.head() != ended and found.value(found.head()) is none
+  any key: Int {
+    @has(register, key)
+      and @value(register, key) is none
+      and every earlier: Int { earlier >= key or not @has(register, earlier) }
+  }
 }
 
 // Whether every other register holds what it did, down to its place in each list and its buffers.
