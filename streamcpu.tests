@@ -41,3 +41,7 @@ test "the example in README.md costs what it says" {
   expect (costs.streams.cycles, costs.streams.bytes_fetched) == (1306, 2064)
   expect (costs.scalar.cycles, costs.scalar.bytes_fetched) == (360_242, 720_272)
 }
+
+test "there are 32 stream registers" {
+  expect StreamRegister.of(31) is not none and StreamRegister.of(32) is none
+}

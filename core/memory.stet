@@ -51,6 +51,14 @@ pub fn Memory.new() -> Memory { Memory { lists: [] } }
 // are numbered from 0, in the order that they're added.
 pub fn Memory.add(edit self, take entries: List<Entry>) -> Int fails OutOfOrder {
   claim succeeds == keys_rise(old entries)
+  claim if succeeds {
+    @list(result) is some(stored) and stored.entries == old entries
+  }
+
+  claim every number: Int {
+    (succeeds and number == result and (old self).list(number) is none)
+      or identical(@list(number), (old self).list(number))
+  }
 
   @lists.push(Frozen.of(SortedList.new(entries)))
   @lists.size - 1

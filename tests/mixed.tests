@@ -1,6 +1,10 @@
-// Programs that pass data between streams and scalar code, which the random ones don't do.
+// Programs that pass data between streams and scalar code, which model.tests doesn't generate.
 
-import streamcpu { Builder, Entry, Memory, Search, Trapped }
+import random
+import streamcpu {
+  Builder, Condition, Entry, Hardware, Memory, Operation, Program, Search, StreamRegister, Trapped,
+}
+import ./model { Outcome }
 
 // Each value is ten times its key.
 fn memory_of(lists: [List<u32>]) -> Memory {
@@ -67,4 +71,83 @@ test "a trap says where it was and why, and keeps the answers so far" {
   }
 
   panic("it didn't trap")
+}
+
+test "a missing list traps before a register that's in use does" {
+  var code = Builder()
+  code.open(0, code.register(0))
+  code.open(1, code.register(0))
+  code.merge(2, 0, 1, :add)
+  code.open(0, code.register(9))
+  expect answers(code, memory_of([[7]])) fails Trapped { cause: :no_such_list(9), .. }
+}
+
+// Reads a stream of three lists, among scalar instructions and jumps in either direction. There are
+// only four registers, so operands are often the same one, or hold what another instruction wrote.
+fn mixed_program(seed: u64) -> Program {
+  var rng = random.new(seed), code = Builder()
+  registers = List.filled_by(4, n => code.register(n))
+  (base, root) = (code.base(), StreamRegister(31))
+  code.attach(base, registers[1], code.register())
+  for stream in 0..3 { code.open(StreamRegister(stream), registers[stream]) }
+  junctions: List<[StreamRegister; 3]> = [[30, 0, 1], [root, 2, 30]]
+  for [stream, left, right] in junctions {
+    operation = Operation.all[rng.below(Operation.all.size)]
+    if rng.chance(0.5) {
+      code.merge(stream, left, right, operation)
+    } else {
+      code.intersect(stream, left, right, operation)
+    }
+  }
+
+  labels = List.filled_by(16, _ => code.label())
+  for label in labels {
+    code.place(label)
+    (a, b, c) = (registers[rng.below(4)], registers[rng.below(4)], registers[rng.below(4)])
+    to = labels[rng.below(labels.size)]
+    match rng.below(20) {
+      0..=6 => code.pull(a, b, root, to)
+      7..=9 => code.skip(root, a)
+      10..=13 => code.compute(a, Operation.all[rng.below(Operation.all.size)], b, c)
+      14..=15 => code.branch(a, Condition.all[rng.below(Condition.all.size)], b, to)
+      16 => code.load_key(a, base, b)
+      17 => code.load_value(a, base, b)
+      18 => code.attach(base, a, b)
+      else => code.open(root, a)
+    }
+
+    code.emit(a, b)
+  }
+
+  code.finish()
+}
+
+fn outcome_of(program: Program, instruction_limit: Size) -> Outcome {
+  keys = List.filled_by(200, n => u32(n))
+  memory = memory_of([2, 3, 5, 7].map(gap => keys.filter(key => key % u32(gap) != 1)))
+  report = streamcpu.run(program, memory, Hardware { instruction_limit }) catch Trapped(trapped) {
+    return Outcome { answers: trapped.so_far.answers, trap: trapped.cause }
+  }
+
+  Outcome { answers: report.answers, trap: none }
+}
+
+test "random mixed programs and their translations give the same answers and traps" {
+  var finished = 0
+  for seed in 0..1000 {
+    program = mixed_program(u64(seed))
+    expected = outcome_of(program, 300)
+    if expected.trap is none { finished += 1 }
+    for search in Search.all {
+      actual = outcome_of(streamcpu.to_scalar(program, search), 60_000)
+      if expected.trap == :instruction_limit {
+        // The translation gets further, since its limit leaves room for it to scan whole lists.
+        expect actual.answers.first_items(expected.answers.size) == expected.answers
+      } else {
+        expect actual == expected
+      }
+    }
+  }
+
+  expect finished > 100
 }
