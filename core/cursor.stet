@@ -70,6 +70,10 @@ pub fn Cursor.skip(edit self, target: Int, edit bus: Bus) {
   if @head >= target { return }
   var low = @at, high = @at, head = @head, stride = 1
   while head < target {
+    // The key at `low` is too small, and `head` is the key at `high`.
+    invariant @at <= low <= high <= @buffer.size() and head == head_at(@buffer.list.entries, high)
+    invariant head_at(@buffer.list.entries, low) < target and stride >= 1
+
     low = high
     high = min(low + stride, @buffer.size())
     head = probe(edit @buffer, high, edit bus)
@@ -77,6 +81,10 @@ pub fn Cursor.skip(edit self, target: Int, edit bus: Bus) {
   }
 
   while low + 1 < high {
+    // From here on, the key at `high` is large enough.
+    invariant @at <= low <= high <= @buffer.size() and head == head_at(@buffer.list.entries, high)
+    invariant head_at(@buffer.list.entries, low) < target <= head
+
     middle = (low + high) / 2
     key = probe(edit @buffer, middle, edit bus)
     if key < target { low = middle } else { (high, head) = (middle, key) }

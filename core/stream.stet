@@ -179,10 +179,6 @@ fn settle(kind: Kind, edit left: Stream, edit right: Stream, edit bus: Bus) -> I
     // Each leap raises the lower head, and no head is above `ended`.
     decreases (ended - left.head()) + (ended - right.head())
 
-    invariant left.keeps_values_of(old left) and right.keeps_values_of(old right)
-    invariant left.head() >= (old left).head()
-    invariant left.height() == (old left).height() and right.height() == (old right).height()
-
     // An input only drops keys below the other's head, and none of those can be in both.
     invariant share_same_keys(left, right, old left, old right)
 

@@ -167,7 +167,9 @@ pub fn StreamUnit.close(edit self, register: StreamRegister) fails Trap {
 // Returns none if the stream has run out.
 pub fn StreamUnit.pull(edit self, register: StreamRegister, edit bus: Bus) -> Row? fails Trap {
   claim if succeeds and result is none {
-    every each: Int { not (old self).has(register, each) }
+    every each: Int {
+      not (old self).has(register, each) and not @has(register, each)
+    }
   }
 
   claim if succeeds and result is some(row) {

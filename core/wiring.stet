@@ -148,6 +148,8 @@ pub fn Wiring.connect(edit self, stream: StreamRegister, connection: Connection)
   @check_unused(stream)
 
   @close_with_inputs(stream)
+
+  // Neither input is deeper than there are registers, so the new depth fits.
   proof depth_is_small(self, left)
   proof depth_is_small(self, right)
   depth = max(@sources[left].depth(), @sources[right].depth()) + 1

@@ -82,13 +82,5 @@ proof fn depth_is_small(wired: Wiring, stream: StreamRegister) {
     }
 
     depth_is_small(wired, deeper)
-    count_grows(wired.sources[..], deeper, depth)
   }
-}
-
-proof fn count_grows(sources: [Source], at: Int, depth: Int) {
-  require 0 <= at < sources.size, sources[at].depth() == depth - 1
-
-  claim sources.count(source => source.depth() < depth - 1)
-    < sources.count(source => source.depth() < depth)
 }
