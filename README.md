@@ -104,21 +104,43 @@ overstated by that much.** To use your own baseline, write it with the scalar ca
 tests/fairness.tests does.
 
 ## What's proved and what's tested
-Proved of the stream registers, for any lists and nesting, for calls that return:
+Proved of the stream registers, for any lists and nesting:
 - An intersection yields exactly the keys in both inputs, and a merge exactly those in either, in
   order and once each.
-- A skip drops exactly the keys below its target, so it never passes a possible match.
-- No stream or load reads or fetches beyond a list's end.
-- A connection traps as `feeds_itself` exactly when it would make a loop, and no loop ever exists. A
-  connection that traps leaves the streams, their buffers and the port as they were.
-- A list is accepted exactly when its keys strictly rise.
+- A row carries its inputs' values for that key, combined exactly if it's in both. A pull traps as
+  `overflow` exactly when a result for that row doesn't fit, or `:pack`'s right isn't a u32.
+- A skip drops exactly the keys below its target, so it never passes a possible match. Neither a skip
+  nor a pull changes the values of the keys that remain.
+- A connection is accepted exactly when it names three different registers, both inputs are open, and
+  none of the three feeds another stream. It traps as `feeds_itself` exactly when it would make a
+  loop, and no loop ever exists.
+- Each stream instruction traps as `in_use` or `not_open` exactly when it should, and names the right
+  register. Those traps and `feeds_itself` leave the streams, their buffers and the port as they were.
+- Closing or replacing a stream closes just what fed it. No instruction changes an unrelated stream
+  or its buffers.
+- Each stream instruction ends, and doesn't panic. That leaves out running out of stack or memory,
+  and panics in the code that counts cycles and bytes or picks a buffer's line, whose 64-bit counts
+  could overflow. All the other proofs are about calls that don't panic.
 
-Only tested, mostly against plain models with random programs:
-- The combined values, the other traps, and that valid connections are accepted.
-- That the core hands each instruction its operands, and that each instruction finishes and leaves
-  unrelated streams alone.
-- That both scalar translations give the same answers and traps.
-- The cycles and bytes that are reported. The memory system is compared with a model that ticks one
-  cycle at a time.
+Proved of the rest:
+- No stream or load reads or fetches beyond a list's end.
+- A list is accepted exactly when its keys strictly rise. It's stored as given, and changes no other.
+- Each fetch is counted in full, and gets a turn on the port after all earlier ones that's long enough
+  to carry it.
+- `compare`'s reports are those of running the program and its two translations, all on the caller's
+  memory and hardware.
+
+The proofs stop at the core's loop and at the translator. These are only tested:
+- **The cycles, and every other count in a report.** Random programs and their translations have to
+  get exactly the report of a plain machine, whose memory ticks one cycle at a time, on random
+  hardware. That includes waiting for each line to arrive. Each kind of cost is also worked by hand.
+  NOTES.md has the rules of timing. They're this package's own, and aren't measured from a real chip.
+- That the builder writes the instruction that was asked for, that the core hands it its operands,
+  and that `instruction_limit` stops an endless program. The same goes for the traps about missing
+  lists and scalar loads.
+- That translating ends, and that both translations give the same answers and traps as the program.
+  They're compared with a plain model, and with the program itself, on random programs.
+- That the translations are a fair baseline. Tests pin their cost against the textbook loops, and the
+  cycles and bytes that the example and the demo print.
 
 Checked at run time, by a panic: a `Hardware` whose buffers are too small for its read-ahead.
