@@ -28,7 +28,7 @@
 - A list tests one key when it's opened and one after each pull. Finding its end costs a test too,
   and fetches nothing. A key is paid for before its line is asked for.
 - A skip of a list tests the keys 1, 3, 7, 15, … entries ahead until one is high enough, and then
-  halves the last gap, rounding down. A skip of any stream that's already there takes no further time.
+  halves the last gap, rounding down. A skip of any stream that's already there tests nothing.
 - A junction compares its inputs' heads when it's connected, pulled or moved by a skip, and the left
   input always moves first. An intersection then skips its lower input to the other's head and
   compares again, until they agree or one ends. A skip of an intersection only moves its left input
