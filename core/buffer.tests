@@ -22,6 +22,17 @@ test "a scan fetches each byte of its list once, and none after it" {
   expect bus.bytes_fetched == 8 * size
 }
 
+// Searching the held lines for each request would take billions of steps, which no test is allowed.
+test "the largest buffer is quick to fill, to search and to replace lines in" {
+  (lines, size) = (65_535, 100_000)
+  var bus = Bus(Hardware { line_entries: 1, buffer_lines: u16(lines) }), buffer = buffer_of(size)
+  for index in 0..size { _ = buffer.load(index, edit bus) }
+  for index in reverse size - lines..size { _ = buffer.load(index, edit bus) }
+  expect bus.bytes_fetched == 8 * size
+  _ = buffer.load(size - lines - 1, edit bus)
+  expect bus.bytes_fetched == 8 * (size + 1)
+}
+
 test "one buffer's reading ahead delays another buffer" {
   var bus = Bus(Hardware { latency_cycles: 0 }), first = buffer_of(100), second = buffer_of(8)
   _ = first.load(0, edit bus)
