@@ -1,23 +1,26 @@
 // A small buffer of one list's lines. Streams and scalar loads both read through one of these, so
 // that a difference between their programs comes from the instructions and not from the memory.
 
+import lru { Lru }
 import ./bus { Bus }
+import ./hardware { Hardware }
 import ./memory { Entry, SortedList }
 
-// A line that has been asked for. Memory can't change, so its entries needn't be copied here.
-type Line { number: Int, arrival: Int, last_use: Int }
-
-pub type Buffer { pub readonly list: Frozen<SortedList>, held: HeldLines = HeldLines {} }
+pub type Buffer { pub readonly list: Frozen<SortedList>, held: HeldLines }
 
 type HeldLines {
-  lines: List<Line> = [],
-  uses: Int = 0,
+  // When each line arrives, by its number. Memory can't change, so its entries needn't be copied.
+  arrivals: Lru<Int, Int>,
   // The indexes in the line that was read last.
   first: Int = 0,
   end: Int = 0,
 }
 
-pub fn Buffer.new(take list: Frozen<SortedList>) -> Buffer { Buffer { list } }
+pub fn Buffer.new(take list: Frozen<SortedList>, hardware: Hardware) -> Buffer {
+  // Only the count of lines is limited, so they weigh nothing.
+  arrivals = Lru<Int, Int>.new(max_entries: hardware.buffer_lines, max_weight: 0)
+  Buffer { list, held: HeldLines { arrivals } }
+}
 
 pub fn Buffer.size(self) -> Size { @list.entries.size }
 
@@ -54,21 +57,10 @@ fn HeldLines.enter_line(edit self, list: SortedList, index: Int, edit bus: Bus) 
 fn HeldLines.request(edit self, list: SortedList, number: Int, edit bus: Bus) -> Int {
   proved require 0 <= number * bus.hardware.line_entries < list.entries.size
 
-  @uses += 1
-  if edit @lines.first_where(held => held.number == number) is some(found) {
-    found.last_use = @uses
-    return found.arrival
-  }
+  if @arrivals.get(number) is some(arrival) { return arrival }
 
   first = number * bus.hardware.line_entries
   arrival = bus.fetch(list, first, min(first + bus.hardware.line_entries, list.entries.size))
-  line = Line { number, arrival, last_use: @uses }
-  if @lines.size < bus.hardware.buffer_lines {
-    @lines.push(line)
-  } else {
-    oldest = @lines.find_min_by(held => held.last_use) else panic("a full buffer has a line")
-    @lines[oldest] = line
-  }
-
+  _ = @arrivals.put(number, arrival, weight: 0)
   arrival
 }

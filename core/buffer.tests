@@ -1,12 +1,12 @@
 import /tests/plain_memory { PlainMemory }
-import ./hardware { Hardware }
 
-fn buffer_of(size: Size) -> Buffer {
-  Buffer(Frozen.of(SortedList(List.filled_by(size, n => Entry { key: u32(n), value: 0 }))))
+fn buffer_of(size: Size, bus: Bus) -> Buffer {
+  list = SortedList(List.filled_by(size, n => Entry { key: u32(n), value: 0 }))
+  Buffer(Frozen.of(list), bus.hardware)
 }
 
 test "the first load waits for its line, and the lines that are read ahead follow it" {
-  var bus = Bus(Hardware {}), buffer = buffer_of(100)
+  var bus = Bus(Hardware {}), buffer = buffer_of(100, bus)
   expect buffer.load(0, edit bus).key == 0
   expect bus.now == 8 + 40 and bus.bytes_fetched == 4 * 64
   _ = buffer.load(7, edit bus)
@@ -17,7 +17,7 @@ test "the first load waits for its line, and the lines that are read ahead follo
 
 test "a scan fetches each byte of its list once, and none after it" {
   size = each(0, 1, 7, 8, 9, 33, 1000)
-  var bus = Bus(Hardware {}), buffer = buffer_of(size)
+  var bus = Bus(Hardware {}), buffer = buffer_of(size, bus)
   for index in 0..size { _ = buffer.load(index, edit bus) }
   expect bus.bytes_fetched == 8 * size
 }
@@ -25,7 +25,8 @@ test "a scan fetches each byte of its list once, and none after it" {
 // Searching the held lines for each request would take billions of steps, which no test is allowed.
 test "the largest buffer is quick to fill, to search and to replace lines in" {
   (lines, size) = (65_535, 100_000)
-  var bus = Bus(Hardware { line_entries: 1, buffer_lines: u16(lines) }), buffer = buffer_of(size)
+  var bus = Bus(Hardware { line_entries: 1, buffer_lines: u16(lines) })
+  var buffer = buffer_of(size, bus)
   for index in 0..size { _ = buffer.load(index, edit bus) }
   for index in reverse size - lines..size { _ = buffer.load(index, edit bus) }
   expect bus.bytes_fetched == 8 * size
@@ -34,7 +35,9 @@ test "the largest buffer is quick to fill, to search and to replace lines in" {
 }
 
 test "one buffer's reading ahead delays another buffer" {
-  var bus = Bus(Hardware { latency_cycles: 0 }), first = buffer_of(100), second = buffer_of(8)
+  var bus = Bus(Hardware { latency_cycles: 0 })
+  var first = buffer_of(100, bus)
+  var second = buffer_of(8, bus)
   _ = first.load(0, edit bus)
   _ = second.load(0, edit bus)
   expect bus.now == 5 * 8
@@ -52,7 +55,7 @@ test "buffers keep the same time as a model that ticks" (knobs: [Few; 5], loads:
     latency_cycles: 5 * knobs[4],
   }
 
-  var bus = Bus(hardware), buffers = [buffer_of(23), buffer_of(23)]
+  var bus = Bus(hardware), buffers = [buffer_of(23, bus), buffer_of(23, bus)]
   var model = PlainMemory(hardware)
   for _ in buffers { _ = model.add_buffer(23) }
   for load in loads {

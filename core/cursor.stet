@@ -36,7 +36,7 @@ pub fn Cursor.new(take list: Frozen<SortedList>, edit bus: Bus) -> Cursor {
 
   claim every key: Int { result.value(key) == (old list).value(key) }
 
-  var buffer = Buffer(list)
+  var buffer = Buffer(list, bus.hardware)
   head = probe(edit buffer, 0, edit bus)
   Cursor { buffer, at: 0, head }
 }

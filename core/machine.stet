@@ -79,7 +79,7 @@ fn Machine.execute(edit self, program: Program, memory: Memory) fails Trap {
       }
       :jump(to) => next = program.label_addresses[to.number]
       :attach(base, list, size) => {
-        buffer = Buffer(find_list(memory, values[list.number]))
+        buffer = Buffer(find_list(memory, values[list.number]), @bus.hardware)
         values[size.number] = buffer.size()
         buffers[base.number] = buffer
       }
