@@ -119,8 +119,8 @@ Proved of the stream registers, for any lists and nesting:
 - Closing or replacing a stream closes just what fed it. No instruction changes an unrelated stream
   or its buffers.
 - Each stream instruction ends, and doesn't panic. That leaves out running out of stack or memory,
-  and panics in the code that counts cycles and bytes or picks a buffer's line, whose 64-bit counts
-  could overflow. All the other proofs are about calls that don't panic.
+  and panics in the code that counts cycles and bytes, whose 64-bit counts could overflow. All the
+  other proofs are about calls that don't panic.
 
 Proved of the rest:
 - No stream or load reads or fetches beyond a list's end.

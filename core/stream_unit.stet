@@ -1,9 +1,8 @@
 // The stream registers, and what each stream instruction does to them.
 //
-// The functions that are excepted from `never panics` keep the 64-bit counts of cycles, bytes and
-// uses of a line, which an endless run would overflow.
+// The functions that are excepted from `never panics` keep the 64-bit counts of cycles and bytes,
+// which an endless run would overflow.
 
-import ./buffer
 import ./bus { Bus }
 import ./cursor { Cursor, ended }
 import ./memory { SortedList }
@@ -85,13 +84,7 @@ pub fn StreamUnit.open(
   claim if succeeds { @wiring.closed_only_inputs_of(register, old @wiring) }
   claim if succeeds { @wiring.sources[register] is :list }
   claim terminates
-  claim never panics except [
-    Bus.spend,
-    Bus.fetch,
-    Bus.wait_until,
-    buffer.HeldLines.request,
-    "deep recursion",
-  ]
+  claim never panics except [Bus.spend, Bus.fetch, Bus.wait_until, "deep recursion"]
 
   @wiring.open(register)
   @streams[register] = :list(Cursor(list, edit bus))
@@ -135,13 +128,7 @@ pub fn StreamUnit.connect(
   claim @changed_only([register, connection.left, connection.right], old self)
   claim if succeeds { @wiring.closed_only_inputs_of(register, old @wiring) }
   claim terminates
-  claim never panics except [
-    Bus.spend,
-    Bus.fetch,
-    Bus.wait_until,
-    buffer.HeldLines.request,
-    "deep recursion",
-  ]
+  claim never panics except [Bus.spend, Bus.fetch, Bus.wait_until, "deep recursion"]
 
   @wiring.connect(register, connection)
   left = @streams[connection.left].take() else panic("a readable register holds a stream")
@@ -195,13 +182,7 @@ pub fn StreamUnit.pull(edit self, register: StreamRegister, edit bus: Bus) -> Ro
 
   claim @changed_only([register], old self) and @wiring == old @wiring
   claim terminates
-  claim never panics except [
-    Bus.spend,
-    Bus.fetch,
-    Bus.wait_until,
-    buffer.HeldLines.request,
-    "deep recursion",
-  ]
+  claim never panics except [Bus.spend, Bus.fetch, Bus.wait_until, "deep recursion"]
 
   edit found = @streams[register] else fail why_unreadable(@wiring, register)
   proof stream.head_is_least(found)
@@ -223,13 +204,7 @@ pub fn StreamUnit.skip(edit self, register: StreamRegister, target: Int, edit bu
   claim @keeps_values_of(old self, register)
   claim @changed_only([register], old self) and @wiring == old @wiring
   claim terminates
-  claim never panics except [
-    Bus.spend,
-    Bus.fetch,
-    Bus.wait_until,
-    buffer.HeldLines.request,
-    "deep recursion",
-  ]
+  claim never panics except [Bus.spend, Bus.fetch, Bus.wait_until, "deep recursion"]
 
   edit found = @streams[register] else fail why_unreadable(@wiring, register)
   found.skip(target, edit bus)
