@@ -1,3 +1,4 @@
+import tasks
 import ./hardware { Hardware }
 import ./machine
 import ./memory { Entry, Memory }
@@ -45,6 +46,24 @@ test "a program whose branches multiply its wirings is refused" {
   }
 
   expect to_scalar(code.finish(), :linear, 2000) fails TooLarge { max_added: 2000 }
+}
+
+test "a long run of straight-line code is refused before its translation fills the memory" {
+  var code = Builder()
+  for list in 0..16 { code.open(StreamRegister(list + 1), code.register(list)) }
+  for level in 1..16 {
+    (deep, list) = (StreamRegister(15 + level), StreamRegister(level))
+    code.intersect(deep + 1, deep, list, :add)
+  }
+
+  // Each of these takes over a thousand scalar instructions.
+  (key, value, done) = (code.register(), code.register(), code.label())
+  for _ in 0..2000 { code.pull(key, value, 31, done) }
+  code.place(done)
+
+  (lookups, search) = (code.finish(), each(Search.all))
+  limits = tasks.Limits { memory: 16 << 20 }
+  expect tasks.isolated(limits, f: () => to_scalar(lookups, search, 10_000)) fails TooLarge { .. }
 }
 
 test "translation adds no cost to code that has no streams" {
