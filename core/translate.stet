@@ -25,6 +25,8 @@ type Version { label: Label, is_written: Bool = false }
 
 type Translator {
   writer: Writer,
+  original_size: Size,
+  max_added: Size,
   label_addresses: List<Int>,
   versions: Map<Block, Version> = Map(),
   pending: Heap<Block> = Heap(),
@@ -33,6 +35,8 @@ type Translator {
 pub fn to_scalar(program: Program, search: Search, max_added: Size) -> Program fails TooLarge {
   var translator = Translator {
     writer: Writer(Builder.with_registers_of(program), search),
+    original_size: program.instructions.size,
+    max_added,
     label_addresses: program.label_addresses,
   }
 
@@ -83,6 +87,9 @@ fn Translator.enter(edit self, block: Block) -> Bool {
 
 // Returns whether the next instruction can follow this one. It fails if this one is sure to trap.
 fn Translator.write(edit self, instruction: Instruction, edit wiring: Wiring) -> Bool fails Trap {
+  // Every instruction is translated here, so the work stops within one of passing the limit.
+  proved require @writer.code.size() <= @original_size + @max_added
+
   match instruction {
     :compute(..) | :attach(..) | :load_key(..) | :load_value(..) | :emit(..) | :halt | :trap(_) => {
       @writer.code.append(instruction)
