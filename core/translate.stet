@@ -45,9 +45,7 @@ pub fn to_scalar(program: Program, search: Search, max_added: Size) -> Program f
   while translator.pending.pop(is_earlier) is some(block) {
     if translator.versions[block].is_written { continue }
     translator.write_from(block, program.instructions, jump_targets)
-    if translator.writer.code.size() - program.instructions.size > max_added {
-      fail TooLarge { max_added }
-    }
+    translator.check_size()
   }
 
   translator.writer.code.finish() catch _ { panic("every block is written exactly once") }
@@ -62,9 +60,10 @@ fn Translator.write_from(
   start: Block,
   instructions: [Instruction],
   jump_targets: Set<Int>,
-) {
+) fails TooLarge {
   var block = start, falls_through = @enter(start)
   while falls_through {
+    @check_size()
     falls_through = @write(instructions[block.address], edit block.wiring) catch cause {
       @writer.code.append(:trap(cause))
       false
@@ -77,6 +76,10 @@ fn Translator.write_from(
   @writer.write_list_ends()
 }
 
+fn Translator.check_size(self) fails TooLarge {
+  if @writer.code.size() - @original_size > @max_added { fail TooLarge { max_added: @max_added } }
+}
+
 // Starts a block here and returns true, or else jumps to where it's already written.
 fn Translator.enter(edit self, block: Block) -> Bool {
   label = @label_for(block)
@@ -87,7 +90,7 @@ fn Translator.enter(edit self, block: Block) -> Bool {
 
 // Returns whether the next instruction can follow this one. It fails if this one is sure to trap.
 fn Translator.write(edit self, instruction: Instruction, edit wiring: Wiring) -> Bool fails Trap {
-  // Every instruction is translated here, so the work stops within one of passing the limit.
+  // Every instruction is translated here, so the work stops once the limit has been passed.
   proved require @writer.code.size() <= @original_size + @max_added
 
   match instruction {
