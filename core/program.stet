@@ -43,13 +43,34 @@ internal type Instruction =
   // The translator writes this in place of a stream instruction that would trap.
   | trap(Trap)
 
+// Whether every operand exists, given how many registers, bases and labels there are.
+fn Instruction.fits(self, registers: Int, bases: Int, labels: Int) -> Bool {
+  match self {
+    :compute(a, _, b, c) => a.number < registers and b.number < registers and c.number < registers
+    :branch(a, _, b, label) | :pull(a, b, _, label) => {
+      a.number < registers and b.number < registers and label.number < labels
+    }
+    :attach(base, a, b) | :load_key(a, base, b) | :load_value(a, base, b) => {
+      a.number < registers and b.number < registers and base.number < bases
+    }
+    :emit(a, b) => a.number < registers and b.number < registers
+    :open(_, a) | :skip(_, a) => a.number < registers
+    :jump(label) => label.number < labels
+    :halt | :connect(..) | :close(_) | :trap(_) => true
+  }
+}
+
 // A finished program. Its last instruction is a halt.
 pub type Program {
-  internal instructions: List<Instruction>,
-  internal initial_values: List<Int>,
-  internal label_addresses: List<Int>,
-  internal base_count: u32,
+  internal readonly instructions: List<Instruction>,
+  internal readonly initial_values: List<Int>,
+  internal readonly label_addresses: List<Int>,
+  internal readonly base_count: u32,
 }
+  // A translation adds registers and bases after these, and the program mustn't reach those.
+  claim every instruction in @instructions {
+    instruction.fits(@initial_values.size, @base_count, @label_addresses.size)
+  }
 
 // Registers, bases and labels belong to the builder that made them, and mean nothing to another.
 pub type Builder {
@@ -59,6 +80,9 @@ pub type Builder {
   placements: List<List<Int>> = [],
   base_count: u32 = 0,
 }
+  claim every instruction in @instructions {
+    instruction.fits(@initial_values.size, @base_count, @placements.size)
+  }
 
 // Labels are numbered from 0, in the order that they were made.
 pub type BadLabel = never_placed(Int) | placed_twice(Int)

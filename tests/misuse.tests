@@ -1,7 +1,7 @@
 // A caller's mistakes have to panic, and never give answers.
 
 import sim
-import streamcpu { Builder, Entry, Memory, Search }
+import streamcpu { Builder, Entry, Memory, Program, Search }
 import tasks
 
 test "another builder's register can't reach one that a translation adds" {
@@ -19,4 +19,35 @@ test "another builder's register can't reach one that a translation adds" {
     code.emit_all(0)
     streamcpu.run(streamcpu.to_scalar(code.finish(), search), memory).answers
   }) fails tasks.StopReport { reason: :panic, .. }
+}
+
+// Writes each instruction that has operands, in a builder with one register, one base and one
+// label. The operand in the place `stray` is another builder's second, which this one doesn't have.
+fn program_with(stray: Int?) -> Program {
+  var code = Builder(), other = Builder()
+  _ = (other.register(), other.base(), other.label())
+  own = (code.register(), code.base(), code.here())
+  foreign = (other.register(), other.base(), other.label())
+  at = List.filled_by(places, place => if place == stray { foreign } else { own })
+
+  code.compute(at[0].0, :add, at[1].0, at[2].0)
+  code.branch(at[3].0, :less, at[4].0, at[5].2)
+  code.jump(at[6].2)
+  code.attach(at[7].1, at[8].0, at[9].0)
+  code.load_key(at[10].0, at[11].1, at[12].0)
+  code.load_value(at[13].0, at[14].1, at[15].0)
+  code.emit(at[16].0, at[17].0)
+  code.open(0, at[18].0)
+  code.pull(at[19].0, at[20].0, 0, at[21].2)
+  code.skip(0, at[22].0)
+  code.finish()
+}
+
+const places = 23
+
+test "no program can be built with an operand that its builder doesn't have" {
+  expect program_with(none) succeeds
+  stray = each(0..places)
+  sim.allow_panics(1)
+  expect tasks.isolated(f: () => program_with(stray)) fails tasks.StopReport { reason: :panic, .. }
 }
