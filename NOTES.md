@@ -45,4 +45,4 @@
 - A translation repeats code for each wiring that can reach it, and fails with `TooLarge` if that
   adds more than `max_added` instructions. That's a million unless the caller says otherwise.
 - A register, base or label only has a meaning in the builder that made it. Using one in another
-  names that builder's of the same number, or panics if there's none.
+  names that builder's of the same number. If there's none yet, the builder's call panics.

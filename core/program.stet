@@ -229,7 +229,12 @@ pub fn Builder.emit_all(edit self, stream: StreamRegister) {
   @place(done)
 }
 
-internal fn Builder.append(edit self, instruction: Instruction) { @instructions.push(instruction) }
+internal fn Builder.append(edit self, instruction: Instruction) {
+  require instruction.fits(@initial_values.size, @base_count, @placements.size),
+    "a register, base or label was made by another builder"
+
+  @instructions.push(instruction)
+}
 
 pub fn Builder.finish(self) -> Program fails BadLabel {
   var label_addresses = List<Int>()
