@@ -1,7 +1,7 @@
 // A caller's mistakes have to panic, and never give answers.
 
 import sim
-import streamcpu { Builder, Entry, Memory, Program, Search }
+import streamcpu { Builder, Entry, Hardware, Memory, Program, Search }
 import tasks
 
 test "another builder's register can't reach one that a translation adds" {
@@ -50,4 +50,13 @@ test "no program can be built with an operand that its builder doesn't have" {
   stray = each(0..places)
   sim.allow_panics(1)
   expect tasks.isolated(f: () => program_with(stray)) fails tasks.StopReport { reason: :panic, .. }
+}
+
+fn hardware_with(buffer_lines: u16) -> Hardware { Hardware { buffer_lines, read_ahead_lines: 3 } }
+
+test "a buffer has to hold its current line and those read ahead" {
+  expect hardware_with(4).buffer_lines == 4
+  lines: u16 = each(1, 3)
+  sim.allow_panics(1)
+  expect tasks.isolated(f: () => hardware_with(lines)) fails tasks.StopReport { reason: :panic, .. }
 }
