@@ -67,6 +67,13 @@ pub fn compare(
   hardware: Hardware = Hardware {},
   max_added: Size = default_max_added,
 ) -> Comparison fails Trapped | TooLarge {
+  claim fails
+    == (run(program, memory, hardware) fails
+      or to_scalar(program, :linear, max_added) fails
+      or run(to_scalar(program, :linear, max_added), memory, hardware) fails
+      or to_scalar(program, :galloping, max_added) fails
+      or run(to_scalar(program, :galloping, max_added), memory, hardware) fails)
+
   claim if succeeds {
     result.streams == run(program, memory, hardware)
       and result.scalar == run(to_scalar(program, :linear, max_added), memory, hardware)
