@@ -5,6 +5,20 @@
   a SQL join. Either guess would silently give some users wrong totals, so such a list is refused.
 - **May a stream be used while it feeds another?** Pulling, skipping, replacing or sharing an input
   would make its intersection miss keys or go backward, so each of those traps.
+- **Should the scalar baseline be lazier, or tuned?** Like a stream, it finds the next match as soon
+  as a row is pulled. Taking just the first row of README.md's example costs it 360,187 cycles, the
+  streams 1,286 and a textbook loop 164, so `compare` shows a 280x gain where there's a loss. Its
+  merges also cost more than a textbook's. Changing either would change the published numbers.
+- **Should reading ahead spare the lines that it's about to ask for?** It replaces the least recently
+  used, even one of those. With `buffer_lines` just one above `read_ahead_lines`, a search that steps
+  back a line then fetches them all again. A dense join's streams take 72% more cycles with 4 lines
+  than with 5, and with 64 lines that read 63 ahead they fetch ten times the lists' bytes.
+- **Should `compare` say which run trapped?** `instruction_limit` can stop a translation of a program
+  that fits it, and the caller then gets that translation's address and report with no sign of it.
+- **Should a translation forget streams that are never read again?** Today, 16 streams that are each
+  opened under a branch and left open make it `TooLarge`. Closing each after its use avoids that.
+- **Should builders be told apart?** Another builder's register silently names this one's of the same
+  number. To catch that, each builder would need an id from its caller, or a permission for `Random`.
 
 ## Rules that must always hold
 1. An intersection yields exactly the keys that are in both inputs, in order. A merge yields exactly
@@ -18,6 +32,7 @@
 
 ## Other rules
 - Opening or connecting a register closes what it named before, along with all that fed it.
+- Closing a register that's already closed does nothing.
 - A stream that's partly read brings only its remaining keys to a connection.
 - To join a list with itself, open it in two registers. One register can't be both inputs.
 - A stream that has ended can be pulled again. It jumps again, and leaves both registers alone.

@@ -52,7 +52,7 @@ programs.
 | Count triangles | 65,002,922 | 0.8x | 2.4x |
 
 It takes about 2 seconds. With lists of ten million entries, as `tmp/demo 20000000`, its 30 runs take
-about 30 seconds and 1.2 GB.
+about 45 seconds and 1.2 GB.
 
 ## Instructions
 Keys are u32s that strictly rise, and values are i32s. `code.register(value)` makes a 64-bit register
@@ -97,11 +97,17 @@ Pass a `Hardware` to `compare` or `run` to change these, as in `Hardware { laten
 An instruction takes one cycle, and the core waits for it to finish. Only reading ahead overlaps with
 other work. A stream always finds its next key straight away, and gallops when it skips.
 
+Keep `buffer_lines` at least two above `read_ahead_lines`, or a search that steps back a line fetches
+its whole buffer again. Reading thousands of lines ahead also makes the emulator itself slow.
+
 The scalar core issues one instruction at a time, has no vector instructions, and never spills a
 register. Its generated loops aren't hand-tuned. On six shapes of input, they take 69% to 123% of a
-textbook intersection's cycles, and **119% to 155% of a textbook merge's, so the gain on merges is
-overstated by that much.** To use your own baseline, write it with the scalar calls and `run` it, as
-tests/fairness.tests does.
+textbook intersection's cycles, and 119% to 155% of a textbook merge's. So **two gains are overstated:**
+- A merge's, by 19% to 55% on those shapes, and by up to 83% if one list is empty or nearly so.
+- That of a program that stops before a join's end. The scalar code scans on to the next match after
+  each pull, which can take far longer than all the work that was needed.
+
+To use your own baseline, write it with the scalar calls and `run` it, as tests/fairness.tests does.
 
 ## What's proved and what's tested
 Proved of the stream registers, for any lists and nesting:
@@ -128,9 +134,12 @@ Proved of the rest:
 - Each fetch is counted in full, and gets a turn on the port after all earlier ones that's long enough
   to carry it.
 - `compare`'s reports are those of running the program and its two translations, all on the caller's
-  memory and hardware.
+  memory and hardware. It only fails if one of those runs or translations does.
+- A program only names registers, bases and labels that it has, which the builder checks on every
+  call. It may still name the wrong one, if you mix up two builders.
+- No further instruction is translated once a translation has grown by more than `max_added`.
 
-The proofs stop at the core's loop and at the translator. These are only tested:
+The proofs stop at the core's loop and at the code that the translator writes. These are only tested:
 - **The cycles, and every other count in a report.** Random programs and their translations have to
   get exactly the report of a plain machine, whose memory ticks one cycle at a time, on random
   hardware. That includes waiting for each line to arrive. Each kind of cost is also worked by hand.
@@ -143,4 +152,5 @@ The proofs stop at the core's loop and at the translator. These are only tested:
 - That the translations are a fair baseline. Tests pin their cost against the textbook loops, and the
   cycles and bytes that the example and the demo print.
 
-Checked at run time, by a panic: a `Hardware` whose buffers are too small for its read-ahead.
+Checked at run time, by a panic: a `Hardware` whose buffers are too small for its read-ahead, and a
+register, base or label that its builder doesn't have.
