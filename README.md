@@ -103,7 +103,7 @@ its whole buffer again. Reading thousands of lines ahead also makes the emulator
 The scalar core issues one instruction at a time, has no vector instructions, and never spills a
 register. Its generated loops aren't hand-tuned. On six shapes of input, they take 69% to 123% of a
 textbook intersection's cycles, and 119% to 155% of a textbook merge's. So **two gains are overstated:**
-- A merge's, by 19% to 55% on those shapes, and by up to 83% if one list is empty or nearly so.
+- A merge's, by 19% to 55% on those shapes, and by 83% on a long list and an empty one.
 - That of a program that stops before a join's end. The scalar code scans on to the next match after
   each pull, which can take far longer than all the work that was needed.
 
