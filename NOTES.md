@@ -1,24 +1,12 @@
 # Notes
 
 ## Open questions
-- **May a list repeat a key?** SPEC.md doesn't say whether repeats would pair off or multiply, as in
-  a SQL join. Either guess would silently give some users wrong totals, so such a list is refused.
-- **May a stream be used while it feeds another?** Pulling, skipping, replacing or sharing an input
-  would make its intersection miss keys or go backward, so each of those traps.
 - **Should the scalar baseline be lazier, or tuned?** Like a stream, it finds the next match as soon
   as a row is pulled. Taking just the first row of README.md's example costs it 360,187 cycles, the
   streams 1,286 and a textbook loop 164, so `compare` shows a 280x gain where there's a loss. Its
   merges also cost more than a textbook's. Changing either would change the published numbers.
-- **Should reading ahead spare the lines that it's about to ask for?** It replaces the least recently
-  used, even one of those. With `buffer_lines` just one above `read_ahead_lines`, a search that steps
-  back a line then fetches them all again. A dense join's streams take 72% more cycles with 4 lines
-  than with 5, and with 64 lines that read 63 ahead they fetch ten times the lists' bytes.
 - **Should `compare` say which run trapped?** `instruction_limit` can stop a translation of a program
   that fits it, and the caller then gets that translation's address and report with no sign of it.
-- **Should a translation forget streams that are never read again?** Today, 16 streams that are each
-  opened under a branch and left open make it `TooLarge`. Closing each after its use avoids that.
-- **Should builders be told apart?** Another builder's register silently names this one's of the same
-  number. To catch that, each builder would need an id from its caller, or a permission for `Random`.
 
 ## Rules that must always hold
 1. An intersection yields exactly the keys that are in both inputs, in order. A merge yields exactly
@@ -31,6 +19,10 @@
    time, and no entry is used before it has arrived.
 
 ## Other rules
+- A list that repeats a key is refused.
+- Pulling, skipping, replacing, closing or sharing a stream while it feeds another traps.
+- A stream finds its next key straight away, even if nothing pulls it. That's a true cost of this
+  processor.
 - Opening or connecting a register closes what it named before, along with all that fed it.
 - Closing a register that's already closed does nothing.
 - A stream that's partly read brings only its remaining keys to a connection.
@@ -52,6 +44,7 @@
   its stream has moved, and one that overflows makes no guess.
 - A buffer only reads ahead when its first load is from line 0, or it moves to the very next line. A
   line holds the port for a whole number of cycles.
+- A buffer replaces its least recently used line, even one that it's about to read ahead.
 - Buffers share nothing, and start empty on each `open` or `attach`. There's no cache behind them.
 - Bytes fetched and queue cycles include lines that were read ahead and never used, even those that
   are still waiting when the program stops. The cycles don't wait for them.
@@ -59,5 +52,6 @@
   instructions. A trap in a translation has an address in the translation.
 - A translation repeats code for each wiring that can reach it, and fails with `TooLarge` if that
   adds more than `max_added` instructions. That's a million unless the caller says otherwise.
-- A register, base or label only has a meaning in the builder that made it. Using one in another
-  names that builder's of the same number. If there's none yet, the builder's call panics.
+  A stream that's left open counts as part of the wiring, even if it's never read again.
+- Builders aren't told apart. Using one's register, base or label in another names that builder's of
+  the same number. If there's none yet, the builder's call panics.

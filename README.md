@@ -80,6 +80,10 @@ A run fails with `Trapped`, which has the cause, the instruction and the report 
 would feed itself, if one is used while it's closed or feeding another, if a list or an index doesn't
 exist, or if a result overflows.
 
+`compare` and `to_scalar` fail with `TooLarge` if a translation would grow by more than `max_added`
+instructions, which is a million by default. Each stream that's opened under a branch and left open
+can double the code after it, so 16 of them may be too many. Closing each after its use avoids that.
+
 ## What things cost
 Pass a `Hardware` to `compare` or `run` to change these, as in `Hardware { latency_cycles: 200 }`.
 

@@ -48,6 +48,19 @@ test "a program whose branches multiply its wirings is refused" {
   expect to_scalar(code.finish(), :linear, 2000) fails TooLarge { max_added: 2000 }
 }
 
+test "closing the streams that were opened under branches avoids that" {
+  var code = Builder()
+  for register in 0..32 {
+    after = code.label()
+    code.branch(code.register(), :less, code.register(), after)
+    code.open(StreamRegister(register), code.register())
+    code.place(after)
+    code.close(StreamRegister(register))
+  }
+
+  expect to_scalar(code.finish(), :linear, 2000) succeeds
+}
+
 test "a long run of straight-line code is refused before its translation fills the memory" {
   var code = Builder()
   for list in 0..16 { code.open(StreamRegister(list + 1), code.register(list)) }
