@@ -1,6 +1,7 @@
 // A baseline that searched for rows that nobody asked for would flatter the streams.
 
-import streamcpu { Builder, Comparison, Entry, Memory, StreamRegister }
+import random
+import streamcpu { Builder, Comparison, Entry, Memory, Program, Report, Search, StreamRegister }
 
 type Rows = List<(u32, i32)>
 
@@ -102,4 +103,120 @@ test "a join that has been pulled brings only its remaining rows to a merge" {
   })
 
   expect_answers(costs, [(7, 1), (90_000, 16)])
+}
+
+fn random_keys(edit rng: random.Rng, key_count: Int) -> List<Int> {
+  density = [0.1, 0.5, 0.9, 1.0][rng.below(4)]
+  List.filled_by(key_count, n => n).filter(_ => rng.chance(density))
+}
+
+// Keys for the end of a list, which are above every random key and in no other list.
+fn unmatched_keys(list: Int, count: Int) -> List<Int> {
+  List.filled_by(count, n => 1000 + 8 * n + list)
+}
+
+fn report_of(program: Program, lists: [List<Int>]) -> Report {
+  var memory = Memory()
+  for keys in lists {
+    _ = memory.add(keys.map(key => Entry { key: u32(key), value: i32(key) }))
+  }
+
+  streamcpu.run(program, memory)
+}
+
+// A stream that the program may use, and the lists that feed it.
+type Root { stream: StreamRegister, lists: List<Int> }
+
+// Opens list n in stream n.
+fn open_roots(edit code: Builder, count: Int) -> List<Root> {
+  List.filled_by(count, list => {
+    code.open(StreamRegister(list), code.register(list))
+    Root { stream: StreamRegister(list), lists: [list] }
+  })
+}
+
+// The higher of the inputs' first lists picks the register, since it can't be a first list again.
+fn connect(edit code: Builder, is_merge: Bool, left: Root, right: Root) -> Root {
+  stream = StreamRegister(8 + max(left.lists[0], right.lists[0]))
+  if is_merge {
+    code.merge(stream, left.stream, right.stream, :add)
+  } else {
+    code.intersect(stream, left.stream, right.stream, :add)
+  }
+
+  Root { stream, lists: (left.lists + right.lists).sorted() }
+}
+
+fn take_any<T: Owned>(edit rng: random.Rng, edit items: List<T>) -> T {
+  items.swap_remove(rng.below(items.size))
+}
+
+// A list is only needed as far as the rows that were pulled through it and the targets that it was
+// skipped to, and may load one key more. So replacing its later keys mustn't change a report at
+// all.
+test "random pulls, skips and connections never look beyond the keys that they reach" {
+  var rng = random.new(u64(each(0..1500))), code = Builder()
+  lists = List.filled_by(6, _ => random_keys(edit rng, 200))
+  var roots = open_roots(edit code, lists.size), reached = List.filled(lists.size, -1)
+  for _ in 0..rng.between(1, 20) {
+    if roots.size > 1 and rng.chance(0.4) {
+      (left, right) = (take_any(edit rng, edit roots), take_any(edit rng, edit roots))
+      roots.push(connect(edit code, rng.chance(0.5), left, right))
+      continue
+    }
+
+    root = roots[rng.below(roots.size)]
+    var key = rng.below(40)
+    if rng.chance(0.2) {
+      code.skip(root.stream, code.register(key))
+    } else {
+      rows_before = report_of(code.finish(), lists).answers.size
+      emit_next(edit code, root.stream)
+
+      // A pull that finds no row may need all of its lists.
+      key = report_of(code.finish(), lists).answers.get(rows_before)?.key else Int.max_value()
+    }
+
+    for list in root.lists { reached[list] = max(reached[list], key) }
+  }
+
+  altered = List.filled_by(lists.size, list => {
+    kept = lists[list].first_items(lists[list].count(key => key <= reached[list]) + 1)
+    kept + unmatched_keys(list, lists[list].size - kept.size)
+  })
+
+  scalar = streamcpu.to_scalar(code.finish(), each(Search.all))
+  expect report_of(scalar, lists).answers == report_of(code.finish(), lists).answers
+  expect report_of(scalar, altered) == report_of(scalar, lists)
+}
+
+// A stream is short if it's a short list, an intersection with a short stream or a merge of two.
+// Once its short lists have ended, no row is needed from the long ones, however long they are.
+test "finding a short stream's end never searches the long lists inside it" {
+  var rng = random.new(u64(each(0..1000))), code = Builder()
+  lists = List.filled_by(rng.between(3, 8), _ => random_keys(edit rng, 20))
+  is_short = lists.map(_ => rng.chance(0.3))
+  var roots = open_roots(edit code, lists.size).map(root => (root, is_short[root.stream]))
+  while roots.size > 1 {
+    (left, left_is_short) = take_any(edit rng, edit roots)
+    (right, right_is_short) = take_any(edit rng, edit roots)
+    is_merge = rng.chance(0.3)
+    ends_early = if is_merge {
+      left_is_short and right_is_short
+    } else {
+      left_is_short or right_is_short
+    }
+
+    roots.push((connect(edit code, is_merge, left, right), ends_early))
+  }
+
+  (root, true) = roots[0] else return
+  code.emit_all(root.stream)
+  scalar = streamcpu.to_scalar(code.finish(), each(Search.all))
+  reports = [100, 200].map(extra => report_of(scalar, List.filled_by(lists.size, list => {
+    lists[list] + unmatched_keys(list, if is_short[list] { 0 } else { extra })
+  })))
+
+  expect reports[0].answers == report_of(code.finish(), lists).answers
+  expect reports[1] == reports[0]
 }
