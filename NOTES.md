@@ -1,10 +1,9 @@
 # Notes
 
 ## Open questions
-- **Should the scalar baseline be lazier, or tuned?** Like a stream, it finds the next match as soon
-  as a row is pulled. Taking just the first row of README.md's example costs it 360,187 cycles, the
-  streams 1,286 and a textbook loop 164, so `compare` shows a 280x gain where there's a loss. Its
-  merges also cost more than a textbook's. Changing either would change the published numbers.
+- **May a nested intersection that's read to its end pay for being lazy?** The demo's programs pay
+  under 5%, but none of them has one. Those that do can pay far more, as README.md says. Searching
+  ahead would avoid that and break rule 7, so rule 7 wins.
 - **Should `compare` say which run trapped?** `instruction_limit` can stop a translation of a program
   that fits it, and the caller then gets that translation's address and report with no sign of it.
 
@@ -14,9 +13,11 @@
 2. Skipping ahead never passes a key that could still match.
 3. Nothing is read or fetched beyond a list's end.
 4. A connection that would make a stream feed itself traps before anything changes.
-5. The scalar program gives the same answers as the stream program that it's measured against.
+5. Both scalar programs give the same answers and trap for the same causes as the stream program,
+   wherever it stops, and however it mixes pulls, skips and connections.
 6. The comparison is fair: both programs pay the same for memory, the port carries one line at a
    time, and no entry is used before it has arrived.
+7. The scalar programs never search for a row that no pull needs.
 
 ## Other rules
 - A list that repeats a key is refused.
@@ -40,6 +41,9 @@
   input always moves first. An intersection then skips its lower input to the other's head and
   compares again, until they agree or one ends. A skip of an intersection only moves its left input
   before that.
+- In the scalar programs, a list loads its next key when it's opened or pulled, and a skip may move
+  lists up to its target. A pull only searches a merge's input as far as the other input's next key,
+  and only tries an intersection inside another at keys that the other input could have.
 - A predictor starts by weakly guessing that there's no jump. A pull's wrong guess is paid for after
   its stream has moved, and one that overflows makes no guess.
 - A buffer only reads ahead when its first load is from line 0, or it moves to the very next line. A

@@ -32,10 +32,10 @@ fn main() {
     7: 10
     90000: 15
     streams: 1306 cycles, 2064 bytes
-    scalar: 360242 cycles, 720272 bytes
+    scalar: 360202 cycles, 720272 bytes
 
 `compare` returns three reports: `streams`, `scalar` for ordinary compare-and-branch loops, and
-`galloping` for scalar code that searches as a stream does. The third shows how much of the gain
+`galloping` for scalar code that searches a list as a stream does. The third shows how much of the gain
 needs no new instructions. `run` runs one program, and `to_scalar` returns a translation.
 
 The demo measures five jobs, and one of them on five processors. demo/workloads.stet has their
@@ -45,11 +45,11 @@ programs.
 
 | Job | Scalar cycles | Galloping's speed | Streams' speed |
 |-|-:|-:|-:|
-| Join, equal sizes | 13,179,612 | 0.7x | 5.5x |
-| Join, 1 to 1000 | 2,011,715 | 5.5x | 7.3x |
+| Join, equal sizes | 12,929,757 | 0.7x | 5.4x |
+| Join, 1 to 1000 | 2,011,414 | 5.5x | 7.3x |
 | Merge | 16,101,255 | 1.0x | 4.0x |
-| (a or b) and c | 2,524,146 | 1.1x | 3.9x |
-| Count triangles | 65,002,922 | 0.8x | 2.4x |
+| (a or b) and c | 2,519,665 | 1.1x | 3.9x |
+| Count triangles | 66,078,082 | 0.8x | 2.5x |
 
 It takes about 2 seconds. With lists of ten million entries, as `tmp/demo 20000000`, its 30 runs take
 about 45 seconds and 1.2 GB.
@@ -104,12 +104,17 @@ other work. A stream always finds its next key straight away, and gallops when i
 Keep `buffer_lines` at least two above `read_ahead_lines`, or a search that steps back a line fetches
 its whole buffer again. Reading thousands of lines ahead also makes the emulator itself slow.
 
+The scalar programs only look for an intersection's row when a pull needs it, however deeply it's
+nested. So a program that stops early, as an EXISTS or a LIMIT does, can show the streams at a loss.
+
 The scalar core issues one instruction at a time, has no vector instructions, and never spills a
-register. Its generated loops aren't hand-tuned. On six shapes of input, they take 69% to 123% of a
-textbook intersection's cycles, and 119% to 155% of a textbook merge's. So **two gains are overstated:**
+register. Its generated loops aren't hand-tuned. On six shapes of input, they take 69% to 115% of a
+textbook intersection's cycles, and 119% to 155% of a textbook merge's. So **some gains are overstated:**
 - A merge's, by 19% to 55% on those shapes, and by 83% on a long list and an empty one.
-- That of a program that stops before a join's end. The scalar code scans on to the next match after
-  each pull, which can take far longer than all the work that was needed.
+- A dense intersection's, by up to 15% on those shapes.
+- That of an intersection inside another stream, if it's read to the end. The scalar code keeps
+  stopping its search to see whether it's still needed. In one measurement of 48 such programs,
+  `scalar` took 90% to 158% of the cycles of code that searched ahead, and `galloping` 86% to 207%.
 
 To use your own baseline, write it with the scalar calls and `run` it, as tests/fairness.tests does.
 
@@ -153,6 +158,8 @@ The proofs stop at the core's loop and at the code that the translator writes. T
   lists and scalar loads.
 - That translating ends, and that both translations give the same answers and traps as the program.
   They're compared with a plain model, and with the program itself, on random programs.
+- That the translations search for no row that a pull doesn't need. Random programs have to cost
+  exactly the same when the keys that they never reach are replaced.
 - That the translations are a fair baseline. Tests pin their cost against the textbook loops, and the
   cycles and bytes that the example and the demo print.
 

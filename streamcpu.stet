@@ -56,7 +56,7 @@ pub data Comparison {
   streams: Report,
   // Ordinary compare-and-branch loops.
   scalar: Report,
-  // Scalar code that searches as a stream does, which shows how much needs no new instructions.
+  // Scalar code that gallops as a stream does, which shows how much needs no new instructions.
   galloping: Report,
 }
 

@@ -39,7 +39,7 @@ test "the example in README.md costs what it says" {
   costs = compare(code.finish(), lists)
   expect costs.streams.answers == [Row { key: 7, value: 10 }, Row { key: 90_000, value: 15 }]
   expect (costs.streams.cycles, costs.streams.bytes_fetched) == (1306, 2064)
-  expect (costs.scalar.cycles, costs.scalar.bytes_fetched) == (360_242, 720_272)
+  expect (costs.scalar.cycles, costs.scalar.bytes_fetched) == (360_202, 720_272)
 }
 
 test "there are 32 stream registers" {

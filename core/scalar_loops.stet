@@ -2,8 +2,13 @@
 //
 // It's all inlined, with each stream's head in a register, as a query compiler would write it. No
 // input's code is repeated at every level of a deep stream, since that would grow exponentially.
+//
+// Unlike a stream, it only searches for a row when a pull needs one. So a head is just a bound,
+// with no key left below it. It's *confirmed* once it's known to be a row, and the lists that make
+// that row all stand at it. A junction only keeps its head up to date while it's an input.
 
 import ./cursor { ended }
+import ./operation { Operation }
 import ./program { Base, Builder, Label, Register }
 import ./wiring { Connection, StreamRegister, Wiring, stream_count }
 
@@ -19,6 +24,10 @@ type StreamState {
   size: Register,
   // A junction keeps its second input's value here.
   operand: Register,
+  // An intersection keeps the key at which it last tried its first input here.
+  tried: Register,
+  // An input of a merge keeps the highest key that's worth searching for here.
+  limit: Register,
 }
 
 // Running off a list is rare, so it's handled out of line, where it costs the loop no jump.
@@ -32,6 +41,8 @@ pub type Writer {
   zero: Register,
   one: Register,
   ended: Register,
+  // The limit of a search that may go on until a list ends.
+  no_limit: Register,
 }
 
 pub fn Writer.new(take code: Builder, search: Search) -> Writer {
@@ -41,10 +52,13 @@ pub fn Writer.new(take code: Builder, search: Search) -> Writer {
     index: code.register(),
     size: code.register(),
     operand: code.register(),
+    tried: code.register(),
+    limit: code.register(),
   })
 
   (zero, one, end) = (code.register(0), code.register(1), code.register(ended))
-  Writer { code, search, states, zero, one, ended: end }
+  no_limit = code.register(ended - 1)
+  Writer { code, search, states, zero, one, ended: end, no_limit }
 }
 
 pub fn Writer.open(edit self, stream: StreamRegister, list: Register) {
@@ -52,6 +66,11 @@ pub fn Writer.open(edit self, stream: StreamRegister, list: Register) {
   @code.attach(state.base, list, state.size)
   @code.move(state.index, @zero)
   @load_head(state)
+}
+
+pub fn Writer.connect(edit self, wiring: Wiring, inputs: Connection) {
+  @update_head(wiring, inputs.left)
+  @update_head(wiring, inputs.right)
 }
 
 pub fn Writer.pull(
@@ -62,17 +81,31 @@ pub fn Writer.pull(
   stream: StreamRegister,
   at_end: Label,
 ) {
-  @code.branch(@head(stream), :equal, @ended, at_end)
-  @code.move(key, @head(stream))
-  @pull_value(wiring, stream, value)
+  :junction(inputs, _) = wiring.sources[stream] else {
+    @pull_key(stream, key, at_end)
+    return @pull_value(wiring, stream, value)
+  }
+
+  match inputs.kind {
+    :intersection => {
+      @leapfrog(wiring, @states[stream], inputs, @no_limit, at_end)
+      @pull_key(inputs.left, key, at_end)
+      @pull_value(wiring, stream, value)
+    }
+    :merge => {
+      @find_lower_input(wiring, inputs, @no_limit)
+      @update_head(wiring, stream)
+      @pull_key(stream, key, at_end)
+      @pull_value(wiring, stream, value)
+    }
+  }
 }
 
 pub fn Writer.skip(edit self, wiring: Wiring, stream: StreamRegister, target: Register) {
   done = @code.label()
+  @update_head(wiring, stream)
   @code.branch(@head(stream), :at_least, target, done)
-
-  // allow(may-not-terminate): It only goes down the wiring, which has no loop.
-  @advance(wiring, stream, target)
+  @advance(wiring, stream, target, limit: target)
   @code.place(done)
 }
 
@@ -87,6 +120,13 @@ pub fn Writer.write_list_ends(edit self) {
 
 fn Writer.head(self, stream: StreamRegister) -> Register { @states[stream].head }
 
+// Works out a junction's head from its inputs' heads, and moves nothing.
+fn Writer.update_head(edit self, wiring: Wiring, stream: StreamRegister) {
+  :junction(inputs, _) = wiring.sources[stream] else return
+  operation: Operation = if inputs.kind is :merge { :min } else { :max }
+  @code.compute(@head(stream), operation, @head(inputs.left), @head(inputs.right))
+}
+
 fn Writer.load_head(edit self, list: StreamState) {
   entry = @code.label()
   @code.branch(list.index, :equal, list.size, entry)
@@ -99,7 +139,12 @@ fn Writer.step(edit self, list: StreamState) {
   @load_head(list)
 }
 
-// Takes the value from a stream that hasn't ended, and moves it to its next key.
+fn Writer.pull_key(edit self, stream: StreamRegister, key: Register, at_end: Label) {
+  @code.branch(@head(stream), :equal, @ended, at_end)
+  @code.move(key, @head(stream))
+}
+
+// Takes the value from a stream whose head is confirmed, and steps the lists that it came from.
 fn Writer.pull_value(edit self, wiring: Wiring, stream: StreamRegister, value: Register) {
   state = @states[stream]
   :junction(inputs, _) = wiring.sources[stream] else {
@@ -109,15 +154,18 @@ fn Writer.pull_value(edit self, wiring: Wiring, stream: StreamRegister, value: R
 
   match inputs.kind {
     :intersection => {
-      // allow(may-not-terminate): It only goes down the wiring, which has no loop.
-      @pull_value(wiring, inputs.left, value)
-      @pull_value(wiring, inputs.right, state.operand)
+      @pull_input(wiring, inputs.left, value)
+      @pull_input(wiring, inputs.right, state.operand)
       @code.compute(value, inputs.operation, value, state.operand)
     }
     :merge => @pull_lower_input(wiring, state, inputs, value)
   }
+}
 
-  @settle(wiring, stream, inputs)
+fn Writer.pull_input(edit self, wiring: Wiring, input: StreamRegister, value: Register) {
+  // allow(may-not-terminate): It only goes down the wiring, which has no loop.
+  @pull_value(wiring, input, value)
+  @update_head(wiring, input)
 }
 
 // One input's code is written twice to save a branch, so that has to be the shallower one.
@@ -134,28 +182,126 @@ fn Writer.pull_lower_input(
   (only_shallow, done) = (@code.label(), @code.label())
 
   @code.branch(@head(shallow), :less, @head(deep), only_shallow)
-  @pull_value(wiring, deep, value)
+  @pull_input(wiring, deep, value)
   @code.branch(@head(shallow), :not_equal, merge.head, done)
-  @pull_value(wiring, shallow, merge.operand)
+  @pull_input(wiring, shallow, merge.operand)
   (first, second) = if is_left_deep { (value, merge.operand) } else { (merge.operand, value) }
   @code.compute(value, inputs.operation, first, second)
   @code.jump(done)
 
   @code.place(only_shallow)
-  @pull_value(wiring, shallow, value)
+  @pull_input(wiring, shallow, value)
   @code.place(done)
 }
 
-// Finds a junction's head after its inputs have moved.
-pub fn Writer.settle(edit self, wiring: Wiring, stream: StreamRegister, inputs: Connection) {
-  match inputs.kind {
-    :intersection => @leapfrog(wiring, @head(stream), inputs, none)
-    :merge => @code.compute(@head(stream), :min, @head(inputs.left), @head(inputs.right))
-  }
+// Whether a stream has no intersection in it, so that its head is always confirmed.
+fn is_exact(wiring: Wiring, stream: StreamRegister) -> Bool {
+  :junction(inputs, _) = wiring.sources[stream] else return true
+
+  // allow(may-not-terminate): It only goes down the wiring, which has no loop.
+  inputs.kind is :merge and is_exact(wiring, inputs.left) and is_exact(wiring, inputs.right)
 }
 
-// Skips a stream whose head is known to be below the target.
-fn Writer.advance(edit self, wiring: Wiring, stream: StreamRegister, target: Register) {
+// An exact input moves first, since it may show that the other needn't be searched.
+fn search_order(wiring: Wiring, inputs: Connection) -> (StreamRegister, StreamRegister) {
+  (left, right) = (inputs.left, inputs.right)
+  if is_exact(wiring, right) and not is_exact(wiring, left) { (right, left) } else { (left, right) }
+}
+
+// Searches a merge's inputs until the lower head is confirmed, or is above the limit. Neither is
+// searched beyond the other's head, so if both need searching, they take turns.
+fn Writer.find_lower_input(edit self, wiring: Wiring, inputs: Connection, limit: Register) {
+  (left, right) = (inputs.left, inputs.right)
+  again = @code.here()
+  @find_up_to(wiring, left, @head(right), limit)
+  @find_up_to(wiring, right, @head(left), limit)
+  if is_exact(wiring, left) or is_exact(wiring, right) { return }
+
+  done = @code.label()
+  @code.branch(@head(right), :less, @head(left), done)
+  @code.branch(@head(left), :at_most, @states[left].limit, done)
+  @code.branch(@head(left), :at_most, limit, again)
+  @code.place(done)
+}
+
+// Searches one of a merge's inputs, as far as the other's head or the merge's own limit.
+fn Writer.find_up_to(
+  edit self,
+  wiring: Wiring,
+  input: StreamRegister,
+  other_head: Register,
+  merge_limit: Register,
+) {
+  :junction(inputs, _) = wiring.sources[input] else return
+  if is_exact(wiring, input) { return }
+  (state, searched, done) = (@states[input], @code.label(), @code.label())
+  @code.compute(state.limit, :min, other_head, merge_limit)
+  @code.branch(state.head, :greater, state.limit, done)
+  match inputs.kind {
+    :intersection => @leapfrog(wiring, state, inputs, state.limit, searched)
+    // allow(may-not-terminate): It only goes down the wiring, which has no loop.
+    :merge => @find_lower_input(wiring, inputs, state.limit)
+  }
+
+  @code.place(searched)
+  @update_head(wiring, input)
+  @code.place(done)
+}
+
+// Advances each input to the other's head until both are confirmed there, or jumps if one passes
+// the limit. An intersection inside an input is only tried at those keys, and isn't searched for a
+// next row of its own. Inputs that are level may not jump, even if both have ended.
+fn Writer.leapfrog(
+  edit self,
+  wiring: Wiring,
+  state: StreamState,
+  inputs: Connection,
+  limit: Register,
+  passed: Label,
+) {
+  (first, second) = search_order(wiring, inputs)
+  (first_head, second_head) = (@head(first), @head(second))
+  (first_is_level, done) = (@code.label(), @code.label())
+
+  // If the first input isn't exact, it's only confirmed where it was last tried.
+  confirmed = if is_exact(wiring, first) { first_head } else { state.tried }
+  if confirmed != first_head { @code.move(confirmed, second_head) }
+  @branch_if_reached(wiring, first, second_head, first_is_level)
+  @code.branch(second_head, :greater, limit, passed)
+
+  again = @code.here()
+  @advance(wiring, first, second_head, limit)
+  @code.place(first_is_level)
+  if is_exact(wiring, second) { @code.branch(first_head, :equal, second_head, done) }
+  @code.branch(first_head, :greater, limit, passed)
+  @advance(wiring, second, first_head, limit)
+  @code.branch(second_head, :equal, confirmed, done)
+  if confirmed != first_head { @code.move(confirmed, second_head) }
+  @code.branch(second_head, :at_most, limit, again)
+  @code.jump(passed)
+  @code.place(done)
+}
+
+// Jumps if an input's head is above the target, or is sure to be confirmed at it.
+fn Writer.branch_if_reached(
+  edit self,
+  wiring: Wiring,
+  input: StreamRegister,
+  target: Register,
+  to: Label,
+) {
+  @code.branch(@head(input), if is_exact(wiring, input) { :at_least } else { :greater }, target, to)
+}
+
+// Moves a stream that hasn't reached the target, until its head is above it or confirmed at it. Its
+// lists only drop keys below the target. The limit is that of the search that this is a step of.
+fn Writer.advance(
+  edit self,
+  wiring: Wiring,
+  stream: StreamRegister,
+  target: Register,
+  limit: Register,
+) {
   :junction(inputs, _) = wiring.sources[stream] else {
     match @search {
       :linear => @scan(@states[stream], target)
@@ -165,47 +311,21 @@ fn Writer.advance(edit self, wiring: Wiring, stream: StreamRegister, target: Reg
     return
   }
 
-  match inputs.kind {
-    :intersection => @leapfrog(wiring, @head(stream), inputs, target)
-    :merge => {
-      @skip(wiring, inputs.left, target)
-      @skip(wiring, inputs.right, target)
-      @settle(wiring, stream, inputs)
-    }
-  }
-}
+  (first, second) = search_order(wiring, inputs)
+  (first_is_level, done) = (@code.label(), @code.label())
+  @branch_if_reached(wiring, first, target, first_is_level)
 
-// Advances each input to the other's head, until they agree or one ends. If there's a target, the
-// left input goes there first, with `head` holding its goal so that its code is only written once.
-fn Writer.leapfrog(
-  edit self,
-  wiring: Wiring,
-  head: Register,
-  inputs: Connection,
-  target: Register?,
-) {
-  (left, right) = (@head(inputs.left), @head(inputs.right))
-  (left_is_level, done) = (@code.label(), @code.label())
-  goal = if target is none { right } else { head }
-  if target is some(first_goal) {
-    @code.move(goal, first_goal)
-  } else {
-    @code.branch(left, :at_least, right, left_is_level)
-    @code.branch(right, :equal, @ended, done)
-  }
+  // allow(may-not-terminate): It only goes down the wiring, which has no loop.
+  @advance(wiring, first, target, limit)
 
-  again = @code.here()
-  @advance(wiring, inputs.left, goal)
-  @code.place(left_is_level)
-  @code.branch(left, :equal, right, done)
-  @code.branch(left, :equal, @ended, done)
-  @advance(wiring, inputs.right, left)
-  @code.branch(left, :equal, right, done)
-  if goal != right { @code.move(goal, right) }
-  @code.branch(right, :not_equal, @ended, again)
-
+  // Within the limit, the second input moves even if the first lacks the target. Otherwise a search
+  // could go on for a long time without seeing that the second has nothing left.
+  if inputs.kind is :intersection { @code.branch(@head(first), :greater, limit, done) }
+  @code.place(first_is_level)
+  @branch_if_reached(wiring, second, target, done)
+  @advance(wiring, second, target, limit)
   @code.place(done)
-  @code.compute(head, :max, left, right)
+  @update_head(wiring, stream)
 }
 
 fn Writer.scan(edit self, list: StreamState, target: Register) {

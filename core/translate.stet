@@ -111,7 +111,7 @@ fn Translator.write(edit self, instruction: Instruction, edit wiring: Wiring) ->
     }
     :connect(stream, connection) => {
       wiring.connect(stream, connection)
-      @writer.settle(wiring, stream, connection)
+      @writer.connect(wiring, connection)
     }
     :pull(key, value, stream, at_end) => {
       wiring.check_readable(stream)

@@ -85,9 +85,8 @@ fn cost_percent(is_merge: Bool, densities: [F64; 2]) -> Int {
 // The share of all keys that each list holds.
 const shapes = [[0.1, 0.1], [0.5, 0.5], [0.9, 0.9], [1.0, 1.0], [0.01, 0.9], [0.9, 0.01]]
 
-// README.md quotes these. A pull costs three instructions a row that the fused loop doesn't need:
-// it tests for the end, copies the key and works out the next head.
+// README.md quotes these.
 test "the translation's cost is known against the textbook loops" {
-  expect shapes.map(shape => cost_percent(false, shape)) == [100, 106, 117, 123, 69, 82]
+  expect shapes.map(shape => cost_percent(false, shape)) == [99, 104, 111, 115, 69, 82]
   expect shapes.map(shape => cost_percent(true, shape)) == [121, 119, 126, 130, 125, 155]
 }

@@ -137,6 +137,15 @@ pub fn Scenario.largest_stream(self) -> Int {
   largest
 }
 
+pub fn Scenario.with_merges_only(self) -> Scenario {
+  steps = @steps.map(step => match step {
+    :intersect(stream, left, right, operation) => Step.merge(stream, left, right, operation)
+    else => step
+  })
+
+  Scenario { ..self, steps }
+}
+
 pub fn Scenario.memory(self) -> Memory {
   var memory = Memory()
   for entries in @lists { _ = memory.add(entries) }

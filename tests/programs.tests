@@ -1,4 +1,4 @@
-import streamcpu { Builder, Entry, Memory, Program, Row, Search, Trapped }
+import streamcpu { Builder, Entry, Memory, Program, Row, Search, StreamRegister, Trapped }
 import ./model { Outcome, Scenario }
 
 fn outcome_of(program: Program, scenario: Scenario) -> Outcome {
@@ -20,10 +20,23 @@ test "their scalar translations give the model's answers and traps too" {
   expect outcome_of(scalar, scenario) == scenario.expected()
 }
 
-test "galloping scalar code fetches exactly as many bytes as the streams do" {
-  scenario = Scenario(u64(each(0..500)))
+// A stream searches for an intersection's rows before they're needed, and so tests other keys.
+test "with no intersection, galloping scalar code fetches exactly as many bytes as the streams do" {
+  scenario = Scenario(u64(each(0..500))).with_merges_only()
   if scenario.expected().trap is not none { return }
   costs = streamcpu.compare(scenario.program(), scenario.memory(), scenario.hardware)
+  expect costs.galloping.bytes_fetched == costs.streams.bytes_fetched
+}
+
+test "so it does for one intersection that's read to its end" {
+  scenario = Scenario(u64(each(0..500)))
+  var code = Builder()
+  for list in 0..3 { code.open(StreamRegister(list), code.register(list)) }
+  code.merge(3, 0, 1, :add)
+  (left, right): (StreamRegister, StreamRegister) = each((2, 3), (3, 2))
+  code.intersect(4, left, right, :add)
+  code.emit_all(4)
+  costs = streamcpu.compare(code.finish(), scenario.memory(), scenario.hardware)
   expect costs.galloping.bytes_fetched == costs.streams.bytes_fetched
 }
 
