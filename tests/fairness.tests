@@ -90,3 +90,7 @@ test "the translation's cost is known against the textbook loops" {
   expect shapes.map(shape => cost_percent(false, shape)) == [99, 104, 111, 115, 69, 82]
   expect shapes.map(shape => cost_percent(true, shape)) == [121, 119, 126, 130, 125, 155]
 }
+
+test "a merge of two half-full lists costs at most 115% of the textbook loop" {
+  expect cost_percent(true, [0.5, 0.5]) < 115  // The percentage is rounded down.
+}
