@@ -94,3 +94,15 @@ test "the translation's cost is known against the textbook loops" {
 test "a merge of two half-full lists costs at most 115% of the textbook loop" {
   expect cost_percent(true, [0.5, 0.5]) < 115  // The percentage is rounded down.
 }
+
+// Each percentage is rounded down, so it has to be below its limit.
+test "a merge stays within each shape's limit" {
+  limits = [115, 115, 126, 130, 125, 130]
+  shape = each(0..shapes.size)
+  expect cost_percent(true, shapes[shape]) < limits[shape]
+}
+
+test "at any densities, a merge costs at most 130% of the textbook loop" {
+  densities = [0.01, 0.03, 0.1, 0.3, 0.5, 0.7, 0.9, 1.0]
+  expect cost_percent(true, [each(densities), each(densities)]) < 130
+}
