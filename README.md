@@ -47,7 +47,7 @@ programs.
 |-|-:|-:|-:|
 | Join, equal sizes | 12,929,757 | 0.7x | 5.4x |
 | Join, 1 to 1000 | 2,011,414 | 5.5x | 7.3x |
-| Merge | 16,101,255 | 1.0x | 4.0x |
+| Merge | 15,101,773 | 1.0x | 3.8x |
 | (a or b) and c | 2,519,665 | 1.1x | 3.9x |
 | Count triangles | 66,078,082 | 0.8x | 2.5x |
 
@@ -109,8 +109,8 @@ nested. So a program that stops early, as an EXISTS or a LIMIT does, can show th
 
 The scalar core issues one instruction at a time, has no vector instructions, and never spills a
 register. Its generated loops aren't hand-tuned. On six shapes of input, they take 69% to 115% of a
-textbook intersection's cycles, and 119% to 155% of a textbook merge's. So **some gains are overstated:**
-- A merge's, by 19% to 55% on those shapes, and by 83% on a long list and an empty one.
+textbook intersection's cycles, and 111% to 128% of a textbook merge's. So **some gains are overstated:**
+- A merge's, by 11% to 28% on those shapes, and by 50% on a long list and an empty one.
 - A dense intersection's, by up to 15% on those shapes.
 - That of an intersection inside another stream, if it's read to the end. The scalar code keeps
   stopping its search to see whether it's still needed. In one measurement of 48 such programs,

@@ -94,9 +94,7 @@ pub fn Writer.pull(
     }
     :merge => {
       @find_lower_input(wiring, inputs, @no_limit)
-      @update_head(wiring, stream)
-      @pull_key(stream, key, at_end)
-      @pull_value(wiring, stream, value)
+      @pull_merge(wiring, @states[stream], inputs, key, value, at_end)
     }
   }
 }
@@ -153,11 +151,7 @@ fn Writer.pull_value(edit self, wiring: Wiring, stream: StreamRegister, value: R
   }
 
   match inputs.kind {
-    :intersection => {
-      @pull_input(wiring, inputs.left, value)
-      @pull_input(wiring, inputs.right, state.operand)
-      @code.compute(value, inputs.operation, value, state.operand)
-    }
+    :intersection => @pull_both_inputs(wiring, state, inputs, value)
     :merge => @pull_lower_input(wiring, state, inputs, value)
   }
 }
@@ -168,7 +162,48 @@ fn Writer.pull_input(edit self, wiring: Wiring, input: StreamRegister, value: Re
   @update_head(wiring, input)
 }
 
-// One input's code is written twice to save a branch, so that has to be the shallower one.
+fn Writer.pull_both_inputs(
+  edit self,
+  wiring: Wiring,
+  junction: StreamState,
+  inputs: Connection,
+  value: Register,
+) {
+  @pull_input(wiring, inputs.left, value)
+  @pull_input(wiring, inputs.right, junction.operand)
+  @code.compute(value, inputs.operation, value, junction.operand)
+}
+
+// Branches three ways as the textbook does, so it needs no head for the merge, and only tests for
+// the end when the inputs are level. It writes both inputs' code twice, so it mustn't be nested.
+fn Writer.pull_merge(
+  edit self,
+  wiring: Wiring,
+  merge: StreamState,
+  inputs: Connection,
+  key: Register,
+  value: Register,
+  at_end: Label,
+) {
+  (left, right) = (inputs.left, inputs.right)
+  (only_left, only_right, done) = (@code.label(), @code.label(), @code.label())
+  @code.branch(@head(left), :less, @head(right), only_left)
+  @code.branch(@head(right), :less, @head(left), only_right)
+  @pull_key(left, key, at_end)
+  @pull_both_inputs(wiring, merge, inputs, value)
+
+  for (only_this, input) in [(only_left, left), (only_right, right)] {
+    @code.jump(done)
+    @code.place(only_this)
+    @code.move(key, @head(input))
+    @pull_input(wiring, input, value)
+  }
+
+  @code.place(done)
+}
+
+// This is for a merge that's an input. One input's code is written twice to save a branch, so that
+// has to be the shallower one.
 fn Writer.pull_lower_input(
   edit self,
   wiring: Wiring,

@@ -5,9 +5,9 @@ join, equal sizes  scalar     249,818   7,999,224  12,929,757   1.0x
 join, 1 to 1000    scalar         251   3,998,528   2,011,414   1.0x
                    galloping      251     435,904     366,241   5.5x
                    streams        251     435,904     274,493   7.3x
-merge              scalar     750,085   7,999,224  16,101,255   1.0x
-                   galloping  750,085   7,999,224  16,101,255   1.0x
-                   streams    750,085   7,999,224   4,000,359   4.0x
+merge              scalar     750,085   7,999,224  15,101,773   1.0x
+                   galloping  750,085   7,999,224  15,101,773   1.0x
+                   streams    750,085   7,999,224   4,000,359   3.8x
 (a or b) and c     scalar       4,359   4,160,848   2,519,665   1.0x
                    galloping    4,359   2,063,696   2,246,832   1.1x
                    streams      4,359   2,064,080     642,572   3.9x

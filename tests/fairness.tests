@@ -88,11 +88,10 @@ const shapes = [[0.1, 0.1], [0.5, 0.5], [0.9, 0.9], [1.0, 1.0], [0.01, 0.9], [0.
 // README.md quotes these.
 test "the translation's cost is known against the textbook loops" {
   expect shapes.map(shape => cost_percent(false, shape)) == [99, 104, 111, 115, 69, 82]
-  expect shapes.map(shape => cost_percent(true, shape)) == [121, 119, 126, 130, 125, 155]
-}
+  expect shapes.map(shape => cost_percent(true, shape)) == [111, 111, 118, 123, 112, 128]
 
-test "a merge of two half-full lists costs at most 115% of the textbook loop" {
-  expect cost_percent(true, [0.5, 0.5]) < 115  // The percentage is rounded down.
+  // The textbook has a shorter loop for when one list has ended.
+  expect cost_percent(true, each([0.9, 0.0], [0.0, 0.9])) == 150
 }
 
 // Each percentage is rounded down, so it has to be below its limit.
