@@ -27,7 +27,7 @@ test "max_added applies to each translation of a comparison" {
   expect compare(skipping, lists, max_added: 25) fails TooLarge { max_added: 25 }
 }
 
-test "the example in README.md costs what it says" {
+fn readme_example() -> (Program, Memory) {
   var lists = Memory(), code = Builder()
   prices = lists.add(List.filled_by(100_000, n => Entry { key: u32(n), value: 5 }))
   orders = lists.add([Entry { key: 7, value: 2 }, Entry { key: 90_000, value: 3 }])
@@ -35,11 +35,36 @@ test "the example in README.md costs what it says" {
   code.open(1, code.register(orders))
   code.intersect(2, 0, 1, :multiply)
   code.emit_all(2)
+  (code.finish(), lists)
+}
 
-  costs = compare(code.finish(), lists)
+test "the example in README.md costs what it says" {
+  (example, lists) = readme_example()
+  costs = compare(example, lists)
   expect costs.streams.answers == [Row { key: 7, value: 10 }, Row { key: 90_000, value: 15 }]
   expect (costs.streams.cycles, costs.streams.bytes_fetched) == (1306, 2064)
   expect (costs.scalar.cycles, costs.scalar.bytes_fetched) == (360_202, 720_272)
+}
+
+fn trap_of_comparison(code: Program, lists: Memory, instruction_limit: Size) -> Trapped? {
+  _ = compare(code, lists, Hardware { instruction_limit }) catch Trapped(trapped) { return trapped }
+  none
+}
+
+test "a trap in a translation says that it's in the scalar run" {
+  (example, lists) = readme_example()
+  trapped = trap_of_comparison(example, lists, 1000) else panic("it didn't trap")
+  expect trapped.text().starts_with("in the scalar run, instruction ")
+  expect (trapped.cause, trapped.so_far.instructions) == (:instruction_limit, 1000)
+  expect trapped.so_far.answers == [Row { key: 7, value: 10 }]
+}
+
+test "a trap in the caller's own program says that it's in the streams run" {
+  (example, lists) = readme_example()
+  trapped = trap_of_comparison(example, lists, 5) else panic("it didn't trap")
+  expect trapped.text().starts_with("in the streams run, instruction 5 trapped: ")
+  expect (trapped.cause, trapped.address) == (:instruction_limit, 5)
+  expect trapped.so_far.answers == [Row { key: 7, value: 10 }]
 }
 
 test "there are 32 stream registers" {
