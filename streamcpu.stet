@@ -34,6 +34,7 @@ pub type Report = machine.Report
 pub type Row = stream_unit.Row
 pub type Trap = trap.Trap
 pub type Trapped = machine.Trapped
+pub type Run = machine.Run
 pub type Search = scalar_loops.Search
 pub type TooLarge = translate.TooLarge
 
@@ -78,6 +79,19 @@ pub fn compare(
     result.streams == run(program, memory, hardware)
       and result.scalar == run(to_scalar(program, :linear, max_added), memory, hardware)
       and result.galloping == run(to_scalar(program, :galloping, max_added), memory, hardware)
+  }
+
+  // A trap is that of the first run to trap, and names that run.
+  claim if run(program, memory, hardware) fails trapped {
+    fails Trapped(failure) and failure == Trapped { ..trapped, run: :streams }
+  }
+
+  claim if run(program, memory, hardware) succeeds and to_scalar(program, :linear, max_added) succeeds {
+    if run(to_scalar(program, :linear, max_added), memory, hardware) fails Trapped(trapped) {
+      fails Trapped(failure) and failure == Trapped { ..trapped, run: :scalar }
+    } else if run(to_scalar(program, :galloping, max_added), memory, hardware) fails Trapped(trapped) {
+      fails Trapped(failure) and failure == Trapped { ..trapped, run: :galloping }
+    }
   }
 
   Comparison {

@@ -23,8 +23,18 @@ pub data Report {
   queue_cycles: Int,
 }
 
-// The address counts instructions from 0. The report has all that was done before the trap.
-pub data Trapped { cause: Trap, address: Int, so_far: Report }
+// A comparison's three runs.
+pub type Run = streams | scalar | galloping
+
+pub data Trapped {
+  cause: Trap,
+  // This counts the instructions of the program that was running, from 0.
+  address: Int,
+  // All that was done before the trap.
+  so_far: Report,
+  // Which run trapped, if it was part of a comparison.
+  run: Run? = none,
+}
 
 pub Trapped is Shown {
   fn text(self) -> Text { "instruction {@address} trapped: {@cause.text()}" }

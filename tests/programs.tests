@@ -1,4 +1,4 @@
-import streamcpu { Builder, Entry, Memory, Program, Row, Search, StreamRegister, Trapped }
+import streamcpu { Builder, Entry, Memory, Program, Row, Run, Search, StreamRegister, Trapped }
 import ./model { Outcome, Scenario }
 
 fn outcome_of(program: Program, scenario: Scenario) -> Outcome {
@@ -38,6 +38,52 @@ test "so it does for one intersection that's read to its end" {
   code.emit_all(4)
   costs = streamcpu.compare(code.finish(), scenario.memory(), scenario.hardware)
   expect costs.galloping.bytes_fetched == costs.streams.bytes_fetched
+}
+
+// The trap of the first of a comparison's three programs to trap when each is run alone.
+fn first_trap(scenario: Scenario) -> (Run, Trapped)? {
+  streams = scenario.program()
+  programs = [
+    streams,
+    streamcpu.to_scalar(streams, :linear),
+    streamcpu.to_scalar(streams, :galloping),
+  ]
+  for index, run in [Run.streams, :scalar, :galloping] {
+    _ = streamcpu.run(
+      programs[index],
+      scenario.memory(),
+      scenario.hardware,
+    ) catch Trapped(trapped) {
+      return (run, trapped)
+    }
+  }
+
+  none
+}
+
+test "a comparison's trap is that of its first run to trap, and names it in its value and text" {
+  var named = Set<Run>()
+  for seed in 0..300 {
+    var scenario = Scenario(u64(seed))
+    scenario.hardware.instruction_limit = Size(100 * (1 + seed % 10))
+    (run, alone) = first_trap(scenario) else continue
+    expect alone.run is none
+    expect alone.text() == "instruction {alone.address} trapped: {alone.cause.text()}"
+    _ = streamcpu.compare(
+      scenario.program(),
+      scenario.memory(),
+      scenario.hardware,
+    ) catch Trapped(trapped) {
+      expect trapped == Trapped { ..alone, run }
+      expect trapped.text() == "in the {run.name} run, {alone.text()}"
+      named.add(run)
+      continue
+    }
+
+    panic("it didn't trap")
+  }
+
+  expect named.size == 3
 }
 
 test "the random programs often nest and finish, and reach each trap of a stream" {
