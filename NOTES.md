@@ -4,8 +4,6 @@
 - **May a nested intersection that's read to its end pay for being lazy?** The demo's programs pay
   under 5%, but none of them has one. Those that do can pay far more, as README.md says. Searching
   ahead would avoid that and break rule 7, so rule 7 wins.
-- **Should `compare` say which run trapped?** `instruction_limit` can stop a translation of a program
-  that fits it, and the caller then gets that translation's address and report with no sign of it.
 
 ## Rules that must always hold
 1. An intersection yields exactly the keys that are in both inputs, in order. A merge yields exactly

@@ -78,7 +78,9 @@ and `:pack`, which is left × 2³² + right. The conditions are `:equal`, `:not_
 
 A run fails with `Trapped`, which has the cause, the instruction and the report so far, if a stream
 would feed itself, if one is used while it's closed or feeding another, if a list or an index doesn't
-exist, or if a result overflows.
+exist, or if a result overflows. From `compare`, its `run` field and its text also say which run
+trapped: `streams`, `scalar` or `galloping`, and the first in that order if several would. The cause,
+the instruction and the report are that run's.
 
 `compare` and `to_scalar` fail with `TooLarge` if a translation would grow by more than `max_added`
 instructions, which is a million by default. Each stream that's opened under a branch and left open
@@ -143,7 +145,8 @@ Proved of the rest:
 - Each fetch is counted in full, and gets a turn on the port after all earlier ones that's long enough
   to carry it.
 - `compare`'s reports are those of running the program and its two translations, all on the caller's
-  memory and hardware. It only fails if one of those runs or translations does.
+  memory and hardware. It only fails if one of those runs or translations does. Its trap is that of
+  the first run to trap, and its `run` field names that run. The trap's text is only tested.
 - A program only names registers, bases and labels that it has, which the builder checks on every
   call. It may still name the wrong one, if you mix up two builders.
 - No further instruction is translated once a translation has grown by more than `max_added`.

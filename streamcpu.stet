@@ -86,17 +86,24 @@ pub fn compare(
     fails Trapped(failure) and failure == Trapped { ..trapped, run: :streams }
   }
 
-  claim if run(program, memory, hardware) succeeds and to_scalar(program, :linear, max_added) succeeds {
+  claim if run(program, memory, hardware) succeeds
+      and to_scalar(program, :linear, max_added) succeeds {
     if run(to_scalar(program, :linear, max_added), memory, hardware) fails Trapped(trapped) {
       fails Trapped(failure) and failure == Trapped { ..trapped, run: :scalar }
-    } else if run(to_scalar(program, :galloping, max_added), memory, hardware) fails Trapped(trapped) {
-      fails Trapped(failure) and failure == Trapped { ..trapped, run: :galloping }
+    } else if to_scalar(program, :galloping, max_added) succeeds {
+      if run(to_scalar(program, :galloping, max_added), memory, hardware) fails Trapped(trapped) {
+        fails Trapped(failure) and failure == Trapped { ..trapped, run: :galloping }
+      }
     }
   }
 
   Comparison {
-    streams: run(program, memory, hardware),
-    scalar: run(to_scalar(program, :linear, max_added), memory, hardware),
-    galloping: run(to_scalar(program, :galloping, max_added), memory, hardware),
+    streams: run_as(:streams, program, memory, hardware),
+    scalar: run_as(:scalar, to_scalar(program, :linear, max_added), memory, hardware),
+    galloping: run_as(:galloping, to_scalar(program, :galloping, max_added), memory, hardware),
   }
+}
+
+fn run_as(name: Run, program: Program, memory: Memory, hardware: Hardware) -> Report fails Trapped {
+  run(program, memory, hardware) catch trapped { fail Trapped { ..trapped, run: name } }
 }

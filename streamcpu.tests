@@ -55,6 +55,7 @@ test "a trap in a translation says that it's in the scalar run" {
   (example, lists) = readme_example()
   trapped = trap_of_comparison(example, lists, 1000) else panic("it didn't trap")
   expect trapped.text().starts_with("in the scalar run, instruction ")
+  expect trapped.run == :scalar
   expect (trapped.cause, trapped.so_far.instructions) == (:instruction_limit, 1000)
   expect trapped.so_far.answers == [Row { key: 7, value: 10 }]
 }
@@ -63,6 +64,7 @@ test "a trap in the caller's own program says that it's in the streams run" {
   (example, lists) = readme_example()
   trapped = trap_of_comparison(example, lists, 5) else panic("it didn't trap")
   expect trapped.text().starts_with("in the streams run, instruction 5 trapped: ")
+  expect trapped.run == :streams
   expect (trapped.cause, trapped.address) == (:instruction_limit, 5)
   expect trapped.so_far.answers == [Row { key: 7, value: 10 }]
 }

@@ -37,7 +37,10 @@ pub data Trapped {
 }
 
 pub Trapped is Shown {
-  fn text(self) -> Text { "instruction {@address} trapped: {@cause.text()}" }
+  fn text(self) -> Text {
+    place = if @run is some(which) { "in the {which.name} run, " } else { "" }
+    "{place}instruction {@address} trapped: {@cause.text()}"
+  }
 }
 
 // A two-bit counter, of which each branch has its own.

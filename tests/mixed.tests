@@ -65,7 +65,7 @@ test "a trap says where it was and why, and keeps the answers so far" {
   code.emit_all(0)
   code.merge(1, 0, 1, :add)
   _ = streamcpu.compare(code.finish(), memory_of([[7]])) catch Trapped(trapped) {
-    expect trapped.text() == "instruction 4 trapped: stream 1 would feed itself"
+    expect trapped.text() == "in the streams run, instruction 4 trapped: stream 1 would feed itself"
     expect trapped.so_far.answers.size == 1
     return
   }

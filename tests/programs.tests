@@ -65,8 +65,15 @@ test "a comparison's trap is that of its first run to trap, and names it in its 
   var named = Set<Run>()
   for seed in 0..300 {
     var scenario = Scenario(u64(seed))
-    scenario.hardware.instruction_limit = Size(100 * (1 + seed % 10))
-    (run, alone) = first_trap(scenario) else continue
+
+    // Each limit is one short of what some run needs, so that any of them can be the first to trap.
+    if scenario.expected().trap is none {
+      costs = streamcpu.compare(scenario.program(), scenario.memory())
+      report = [costs.streams, costs.scalar, costs.galloping][seed % 3]
+      scenario.hardware.instruction_limit = Size(report.instructions - 1)
+    }
+
+    (run, alone) = first_trap(scenario) else panic("no run traps")
     expect alone.run is none
     expect alone.text() == "instruction {alone.address} trapped: {alone.cause.text()}"
     _ = streamcpu.compare(
