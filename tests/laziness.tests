@@ -105,6 +105,23 @@ test "a join that has been pulled brings only its remaining rows to a merge" {
   expect_answers(costs, [(7, 1), (90_000, 16)])
 }
 
+// A merge's inputs take turns, and each turn is so short that a long list alone can use it up.
+test "merged joins see that their short lists have ended, however their long ones interleave" {
+  long = [0, 1, 2, 3].map(first => List.filled_by(1000, n => (u32(first + 4 * n), i32(1))))
+  (a, b, c, d) = (each(0..4), each(0..4), each(0..4), each(0..4))
+  if Set.of([a, b, c, d]).size < 4 { return }
+  costs = compare_join([long[a], [(0, 1)], long[b], long[c], [(0, 1)], long[d]], code => {
+    code.intersect(9, 8, 2, :add)
+    code.intersect(10, 3, 4, :add)
+    code.intersect(11, 10, 5, :add)
+    code.merge(12, 9, 11, :add)
+    code.emit_all(12)
+  })
+
+  expect_answers(costs, [])
+  for report in [costs.scalar, costs.galloping] { expect report.instructions < 1000 }
+}
+
 fn random_keys(edit rng: random.Rng, key_count: Int) -> List<Int> {
   density = [0.1, 0.5, 0.9, 1.0][rng.below(4)]
   List.filled_by(key_count, n => n).filter(_ => rng.chance(density))
