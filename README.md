@@ -48,7 +48,7 @@ programs.
 | Join, equal sizes | 12,929,757 | 0.7x | 5.4x |
 | Join, 1 to 1000 | 2,011,414 | 5.5x | 7.3x |
 | Merge | 15,101,773 | 1.0x | 3.8x |
-| (a or b) and c | 2,519,665 | 1.1x | 3.9x |
+| (a or b) and c | 2,519,615 | 1.1x | 3.9x |
 | Count triangles | 66,078,082 | 0.8x | 2.5x |
 
 It takes about 2 seconds. With lists of ten million entries, as `tmp/demo 20000000`, its 30 runs take

@@ -103,7 +103,7 @@ pub fn Writer.skip(edit self, wiring: Wiring, stream: StreamRegister, target: Re
   done = @code.label()
   @update_head(wiring, stream)
   @code.branch(@head(stream), :at_least, target, done)
-  @advance(wiring, stream, target, limit: target)
+  @advance(wiring, stream, target)
   @code.place(done)
 }
 
@@ -305,11 +305,11 @@ fn Writer.leapfrog(
   @code.branch(second_head, :greater, limit, passed)
 
   again = @code.here()
-  @advance(wiring, first, second_head, limit)
+  @advance(wiring, first, second_head)
   @code.place(first_is_level)
   if is_exact(wiring, second) { @code.branch(first_head, :equal, second_head, done) }
   @code.branch(first_head, :greater, limit, passed)
-  @advance(wiring, second, first_head, limit)
+  @advance(wiring, second, first_head)
   @code.branch(second_head, :equal, confirmed, done)
   if confirmed != first_head { @code.move(confirmed, second_head) }
   @code.branch(second_head, :at_most, limit, again)
@@ -329,14 +329,8 @@ fn Writer.branch_if_reached(
 }
 
 // Moves a stream that hasn't reached the target, until its head is above it or confirmed at it. Its
-// lists only drop keys below the target. The limit is that of the search that this is a step of.
-fn Writer.advance(
-  edit self,
-  wiring: Wiring,
-  stream: StreamRegister,
-  target: Register,
-  limit: Register,
-) {
+// lists only drop keys below the target.
+fn Writer.advance(edit self, wiring: Wiring, stream: StreamRegister, target: Register) {
   :junction(inputs, _) = wiring.sources[stream] else {
     match @search {
       :linear => @scan(@states[stream], target)
@@ -351,14 +345,14 @@ fn Writer.advance(
   @branch_if_reached(wiring, first, target, first_is_level)
 
   // allow(may-not-terminate): It only goes down the wiring, which has no loop.
-  @advance(wiring, first, target, limit)
+  @advance(wiring, first, target)
 
-  // Within the limit, the second input moves even if the first lacks the target. Otherwise a search
+  // An intersection's second input moves even if its first lacks the target. Otherwise a search
   // could go on for a long time without seeing that the second has nothing left.
-  if inputs.kind is :intersection { @code.branch(@head(first), :greater, limit, done) }
+  if inputs.kind is :intersection { @code.branch(@head(first), :equal, @ended, done) }
   @code.place(first_is_level)
   @branch_if_reached(wiring, second, target, done)
-  @advance(wiring, second, target, limit)
+  @advance(wiring, second, target)
   @code.place(done)
   @update_head(wiring, stream)
 }

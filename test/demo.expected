@@ -8,8 +8,8 @@ join, 1 to 1000    scalar         251   3,998,528   2,011,414   1.0x
 merge              scalar     750,085   7,999,224  15,101,773   1.0x
                    galloping  750,085   7,999,224  15,101,773   1.0x
                    streams    750,085   7,999,224   4,000,359   3.8x
-(a or b) and c     scalar       4,359   4,160,848   2,519,665   1.0x
-                   galloping    4,359   2,063,696   2,246,832   1.1x
+(a or b) and c     scalar       4,359   4,160,848   2,519,615   1.0x
+                   galloping    4,359   2,063,696   2,246,770   1.1x
                    streams      4,359   2,064,080     642,572   3.9x
 count triangles    scalar      10,000  42,763,816  66,078,082   1.0x
                    galloping   10,000  42,763,816  84,019,490   0.8x
