@@ -1,30 +1,42 @@
 # Notes
 
 ## Open questions
-- **May a nested intersection that's read to its end pay for being lazy?** The demo's programs pay
-  under 5%, but none of them has one. Those that do can pay far more, as README.md says. Searching
-  ahead would avoid that and break rule 7, so rule 7 wins.
+None.
 
 ## Rules that must always hold
 1. An intersection yields exactly the keys that are in both inputs, in order. A merge yields exactly
-   those in either, in order, once each.
+   those in either, in order. Where no list repeats, each key comes once.
 2. Skipping ahead never passes a key that could still match.
-3. Nothing is read or fetched beyond a list's end.
+3. Nothing is read or fetched outside a list, even on going back over a key's rows.
 4. A connection that would make a stream feed itself traps before anything changes.
 5. Both scalar programs give the same answers and trap for the same causes as the stream program,
    wherever it stops, and however it mixes pulls, skips and connections.
 6. The comparison is fair: both programs pay the same for memory, the port carries one line at a
    time, and no entry is used before it has arrived.
 7. The scalar programs never search for a row that no pull needs.
+8. A join yields every pair of rows that share a key exactly once, however pulls, skips and
+   connections are mixed. The first left row goes with each right row in turn, then the second does,
+   and so on. A merge yields the rows of a key that's in one input as they are.
+9. A skip drops exactly the rows whose keys are below its target, and never works through their pairs.
+10. Neither processor keeps more than one row for each stream. Rows that are needed again are read
+    again through the buffers, at the usual costs.
+11. A program pays nothing for repeating lists unless it opens one as repeating.
 
 ## Other rules
-- A list that repeats a key is refused.
+- A list that's stored as repeating is refused at the first key that's below the one before it. Any
+  other list is refused if it repeats a key, too.
+- `open` traps as `repeating_list` on a list that was stored as repeating, even if no key repeats.
+  Like a missing list, that comes before a register that's in use.
+- Where customers have up to eight orders each, the scalar run of their join takes at most 130% of a
+  textbook loop's cycles, with the orders on either side.
+- In the scalar programs, a nested intersection that's read to its end may pay for being lazy.
 - Pulling, skipping, replacing, closing or sharing a stream while it feeds another traps.
 - A stream finds its next key straight away, even if nothing pulls it. That's a true cost of this
   processor.
 - Opening or connecting a register closes what it named before, along with all that fed it.
 - Closing a register that's already closed does nothing.
-- A stream that's partly read brings only its remaining keys to a connection.
+- A stream that's partly read brings exactly its remaining rows to a connection, even from the
+  middle of a key.
 - To join a list with itself, open it in two registers. One register can't be both inputs.
 - A stream that has ended can be pulled again. It jumps again, and leaves both registers alone.
 - Values are only combined for rows that are pulled, so a row that's skipped can't overflow. Both
@@ -57,3 +69,22 @@
   A stream that's left open counts as part of the wiring, even if it's never read again.
 - Builders aren't told apart. Using one's register, base or label in another names that builder's of
   the same number. If there's none yet, the builder's call panics.
+
+## The timing of a stream that repeats
+A stream *repeats* if any list in it was opened by `open_repeating`, whatever its keys are. Opening,
+connecting and skipping cost what the rules above say. So does a pull that finds no row. Any other
+pull of a stream that repeats does these three things in order, and then makes its guess or traps.
+They only involve the lists and junctions in it that make the row, which are those whose head is the
+row's key.
+1. **It reads the row.** Each of those lists loads its value, from left to right. That tests no key,
+   and only waits if the line hasn't arrived.
+2. **It tries to step** to another row with the same key.
+   - A list that was opened by `open` can't step, and pays nothing. One that was opened as repeating
+     tests its next key, or its end, and steps if the key is the same.
+   - A junction tries its right input, and if that can't step, its left. If the left steps, the right
+     goes back. A junction that has stepped either input then compares their heads once.
+   - An input *goes back* to where it was when the junction was connected or last moved to a new key.
+     From left to right, each of its lists that's anywhere else returns there, and tests that key.
+     Remembering those places is free, and junctions compare nothing on going back.
+3. **If it couldn't step, it's skipped** to the row's key plus one, at a skip's usual cost. So a list
+   tests the key after a run a second time, and nothing is searched for while a key has rows left.
