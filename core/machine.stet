@@ -4,7 +4,7 @@
 import ./buffer { Buffer }
 import ./bus { Bus }
 import ./hardware { Hardware }
-import ./memory { Entry, Memory, SortedList }
+import ./memory { Entry, ListKind, Memory, SortedList }
 import ./program { Program }
 import ./stream_unit { Row, StreamUnit }
 import ./trap { Trap }
@@ -91,8 +91,8 @@ fn Machine.execute(edit self, program: Program, memory: Memory) fails Trap {
         if is_taken { next = program.label_addresses[to.number] }
       }
       :jump(to) => next = program.label_addresses[to.number]
-      :attach(base, list, size) => {
-        buffer = Buffer(find_list(memory, values[list.number]), @bus.hardware)
+      :attach(base, list, size, kind) => {
+        buffer = Buffer(find_list(memory, values[list.number], kind), @bus.hardware)
         values[size.number] = buffer.size()
         buffers[base.number] = buffer
       }
@@ -106,7 +106,9 @@ fn Machine.execute(edit self, program: Program, memory: Memory) fails Trap {
         @answers.push(Row { key: values[key.number], value: values[value.number] })
       }
       :halt => return
-      :open(stream, list) => streams.open(stream, find_list(memory, values[list.number]), edit @bus)
+      :open(stream, list) => {
+        streams.open(stream, find_list(memory, values[list.number], :unique), edit @bus)
+      }
       :connect(stream, connection) => streams.connect(stream, connection, edit @bus)
       :pull(key, value, stream, at_end) => {
         pulled = streams.pull(stream, edit @bus)
@@ -134,8 +136,19 @@ inline fn Machine.resolve_branch(edit self, edit predictor: Predictor, is_taken:
   }
 }
 
-fn find_list(memory: Memory, number: Int) -> Frozen<SortedList> fails Trap {
-  memory.list(number) else fail :no_such_list(number)
+// Finds a list for an instruction that expects this kind.
+fn find_list(memory: Memory, number: Int, kind: ListKind) -> Frozen<SortedList> fails Trap {
+  claim if memory.list(number) is some(stored) {
+    if stored.kind is :repeating and kind is :unique {
+      fails cause and cause == :repeating_list(number)
+    } else {
+      succeeds and identical(result, stored)
+    }
+  }
+
+  list = memory.list(number) else fail :no_such_list(number)
+  if list.kind is :repeating and kind is :unique { fail :repeating_list(number) }
+  list
 }
 
 inline fn load(edit attached: Buffer?, index: Int, edit bus: Bus) -> Entry fails Trap {

@@ -4,8 +4,18 @@ pub data Entry { key: u32, value: i32 }
 
 pub const entry_bytes = 8
 
-pub type SortedList { pub readonly entries: List<Entry> }
-  claim keys_rise(@entries)
+// Whether a list may repeat a key. It's declared when a list is stored, and again when it's opened.
+pub type ListKind = unique | repeating
+
+pub type SortedList { pub readonly entries: List<Entry>, pub readonly kind: ListKind }
+  claim keys_never_fall(@entries)
+  claim if @kind is :unique { keys_rise(@entries) }
+
+pub spec fn keys_never_fall(entries: [Entry]) -> Bool {
+  every later in 0..entries.size {
+    every earlier in 0..later { entries[earlier].key <= entries[later].key }
+  }
+}
 
 pub spec fn keys_rise(entries: [Entry]) -> Bool {
   every later in 0..entries.size {
@@ -32,15 +42,19 @@ pub OutOfOrder is Shown {
   }
 }
 
-pub fn SortedList.new(take entries: List<Entry>) -> SortedList fails OutOfOrder {
-  claim succeeds == keys_rise(old entries)
-  claim if succeeds { result.entries == old entries }
+pub fn SortedList.new(take entries: List<Entry>, kind: ListKind = :unique) -> SortedList
+    fails OutOfOrder {
+  claim succeeds
+    == if kind is :unique { keys_rise(old entries) } else { keys_never_fall(old entries) }
+
+  claim if succeeds { result.entries == old entries and result.kind == kind }
 
   for index in 1..entries.size {
-    if entries[index].key <= entries[index - 1].key { fail OutOfOrder { index } }
+    (before, key) = (entries[index - 1].key, entries[index].key)
+    if key < before or (key == before and kind is :unique) { fail OutOfOrder { index } }
   }
 
-  SortedList { entries }
+  SortedList { entries, kind }
 }
 
 pub type Memory { lists: List<Frozen<SortedList>> }
@@ -52,7 +66,7 @@ pub fn Memory.new() -> Memory { Memory { lists: [] } }
 pub fn Memory.add(edit self, take entries: List<Entry>) -> Int fails OutOfOrder {
   claim succeeds == keys_rise(old entries)
   claim if succeeds {
-    @list(result) is some(stored) and stored.entries == old entries
+    @list(result) is some(stored) and stored.entries == old entries and stored.kind is :unique
   }
 
   claim every number: Int {
@@ -61,6 +75,29 @@ pub fn Memory.add(edit self, take entries: List<Entry>) -> Int fails OutOfOrder 
   }
 
   @lists.push(Frozen.of(SortedList.new(entries)))
+  @lists.size - 1
+}
+
+// The same for a list whose keys never fall. Programs have to open it with `open_repeating`.
+pub fn Memory.add_repeating(edit self, take entries: List<Entry>) -> Int fails OutOfOrder {
+  claim succeeds == keys_never_fall(old entries)
+  claim if succeeds {
+    @list(result) is some(stored) and stored.entries == old entries and stored.kind is :repeating
+  }
+
+  // A refusal names the first entry whose key falls.
+  claim if fails refusal {
+    0 < refusal.index < (old entries).size
+      and (old entries)[refusal.index].key < (old entries)[refusal.index - 1].key
+      and keys_never_fall((old entries)[..refusal.index])
+  }
+
+  claim every number: Int {
+    (succeeds and number == result and (old self).list(number) is none)
+      or identical(@list(number), (old self).list(number))
+  }
+
+  @lists.push(Frozen.of(SortedList.new(entries, :repeating)))
   @lists.size - 1
 }
 

@@ -14,3 +14,19 @@ test "a list with a falling or repeated key is refused, and takes no number" {
   expect memory.add(entries_of([1, 2, 2])) fails OutOfOrder { index: 2 }
   expect memory.add(entries_of([1])) == 0
 }
+
+test "a repeating list keeps all of its entries in order, even identical ones" {
+  var memory = Memory.new()
+  entries = [2, 1, 1].map(value => Entry { key: 3, value: i32(value) })
+  expect memory.add([]) == 0 and memory.add_repeating([]) == 1
+  expect memory.add_repeating(entries) == 2
+  expect memory.list(2) is some(list) and list.entries == entries
+}
+
+test "a repeating list is refused at its first key that falls, and takes no number" {
+  var memory = Memory.new()
+  expect memory.add_repeating(entries_of([1, 3, 3, 2])) fails OutOfOrder { index: 3 }
+  expect memory.add_repeating(entries_of([2, 1, 0])) fails OutOfOrder { index: 1 }
+  expect memory.add(entries_of([1, 1, 3, 3, 3, 4])) fails OutOfOrder { index: 1 }
+  expect memory.add_repeating(entries_of([1])) == 0
+}

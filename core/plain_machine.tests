@@ -76,7 +76,7 @@ fn PlainMachine.perform(edit self, instruction: Instruction) -> u32? fails Trap 
       if is_taken { return to.number }
     }
     :jump(to) => return to.number
-    :attach(base, list, size) => {
+    :attach(base, list, size, _) => {
       reader = @new_reader(@values[list.number])
       @values[size.number] = reader.entries.size
       @bases[base.number] = reader

@@ -1,5 +1,6 @@
 // The instruction set, and the builder that programs are written with.
 
+import ./memory { ListKind }
 import ./operation { Operation }
 import ./trap { Trap }
 import ./wiring { Connection, StreamRegister }
@@ -29,7 +30,8 @@ internal type Instruction =
   | compute(Register, Operation, Register, Register)
   | branch(Register, Condition, Register, Label)
   | jump(Label)
-  | attach(Base, Register, Register)
+  // A caller's takes either kind of list. One that stands in for `open` traps as that would.
+  | attach(Base, Register, Register, ListKind)
   | load_key(Register, Base, Register)
   | load_value(Register, Base, Register)
   | emit(Register, Register)
@@ -50,7 +52,7 @@ fn Instruction.fits(self, registers: Int, bases: Int, labels: Int) -> Bool {
     :branch(a, _, b, label) | :pull(a, b, _, label) => {
       a.number < registers and b.number < registers and label.number < labels
     }
-    :attach(base, a, b) | :load_key(a, base, b) | :load_value(a, base, b) => {
+    :attach(base, a, b, _) | :load_key(a, base, b) | :load_value(a, base, b) => {
       a.number < registers and b.number < registers and base.number < bases
     }
     :emit(a, b) => a.number < registers and b.number < registers
@@ -152,9 +154,10 @@ pub fn Builder.branch(edit self, left: Register, condition: Condition, right: Re
 
 pub fn Builder.jump(edit self, to: Label) { @append(:jump(to)) }
 
-// Points a base at the list whose number is in `list`, and sets `size` to its count of entries.
+// Points a base at the list whose number is in `list`, and sets `size` to its count of entries. The
+// list may be of either kind.
 pub fn Builder.attach(edit self, base: Base, list: Register, size: Register) {
-  @append(:attach(base, list, size))
+  @append(:attach(base, list, size, :repeating))
 }
 
 pub fn Builder.load_key(edit self, to: Register, base: Base, index: Register) {
@@ -172,7 +175,8 @@ pub fn Builder.emit(edit self, key: Register, value: Register) { @append(:emit(k
 pub fn Builder.halt(edit self) { @append(:halt) }
 
 // Starts a stream at the beginning of the list whose number is in `list`. Like `intersect` and
-// `merge`, it closes whatever the register named before.
+// `merge`, it closes whatever the register named before. It traps on a list that's stored as
+// repeating.
 pub fn Builder.open(edit self, stream: StreamRegister, list: Register) {
   @append(:open(stream, list))
 }

@@ -63,7 +63,7 @@ pub fn Writer.new(take code: Builder, search: Search) -> Writer {
 
 pub fn Writer.open(edit self, stream: StreamRegister, list: Register) {
   state = @states[stream]
-  @code.attach(state.base, list, state.size)
+  @code.append(:attach(state.base, list, state.size, :unique))
   @code.move(state.index, @zero)
   @load_head(state)
 }

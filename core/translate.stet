@@ -106,7 +106,7 @@ fn Translator.write(edit self, instruction: Instruction, edit wiring: Wiring) ->
       @writer.code.jump(target)
     }
     :open(stream, list) => {
-      @writer.open(stream, list)  // This comes first, since a missing list is the first to trap.
+      @writer.open(stream, list)  // This comes first, since a bad list is the first to trap.
       wiring.open(stream)
     }
     :connect(stream, connection) => {
