@@ -1,14 +1,20 @@
-// A position in one sorted list, which only moves forward.
+// A position in one sorted list. It only moves back over rows that have its head's key.
 
 import ./buffer { Buffer }
 import ./bus { Bus }
-import ./memory { Entry, SortedList }
+import ./memory { Entry, ListKind, SortedList }
 
 // The head of a stream that has run out. It's above every key and no target is above it, so
 // comparisons need no special case for it.
 pub const ended = Int.max_value()
 
-pub type Cursor { buffer: Buffer, at: Int, pub readonly head: Int }
+pub type Cursor {
+  buffer: Buffer,
+  pub readonly at: Int,
+  pub readonly head: Int,
+  // Whether the list was opened as repeating, whatever its keys are.
+  pub readonly repeats: Bool,
+}
   claim 0 <= @at <= @buffer.size() and @head == head_at(@buffer.list.entries, @at)
 
 spec fn head_at(entries: [Entry], index: Int) -> Int {
@@ -29,7 +35,11 @@ pub proof fn head_is_least(cursor: Cursor) {
   }
 }
 
-pub fn Cursor.new(take list: Frozen<SortedList>, edit bus: Bus) -> Cursor {
+pub fn Cursor.new(
+  take list: Frozen<SortedList>,
+  edit bus: Bus,
+  kind: ListKind = :unique,
+) -> Cursor {
   claim every key: Int {
     result.has(key) == any entry in (old list).entries { entry.key == key }
   }
@@ -38,7 +48,7 @@ pub fn Cursor.new(take list: Frozen<SortedList>, edit bus: Bus) -> Cursor {
 
   var buffer = Buffer(list, bus.hardware)
   head = probe(edit buffer, 0, edit bus)
-  Cursor { buffer, at: 0, head }
+  Cursor { buffer, at: 0, head, repeats: kind is :repeating }
 }
 
 // Returns the head's value, and moves to the next entry.
@@ -57,6 +67,22 @@ pub fn Cursor.pull(edit self, edit bus: Bus) -> Int {
   @at += 1
   @head = probe(edit @buffer, @at, edit bus)
   value
+}
+
+// Returns the head's value, and stays there.
+pub fn Cursor.read(edit self, edit bus: Bus) -> Int { @buffer.load(@at, edit bus).value }
+
+// Moves to the next entry if it has the same key, and returns whether it did.
+pub fn Cursor.step(edit self, edit bus: Bus) -> Bool {
+  if not @repeats or probe(edit @buffer, @at + 1, edit bus) != @head { return false }
+  @at += 1
+  true
+}
+
+// Returns to an entry that has the head's key. It's tested again, so its line may be fetched again.
+pub fn Cursor.go_back(edit self, index: Int, edit bus: Bus) {
+  if index == @at { return }
+  (@at, @head) = (index, probe(edit @buffer, index, edit bus))
 }
 
 // Drops the keys below the target. It gallops in doubling strides until it overshoots, and then

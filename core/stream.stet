@@ -1,5 +1,9 @@
 // A stream of keys and values, which is a list or the combined output of two other streams. Every
 // stream keeps its next key, called its head, ready.
+//
+// A stream that repeats goes through a key's rows as an odometer does, with its right input moving
+// fastest. No head changes until the key's last row is pulled, so going back over the rows only has
+// to restore each list's index, and never repeats a search.
 
 import ./bus { Bus }
 import ./cursor { Cursor, ended }
@@ -8,7 +12,20 @@ import ./operation { Operation }
 pub type Kind = intersection | merge
 pub type Stream = list(Cursor) | junction(Box<Junction>)
 
-pub type Junction { kind: Kind, operation: Operation, left: Stream, right: Stream, head: Int }
+// An index for each list in a stream. It holds no rows.
+type Place = list(Int) | junction(Box<Places>)
+type Places { left: Place, right: Place }
+
+pub type Junction {
+  kind: Kind,
+  operation: Operation,
+  left: Stream,
+  right: Stream,
+  head: Int,
+  // Where the right input starts again for each left row, or none if neither input repeats. That's
+  // in the middle of a key if the input was partly read before it was connected.
+  restart: Place?,
+}
   claim @head == next_head(@kind, @left.head(), @right.head())
   claim if @kind is :intersection { @left.head() == @right.head() or @head == ended }
 
@@ -62,6 +79,23 @@ pub inline fn Stream.head(self) -> Int {
   }
 }
 
+// Whether any of its lists was opened as repeating.
+pub inline fn Stream.repeats(self) -> Bool {
+  match self {
+    :list(cursor) => cursor.repeats
+    :junction(junction) => junction.restart is not none
+  }
+}
+
+fn Stream.place(self) -> Place {
+  match self {
+    :list(cursor) => :list(cursor.at)
+    :junction(junction) => {
+      :junction(Box.of(Places { left: junction.left.place(), right: junction.right.place() }))
+    }
+  }
+}
+
 pub proof fn head_is_least(stream: Stream) {
   claim stream.head() == ended or stream.has(stream.head())
   claim every key: Int {
@@ -100,11 +134,70 @@ pub fn Stream.connect(
   claim terminates
 
   head = settle(kind, edit left, edit right, edit bus)
-  :junction(Box.of(Junction { kind, operation, left, right, head }))
+  restart: Place? = if left.repeats() or right.repeats() { right.place() } else { none }
+  :junction(Box.of(Junction { kind, operation, left, right, head, restart }))
 }
 
-// Returns the head's value, and moves to the next key. The value is none if it overflowed.
+// Returns the next row's value, and moves past that row. The value is none if it overflowed.
 pub fn Stream.pull(edit self, edit bus: Bus) -> Int? {
+  if not @repeats() { return @pull_unique(edit bus) }
+  value = @read(edit bus)
+  if not @step(edit bus) { @skip(@head() + 1, edit bus) }
+  value
+}
+
+// Returns the next row's value, and moves nothing.
+fn Stream.read(edit self, edit bus: Bus) -> Int? {
+  match edit self {
+    :list(cursor) => cursor.read(edit bus)
+    :junction(junction) => {
+      if junction.right.head() != junction.head { return junction.left.read(edit bus) }
+      if junction.left.head() != junction.head { return junction.right.read(edit bus) }
+      left = junction.left.read(edit bus)
+      right = junction.right.read(edit bus)
+      combine(junction.operation, left, right)
+    }
+  }
+}
+
+// Moves to the next row if it has the same key, and returns whether it did.
+fn Stream.step(edit self, edit bus: Bus) -> Bool {
+  match edit self {
+    :list(cursor) => cursor.step(edit bus)
+    :junction(junction) => {
+      restart = junction.restart else return false
+      if junction.right.head() != junction.head or not junction.right.step(edit bus) {
+        if junction.left.head() != junction.head or not junction.left.step(edit bus) {
+          return false
+        }
+
+        junction.right.go_back(restart, junction.head, edit bus)
+      }
+
+      bus.spend_comparison()
+      true
+    }
+  }
+}
+
+// If the stream is at this key, it returns to a place where it was earlier in that key.
+fn Stream.go_back(edit self, place: Place, key: Int, edit bus: Bus) {
+  if @head() != key { return }
+  match edit self {
+    :list(cursor) => {
+      :list(index) = place else panic("a place has its stream's shape")
+      cursor.go_back(index, edit bus)
+    }
+    :junction(junction) => {
+      :junction(places) = place else panic("a place has its stream's shape")
+      junction.left.go_back(places.left, key, edit bus)
+      junction.right.go_back(places.right, key, edit bus)
+    }
+  }
+}
+
+// A pull for a stream that doesn't repeat, in which each list moves on as soon as it's read.
+fn Stream.pull_unique(edit self, edit bus: Bus) -> Int? {
   proved require @head() != ended
 
   claim every key: Int {
@@ -121,12 +214,12 @@ pub fn Stream.pull(edit self, edit bus: Bus) -> Int? {
       proof head_is_least(junction.left)
       proof head_is_least(junction.right)
       value = if junction.left.head() < junction.right.head() {
-        junction.left.pull(edit bus)
+        junction.left.pull_unique(edit bus)
       } else if junction.right.head() < junction.left.head() {
-        junction.right.pull(edit bus)
+        junction.right.pull_unique(edit bus)
       } else {
-        left = junction.left.pull(edit bus)
-        right = junction.right.pull(edit bus)
+        left = junction.left.pull_unique(edit bus)
+        right = junction.right.pull_unique(edit bus)
         combine(junction.operation, left, right)
       }
 
@@ -155,6 +248,7 @@ pub fn Stream.skip(edit self, target: Int, edit bus: Bus) {
       // An intersection's right input catches up as it settles, which may take it further.
       if junction.kind is :merge { junction.right.skip(target, edit bus) }
       junction.head = settle(junction.kind, edit junction.left, edit junction.right, edit bus)
+      if junction.restart is not none { junction.restart = junction.right.place() }
     }
   }
 

@@ -57,3 +57,60 @@ test "a value that overflows in an input isn't hidden by the junction above it" 
   stream = Stream.connect(:merge, :left, a, packed, edit bus)
   expect drain(stream, edit bus) == [(0, none)]
 }
+
+// A stream, and the rows that it should have left.
+type Tracked { stream: Stream, rows: List<(Int, Int?)> }
+
+// The key 0 comes `count` times, and then the key 1 twice. No two values are the same.
+fn repeating(count: Int, scale: Int, edit bus: Bus) -> Tracked {
+  entries = List.filled_by(count + 2, n => {
+    Entry { key: if n < count { 0 } else { 1 }, value: i32((n + 1) * scale) }
+  })
+
+  Tracked {
+    stream: :list(Cursor(Frozen.of(SortedList(entries, :repeating)), edit bus, :repeating)),
+    rows: entries.map(entry => (Int(entry.key), some(Int(entry.value)))),
+  }
+}
+
+fn Tracked.after_pulls(take self, count: Int, edit bus: Bus) -> Tracked {
+  for _ in 0..min(count, @rows.size) {
+    key = @stream.head()
+    expect (key, @stream.pull(edit bus)) == @rows.remove(0)
+  }
+
+  self
+}
+
+fn joined(kind: Kind, take left: Tracked, take right: Tracked, edit bus: Bus) -> Tracked {
+  var rows = List<(Int, Int?)>()
+  for key in 0..2 {
+    (lefts, rights) =
+      (left.rows.filter(row => row.0 == key), right.rows.filter(row => row.0 == key))
+    for (_, a) in lefts {
+      for (_, b) in rights { rows.push((key, difference(kind, a, b))) }
+    }
+
+    if kind is :merge and (lefts.is_empty() or rights.is_empty()) { rows.append(lefts + rights) }
+  }
+
+  Tracked { stream: Stream.connect(kind, :subtract, left.stream, right.stream, edit bus), rows }
+}
+
+test "streams that are connected in the middle of a key, at every level, yield each pair once" {
+  kinds = [each(Kind.all), each(Kind.all), each(Kind.all)]
+  is_on_right = [each(true, false), each(true, false), each(true, false)]
+  for counts in 0..81 {
+    for pulls in 0..64 {
+      var bus = Bus(Hardware {}), deep = repeating(counts % 3, 1, edit bus)
+      for level in 0..3 {
+        deep = deep.after_pulls(pulls / 4.pow(level) % 4, edit bus)
+        list = repeating(counts / 3.pow(level + 1) % 3, 10.pow(level + 1), edit bus)
+        (left, right) = if is_on_right[level] { (list, deep) } else { (deep, list) }
+        deep = joined(kinds[level], left, right, edit bus)
+      }
+
+      expect drain(deep.stream, edit bus) == deep.rows
+    }
+  }
+}
