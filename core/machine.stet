@@ -106,8 +106,8 @@ fn Machine.execute(edit self, program: Program, memory: Memory) fails Trap {
         @answers.push(Row { key: values[key.number], value: values[value.number] })
       }
       :halt => return
-      :open(stream, list) => {
-        streams.open(stream, find_list(memory, values[list.number], :unique), edit @bus)
+      :open(stream, list, kind) => {
+        streams.open(stream, find_list(memory, values[list.number], kind), edit @bus, kind)
       }
       :connect(stream, connection) => streams.connect(stream, connection, edit @bus)
       :pull(key, value, stream, at_end) => {

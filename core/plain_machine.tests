@@ -91,9 +91,9 @@ fn PlainMachine.perform(edit self, instruction: Instruction) -> u32? fails Trap 
     :emit(key, value) => {
       @answers.push(Row { key: @values[key.number], value: @values[value.number] })
     }
-    :open(stream, list) => {
+    :open(stream, list, kind) => {
       reader = @new_reader(@values[list.number])
-      @wiring.open(stream)
+      @wiring.open(stream, kind)
       @streams[stream] = reader
       _ = @test_key(stream, 0)
     }

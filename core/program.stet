@@ -36,7 +36,8 @@ internal type Instruction =
   | load_value(Register, Base, Register)
   | emit(Register, Register)
   | halt
-  | open(StreamRegister, Register)
+  // This is both open and open_repeating.
+  | open(StreamRegister, Register, ListKind)
   // This is both intersect and merge.
   | connect(StreamRegister, Connection)
   | pull(Register, Register, StreamRegister, Label)
@@ -56,7 +57,7 @@ fn Instruction.fits(self, registers: Int, bases: Int, labels: Int) -> Bool {
       a.number < registers and b.number < registers and base.number < bases
     }
     :emit(a, b) => a.number < registers and b.number < registers
-    :open(_, a) | :skip(_, a) => a.number < registers
+    :open(_, a, _) | :skip(_, a) => a.number < registers
     :jump(label) => label.number < labels
     :halt | :connect(..) | :close(_) | :trap(_) => true
   }
@@ -178,11 +179,17 @@ pub fn Builder.halt(edit self) { @append(:halt) }
 // `merge`, it closes whatever the register named before. It traps on a list that's stored as
 // repeating.
 pub fn Builder.open(edit self, stream: StreamRegister, list: Register) {
-  @append(:open(stream, list))
+  @append(:open(stream, list, :unique))
 }
 
-// Makes a stream of the remaining keys that are in both inputs, with their two values combined.
-// The inputs are in use until that stream is closed.
+// The same for a list that may repeat keys. It takes either kind of list.
+pub fn Builder.open_repeating(edit self, stream: StreamRegister, list: Register) {
+  @append(:open(stream, list, :repeating))
+}
+
+// Makes a stream of each pair of remaining rows that share a key, with their two values combined.
+// The first left row goes with each right row in turn, and then the second does. The inputs are in
+// use until that stream is closed.
 pub fn Builder.intersect(
   edit self,
   stream: StreamRegister,
@@ -193,7 +200,7 @@ pub fn Builder.intersect(
   @append(:connect(stream, Connection { kind: :intersection, left, right, operation }))
 }
 
-// The same for the keys that are in either input. A key that's in just one keeps its value.
+// The same for the keys that are in either input. A key that's in just one keeps its rows.
 pub fn Builder.merge(
   edit self,
   stream: StreamRegister,
@@ -215,7 +222,7 @@ pub fn Builder.pull(
   @append(:pull(key, value, stream, at_end))
 }
 
-// Drops a stream's keys that are below the number in `target`. It never moves backward.
+// Drops a stream's rows whose keys are below the number in `target`. It never moves backward.
 pub fn Builder.skip(edit self, stream: StreamRegister, target: Register) {
   @append(:skip(stream, target))
 }

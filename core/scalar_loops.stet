@@ -7,7 +7,10 @@
 // with no key left below it. It's *confirmed* once it's known to be a row, and the lists that make
 // that row all stand at it. A junction only keeps its head up to date while it's an input.
 
+part scalar_repeats
+
 import ./cursor { ended }
+import ./memory { ListKind }
 import ./operation { Operation }
 import ./program { Base, Builder, Label, Register }
 import ./wiring { Connection, StreamRegister, Wiring, stream_count }
@@ -28,7 +31,12 @@ type StreamState {
   tried: Register,
   // An input of a merge keeps the highest key that's worth searching for here.
   limit: Register,
+  // A junction that repeats keeps the key whose rows it has begun here, or else `no_key`.
+  begun: Register,
 }
+
+// Whether taking a row's value also steps the lists that it came from.
+type Motion = step | stay
 
 // Running off a list is rare, so it's handled out of line, where it costs the loop no jump.
 type ListEnd { entry: Label, head: Register, resume: Label }
@@ -43,6 +51,10 @@ pub type Writer {
   ended: Register,
   // The limit of a search that may go on until a list ends.
   no_limit: Register,
+  // This is below every key.
+  no_key: Register,
+  // By a junction and a list in its right input, the index at which the list starts again.
+  restarts: Map<(StreamRegister, StreamRegister), Register> = Map(),
 }
 
 pub fn Writer.new(take code: Builder, search: Search) -> Writer {
@@ -54,23 +66,25 @@ pub fn Writer.new(take code: Builder, search: Search) -> Writer {
     operand: code.register(),
     tried: code.register(),
     limit: code.register(),
+    begun: code.register(),
   })
 
   (zero, one, end) = (code.register(0), code.register(1), code.register(ended))
-  no_limit = code.register(ended - 1)
-  Writer { code, search, states, zero, one, ended: end, no_limit }
+  (no_limit, no_key) = (code.register(ended - 1), code.register(-1))
+  Writer { code, search, states, zero, one, ended: end, no_limit, no_key }
 }
 
-pub fn Writer.open(edit self, stream: StreamRegister, list: Register) {
+pub fn Writer.open(edit self, stream: StreamRegister, list: Register, kind: ListKind) {
   state = @states[stream]
-  @code.append(:attach(state.base, list, state.size, :unique))
+  @code.append(:attach(state.base, list, state.size, kind))
   @code.move(state.index, @zero)
   @load_head(state)
 }
 
-pub fn Writer.connect(edit self, wiring: Wiring, inputs: Connection) {
+pub fn Writer.connect(edit self, wiring: Wiring, stream: StreamRegister, inputs: Connection) {
   @update_head(wiring, inputs.left)
   @update_head(wiring, inputs.right)
+  if repeats(wiring, stream) { @code.move(@states[stream].begun, @no_key) }
 }
 
 pub fn Writer.pull(
@@ -83,18 +97,18 @@ pub fn Writer.pull(
 ) {
   :junction(inputs, _) = wiring.sources[stream] else {
     @pull_key(stream, key, at_end)
-    return @pull_value(wiring, stream, value)
+    return @pull_value(wiring, stream, value, :step)
   }
 
   match inputs.kind {
     :intersection => {
       @leapfrog(wiring, @states[stream], inputs, @no_limit, at_end)
       @pull_key(inputs.left, key, at_end)
-      @pull_value(wiring, stream, value)
+      @pull_pair(wiring, stream, inputs, value)
     }
     :merge => {
       @find_lower_input(wiring, inputs, @no_limit)
-      @pull_merge(wiring, @states[stream], inputs, key, value, at_end)
+      @pull_merge(wiring, stream, inputs, key, value, at_end)
     }
   }
 }
@@ -142,24 +156,54 @@ fn Writer.pull_key(edit self, stream: StreamRegister, key: Register, at_end: Lab
   @code.move(key, @head(stream))
 }
 
-// Takes the value from a stream whose head is confirmed, and steps the lists that it came from.
-fn Writer.pull_value(edit self, wiring: Wiring, stream: StreamRegister, value: Register) {
+// Takes the value from a stream whose head is confirmed.
+fn Writer.pull_value(
+  edit self,
+  wiring: Wiring,
+  stream: StreamRegister,
+  value: Register,
+  motion: Motion,
+) {
   state = @states[stream]
   :junction(inputs, _) = wiring.sources[stream] else {
     @code.load_value(value, state.base, state.index)
-    return @step(state)
+    if motion is :step { @step(state) }
+    return
   }
 
   match inputs.kind {
-    :intersection => @pull_both_inputs(wiring, state, inputs, value)
-    :merge => @pull_lower_input(wiring, state, inputs, value)
+    :intersection => @pull_both_inputs(wiring, state, inputs, value, motion)
+    :merge => @pull_lower_input(wiring, state, inputs, value, motion)
   }
 }
 
-fn Writer.pull_input(edit self, wiring: Wiring, input: StreamRegister, value: Register) {
+fn Writer.pull_input(
+  edit self,
+  wiring: Wiring,
+  input: StreamRegister,
+  value: Register,
+  motion: Motion,
+) {
   // allow(may-not-terminate): It only goes down the wiring, which has no loop.
-  @pull_value(wiring, input, value)
-  @update_head(wiring, input)
+  if motion is :step and repeats(wiring, input) { return @pull_repeating(wiring, input, value) }
+  @pull_value(wiring, input, value, motion)
+  if motion is :step { @update_head(wiring, input) }
+}
+
+// Pulls from a junction that isn't an input, once both of its inputs are confirmed at the same key.
+fn Writer.pull_pair(
+  edit self,
+  wiring: Wiring,
+  junction: StreamRegister,
+  inputs: Connection,
+  value: Register,
+) {
+  if repeats(wiring, junction) {
+    @update_head(wiring, junction)
+    @pull_repeating(wiring, junction, value)
+  } else {
+    @pull_both_inputs(wiring, @states[junction], inputs, value, :step)
+  }
 }
 
 fn Writer.pull_both_inputs(
@@ -168,9 +212,10 @@ fn Writer.pull_both_inputs(
   junction: StreamState,
   inputs: Connection,
   value: Register,
+  motion: Motion,
 ) {
-  @pull_input(wiring, inputs.left, value)
-  @pull_input(wiring, inputs.right, junction.operand)
+  @pull_input(wiring, inputs.left, value, motion)
+  @pull_input(wiring, inputs.right, junction.operand, motion)
   @code.compute(value, inputs.operation, value, junction.operand)
 }
 
@@ -179,7 +224,7 @@ fn Writer.pull_both_inputs(
 fn Writer.pull_merge(
   edit self,
   wiring: Wiring,
-  merge: StreamState,
+  merge: StreamRegister,
   inputs: Connection,
   key: Register,
   value: Register,
@@ -190,13 +235,13 @@ fn Writer.pull_merge(
   @code.branch(@head(left), :less, @head(right), only_left)
   @code.branch(@head(right), :less, @head(left), only_right)
   @pull_key(left, key, at_end)
-  @pull_both_inputs(wiring, merge, inputs, value)
+  @pull_pair(wiring, merge, inputs, value)
 
   for (only_this, input) in [(only_left, left), (only_right, right)] {
     @code.jump(done)
     @code.place(only_this)
     @code.move(key, @head(input))
-    @pull_input(wiring, input, value)
+    @pull_input(wiring, input, value, :step)
   }
 
   @code.place(done)
@@ -210,6 +255,7 @@ fn Writer.pull_lower_input(
   merge: StreamState,
   inputs: Connection,
   value: Register,
+  motion: Motion,
 ) {
   (left, right) = (inputs.left, inputs.right)
   is_left_deep = wiring.sources[left].depth() >= wiring.sources[right].depth()
@@ -217,15 +263,15 @@ fn Writer.pull_lower_input(
   (only_shallow, done) = (@code.label(), @code.label())
 
   @code.branch(@head(shallow), :less, @head(deep), only_shallow)
-  @pull_input(wiring, deep, value)
+  @pull_input(wiring, deep, value, motion)
   @code.branch(@head(shallow), :not_equal, merge.head, done)
-  @pull_input(wiring, shallow, merge.operand)
+  @pull_input(wiring, shallow, merge.operand, motion)
   (first, second) = if is_left_deep { (value, merge.operand) } else { (merge.operand, value) }
   @code.compute(value, inputs.operation, first, second)
   @code.jump(done)
 
   @code.place(only_shallow)
-  @pull_input(wiring, shallow, value)
+  @pull_input(wiring, shallow, value, motion)
   @code.place(done)
 }
 

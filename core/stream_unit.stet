@@ -5,7 +5,7 @@
 
 import ./bus { Bus }
 import ./cursor { Cursor, ended }
-import ./memory { SortedList }
+import ./memory { ListKind, SortedList }
 import ./stream { Stream }
 import ./trap { Trap }
 import ./wiring { Connection, StreamRegister, Wiring, stream_count }
@@ -66,6 +66,7 @@ pub fn StreamUnit.open(
   register: StreamRegister,
   take list: Frozen<SortedList>,
   edit bus: Bus,
+  kind: ListKind = :unique,
 ) fails Trap {
   claim succeeds == not (old @wiring).is_input(register)
   claim if fails cause { cause == :in_use(register) }
@@ -82,12 +83,12 @@ pub fn StreamUnit.open(
 
   claim @changed_only([register], old self)
   claim if succeeds { @wiring.closed_only_inputs_of(register, old @wiring) }
-  claim if succeeds { @wiring.sources[register] is :list }
+  claim if succeeds { @wiring.sources[register] == :list(kind) }
   claim terminates
   claim never panics except [Bus.spend, Bus.fetch, Bus.wait_until, "deep recursion"]
 
-  @wiring.open(register)
-  @streams[register] = :list(Cursor(list, edit bus))
+  @wiring.open(register, kind)
+  @streams[register] = :list(Cursor(list, edit bus, kind))
 }
 
 pub fn StreamUnit.connect(

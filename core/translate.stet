@@ -105,13 +105,13 @@ fn Translator.write(edit self, instruction: Instruction, edit wiring: Wiring) ->
       target = @destination(to, wiring)
       @writer.code.jump(target)
     }
-    :open(stream, list) => {
-      @writer.open(stream, list)  // This comes first, since a bad list is the first to trap.
-      wiring.open(stream)
+    :open(stream, list, kind) => {
+      @writer.open(stream, list, kind)  // This comes first, since a bad list is the first to trap.
+      wiring.open(stream, kind)
     }
     :connect(stream, connection) => {
       wiring.connect(stream, connection)
-      @writer.connect(wiring, connection)
+      @writer.connect(wiring, stream, connection)
     }
     :pull(key, value, stream, at_end) => {
       wiring.check_readable(stream)

@@ -1,16 +1,57 @@
 // Worked examples of lists that repeat keys. Each runs as a stream program and as both
 // translations.
 
-import streamcpu { Builder, Entry, Memory, Report, Search, Trapped }
+import streamcpu { Builder, Entry, Memory, Operation, Report, Search, StreamRegister, Trapped }
 
 type Rows = List<(u32, i32)>
 
+fn customers() -> Rows { [(1, 2), (2, 7), (3, 3)] }
+fn orders() -> Rows { [(1, 10), (1, 20), (3, 30), (3, 40), (3, 40), (4, 50)] }
 fn payments() -> Rows { [(3, 1), (3, 2), (5, 9)] }
 
 fn entries_of(rows: Rows) -> List<Entry> { rows.map(((key, value)) => Entry { key, value }) }
 
 // A program that's being written, and its memory.
 type Job { code: Builder = Builder(), memory: Memory = Memory() }
+
+fn Job.open(edit self, stream: StreamRegister, rows: Rows) {
+  @code.open_repeating(stream, @code.register(@memory.add_repeating(entries_of(rows))))
+}
+
+// Intersects two repeating lists in stream 2.
+fn join(left: Rows, right: Rows, operation: Operation) -> Job {
+  var job = Job {}
+  job.open(0, left)
+  job.open(1, right)
+  job.code.intersect(2, 0, 1, operation)
+  job
+}
+
+fn balance() -> Job { join(orders(), payments(), :subtract) }
+
+// Returns the registers that get the row.
+fn Job.pull(edit self, stream: StreamRegister) -> (streamcpu.Register, streamcpu.Register) {
+  (key, value, done) = (@code.register(), @code.register(), @code.label())
+  @code.pull(key, value, stream, done)
+  @code.place(done)
+  (key, value)
+}
+
+fn Job.emit_next(edit self, stream: StreamRegister) {
+  (key, value) = @pull(stream)
+  @code.emit(key, value)
+}
+
+fn Job.skip(edit self, stream: StreamRegister, target: Int) {
+  @code.skip(stream, @code.register(target))
+}
+
+fn Job.all_rows(take self, stream: StreamRegister) -> List<(Int, Int)> {
+  @code.emit_all(stream)
+  rows_of(@run())
+}
+
+fn with_key(key: Int, values: [Int]) -> List<(Int, Int)> { values.map(value => (key, value)) }
 
 // Runs the program, or either of its translations.
 fn Job.run(self) -> Report {
@@ -57,4 +98,122 @@ test "scalar loads read a repeating list" {
   job.code.load_value(value, base, job.code.register(1))
   job.code.emit(size, value)
   expect rows_of(job.run()) == [(3, 2)]
+}
+
+// Customers are in stream 0, and orders in stream 1.
+fn customers_and_orders() -> Job {
+  var job = Job {}
+  job.code.open(0, job.code.register(job.memory.add(entries_of(customers()))))
+  job.open(1, orders())
+  job
+}
+
+test "each order is joined with its customer, on either side" {
+  var job = customers_and_orders()
+  left: StreamRegister = each(0, 1)
+  job.code.intersect(2, left, 1 - left, :multiply)
+  expect job.all_rows(2) == [(1, 20), (1, 40), (3, 90), (3, 120), (3, 120)]
+}
+
+test "their merge also keeps the rows that have no match" {
+  var job = customers_and_orders()
+  left: StreamRegister = each(0, 1)
+  job.code.merge(2, left, 1 - left, :multiply)
+  expect job.all_rows(2) == [(1, 20), (1, 40), (2, 7), (3, 90), (3, 120), (3, 120), (4, 50)]
+}
+
+test "each left row goes with each right row in turn" {
+  expect balance().all_rows(2) == with_key(3, [29, 28, 39, 38, 39, 38])
+}
+
+test "so swapping the inputs changes the order" {
+  expect join(payments(), orders(), :subtract).all_rows(2)
+    == with_key(3, [-29, -39, -39, -28, -38, -38])
+}
+
+test "a merge yields the same pairs, among the rows of the keys that are in one input" {
+  var job = Job {}
+  job.open(0, orders())
+  job.open(1, payments())
+  job.code.merge(2, 0, 1, :subtract)
+  expect job.all_rows(2)
+    == with_key(1, [10, 20]) + with_key(3, [29, 28, 39, 38, 39, 38]) + [(4, 50), (5, 9)]
+}
+
+fn payments_times(take job: Job) -> List<(Int, Int)> {
+  job.open(3, payments())
+  job.code.intersect(4, 3, 2, :multiply)
+  job.all_rows(4)
+}
+
+test "a join on the right is gone through again for each left row" {
+  expect payments_times(balance()) == with_key(3, [29, 28, 39, 38, 39, 38, 58, 56, 78, 76, 78, 76])
+}
+
+test "a join that's partly read brings only its remaining rows, unless a skip drops them" {
+  var job = balance()
+  for _ in 0..3 { _ = job.pull(2) }
+  target = each(3, 4)
+  job.skip(2, target)
+  expect payments_times(job) == if target == 3 { with_key(3, [38, 39, 38, 76, 78, 76]) } else { [] }
+}
+
+test "a list that was stored the old way can be opened as repeating" {
+  var job = Job {}
+  job.code.open_repeating(0, job.code.register(job.memory.add(entries_of(customers()))))
+  expect job.all_rows(0) == [(1, 2), (2, 7), (3, 3)]
+}
+
+fn packed() -> Job { join([(5, 1), (5, 2)], [(5, 3), (5, -1)], :pack) }
+
+test "a pair overflows when it's pulled" {
+  var job = packed()
+  job.code.emit_all(2)
+  trapped = job.trap()
+  expect trapped.cause == :overflow and rows_of(trapped.so_far) == [(5, 4_294_967_299)]
+}
+
+test "a pair that's skipped can't overflow" {
+  var job = packed()
+  job.emit_next(2)
+  job.skip(2, 6)
+  expect job.all_rows(2) == [(5, 4_294_967_299)]
+}
+
+fn fives(count: Size) -> Rows { List.filled(count, (u32(5), i32(1))) }
+
+test "right rows that don't fit in a buffer are fetched again for each left row" {
+  is_long_on_right = each(true, false)
+  (left, right) = if is_long_on_right { (3, 1000) } else { (1000, 3) }
+  var job = join(fives(Size(left)), fives(Size(right)), :add)
+  job.code.emit_all(2)
+  report = job.run()
+  expect report.answers.size == 3000
+  expect if is_long_on_right { report.bytes_fetched >= 22_000 } else { report.bytes_fetched < 9000 }
+}
+
+fn ten_billion_pairs() -> Job {
+  rows = fives(100_000) + [(9, 1)]
+  var job = join(rows, rows, :add)
+  job.emit_next(2)
+  job
+}
+
+test "a key's first pair doesn't pay for the others" {
+  report = ten_billion_pairs().run()
+  expect rows_of(report) == [(5, 2)]
+  expect report.cycles < 1000 and report.bytes_fetched < 1000
+}
+
+test "a skip doesn't work through the pairs that it drops" {
+  var job = ten_billion_pairs()
+  job.skip(2, 6)
+  job.code.emit_all(2)
+  costs = streamcpu.compare(job.code.finish(), job.memory)
+  for report in [costs.streams, costs.scalar, costs.galloping] {
+    expect rows_of(report) == [(5, 2), (9, 2)]
+  }
+
+  expect costs.streams.cycles < 10_000 and costs.galloping.cycles < 10_000
+  expect costs.scalar.cycles < 1_000_000
 }

@@ -1,0 +1,93 @@
+// The scalar code for streams that repeat keys.
+//
+// Dropping a row never searches, and leaves the head at the same key exactly when that key has rows
+// left. To go back over a key's rows, the code only keeps indexes, and loads each row again.
+
+part of scalar_loops
+
+// Whether any list in a stream was opened as repeating.
+fn repeats(wiring: Wiring, stream: StreamRegister) -> Bool {
+  lists_in(wiring, stream).any(list => wiring.sources[list] is :list(:repeating))
+}
+
+fn lists_in(wiring: Wiring, stream: StreamRegister) -> List<StreamRegister> {
+  :junction(inputs, _) = wiring.sources[stream] else return [stream]
+
+  // allow(may-not-terminate): It only goes down the wiring, which has no loop.
+  lists_in(wiring, inputs.left) + lists_in(wiring, inputs.right)
+}
+
+// Returns a junction's inputs as the outer and inner loops over a key's pairs. A right input that
+// doesn't repeat can be the outer one, since that gives the same order and never has to go back.
+fn loop_order(wiring: Wiring, inputs: Connection) -> (StreamRegister, StreamRegister) {
+  (left, right) = (inputs.left, inputs.right)
+  if repeats(wiring, right) { (left, right) } else { (right, left) }
+}
+
+// Takes the next row's value from a stream whose head is confirmed and up to date.
+fn Writer.pull_repeating(edit self, wiring: Wiring, stream: StreamRegister, value: Register) {
+  @pull_value(wiring, stream, value, :stay)
+  @drop_row(wiring, stream)
+}
+
+// Moves such a stream past that row, and updates its head.
+fn Writer.drop_row(edit self, wiring: Wiring, stream: StreamRegister) {
+  state = @states[stream]
+  :junction(inputs, _) = wiring.sources[stream] else return @step(state)
+  (outer, inner) = loop_order(wiring, inputs)
+  (key, is_merge, goes_back) = (state.head, inputs.kind is :merge, repeats(wiring, outer))
+  (drop_outer, moved, done) = (@code.label(), @code.label(), @code.label())
+
+  if is_merge { @code.branch(@head(inner), :not_equal, key, drop_outer) }
+  if goes_back { @begin_key(wiring, stream, inner) }
+
+  // allow(may-not-terminate): It only goes down the wiring, which has no loop.
+  @drop_row(wiring, inner)
+  if repeats(wiring, inner) { @code.branch(@head(inner), :equal, key, done) }
+  if is_merge { @code.branch(@head(outer), :not_equal, key, moved) }
+
+  @code.place(drop_outer)
+  @drop_row(wiring, outer)
+  if goes_back {
+    // A merge hasn't begun a key that its inner input lacks.
+    if is_merge { @code.branch(state.begun, :not_equal, key, moved) }
+    @code.branch(@head(outer), :not_equal, key, moved)
+    @go_back(wiring, stream, inner)
+  }
+
+  @code.place(moved)
+  @update_head(wiring, stream)
+  @code.place(done)
+}
+
+// On a junction's first pair with a key, this notes where its inner input's lists are. A junction
+// above may bring it back to that key, so the notes have to last until it begins another.
+fn Writer.begin_key(edit self, wiring: Wiring, junction: StreamRegister, inner: StreamRegister) {
+  (state, done) = (@states[junction], @code.label())
+  @code.branch(state.begun, :equal, state.head, done)
+  @code.move(state.begun, state.head)
+  for list in lists_in(wiring, inner) {
+    restart = @restart(junction, list)
+    @code.move(restart, @states[list].index)
+  }
+
+  @code.place(done)
+}
+
+// Returns a stream to where it was when this junction above it began its key.
+fn Writer.go_back(edit self, wiring: Wiring, junction: StreamRegister, stream: StreamRegister) {
+  :junction(inputs, _) = wiring.sources[stream] else {
+    restart = @restart(junction, stream)
+    @code.move(@states[stream].index, restart)
+    return @load_head(@states[stream])
+  }
+
+  // allow(may-not-terminate): It only goes down the wiring, which has no loop.
+  for input in [inputs.left, inputs.right] { @go_back(wiring, junction, input) }
+  @update_head(wiring, stream)
+}
+
+fn Writer.restart(edit self, junction: StreamRegister, list: StreamRegister) -> Register {
+  if not @restarts.has((junction, list)) { @restarts[(junction, list)] = @code.register() }
+  @restarts[(junction, list)]
+}
