@@ -6,7 +6,7 @@
 import /tests/plain_memory { PlainMemory }
 import ./hardware { Hardware }
 import ./machine { Report }
-import ./memory { Entry }
+import ./memory { Entry, ListKind }
 import ./program { Instruction, Program }
 import ./stream_unit { Row }
 import ./trap { Trap }
@@ -20,10 +20,13 @@ type Reader { entries: List<Entry>, buffer: Int, at: Int = 0 }
 type PlainMachine {
   hardware: Hardware,
   lists: List<List<Entry>>,
+  repeating: List<Int>,
   memory: PlainMemory,
   values: List<Int>,
   wiring: Wiring = Wiring(),
   streams: Map<StreamRegister, Reader> = Map(),
+  // Where every list was when each junction was connected, or last moved to a new key.
+  places: Map<StreamRegister, Map<StreamRegister, Int>> = Map(),
   bases: Map<u32, Reader> = Map(),
   // The counter of each branch and pull, by its address.
   confidence: Map<Int, Int> = Map(),
@@ -33,11 +36,18 @@ type PlainMachine {
   mispredictions: Int = 0,
 }
 
-// The report of a run, or of its work so far if it traps.
-pub fn expected_report(program: Program, lists: [List<Entry>], hardware: Hardware) -> Report {
+// The report of a run, or of its work so far if it traps. `repeating` has the numbers of the lists
+// that are stored as repeating.
+pub fn expected_report(
+  program: Program,
+  lists: [List<Entry>],
+  hardware: Hardware,
+  repeating: [Int] = [],
+) -> Report {
   var machine = PlainMachine {
     hardware,
     lists,
+    repeating,
     memory: PlainMemory(hardware),
     values: program.initial_values,
   }
@@ -76,8 +86,8 @@ fn PlainMachine.perform(edit self, instruction: Instruction) -> u32? fails Trap 
       if is_taken { return to.number }
     }
     :jump(to) => return to.number
-    :attach(base, list, size, _) => {
-      reader = @new_reader(@values[list.number])
+    :attach(base, list, size, kind) => {
+      reader = @new_reader(@values[list.number], kind)
       @values[size.number] = reader.entries.size
       @bases[base.number] = reader
     }
@@ -92,7 +102,7 @@ fn PlainMachine.perform(edit self, instruction: Instruction) -> u32? fails Trap 
       @answers.push(Row { key: @values[key.number], value: @values[value.number] })
     }
     :open(stream, list, kind) => {
-      reader = @new_reader(@values[list.number])
+      reader = @new_reader(@values[list.number], kind)
       @wiring.open(stream, kind)
       @streams[stream] = reader
       _ = @test_key(stream, 0)
@@ -105,7 +115,8 @@ fn PlainMachine.perform(edit self, instruction: Instruction) -> u32? fails Trap 
       @wiring.check_readable(stream)
       head = @head(stream)
       if head != no_key {
-        pulled = @pull(stream) else fail :overflow
+        row = if @repeats(stream) { @pull_repeating(stream) } else { @pull(stream) }
+        pulled = row else fail :overflow
         @values[key.number] = head
         @values[value.number] = pulled
       }
@@ -135,8 +146,9 @@ fn PlainMachine.predict(edit self, is_taken: Bool) {
   confidence = (confidence + if is_taken { 1 } else { -1 }).clamp(0, 3)
 }
 
-fn PlainMachine.new_reader(edit self, list: Int) -> Reader fails Trap {
+fn PlainMachine.new_reader(edit self, list: Int, kind: ListKind) -> Reader fails Trap {
   entries = @lists.get(list) else fail :no_such_list(list)
+  if kind is :unique and @repeating.has(list) { fail :repeating_list(list) }
   Reader { entries, buffer: @memory.add_buffer(entries.size) }
 }
 
@@ -165,9 +177,11 @@ fn PlainMachine.compare_inputs(edit self, stream: StreamRegister) {
   loop {
     @memory.pass(@hardware.compare_cycles)
     (left, right) = (@head(inputs.left), @head(inputs.right))
-    if inputs.kind is :merge or left == right or left == no_key or right == no_key { return }
+    if inputs.kind is :merge or left == right or left == no_key or right == no_key { break }
     if left < right { @skip(inputs.left, right) } else { @skip(inputs.right, left) }
   }
+
+  @places[stream] = Map.of_pairs(@streams.map((list, reader) => (list, reader.at)))
 }
 
 // Returns none if the value overflows.
@@ -189,6 +203,57 @@ fn PlainMachine.pull(edit self, stream: StreamRegister) -> Int? {
   @compare_inputs(stream)
   [left, right] = values else return values[0]
   inputs.operation.apply(try left, try right)
+}
+
+fn PlainMachine.repeats(self, stream: StreamRegister) -> Bool {
+  match @wiring.sources[stream] {
+    :junction(inputs, _) => @repeats(inputs.left) or @repeats(inputs.right)
+    else => @wiring.sources[stream] is :list(:repeating)
+  }
+}
+
+// The lists that make a stream's row with this key, from left to right.
+fn PlainMachine.makers(self, stream: StreamRegister, key: Int) -> List<StreamRegister> {
+  if @head(stream) != key { return [] }
+  :junction(inputs, _) = @wiring.sources[stream] else return [stream]
+  @makers(inputs.left, key) + @makers(inputs.right, key)
+}
+
+fn PlainMachine.value(self, stream: StreamRegister) -> Int? {
+  :junction(inputs, _) =
+    @wiring.sources[stream] else return @streams[stream].entries[@streams[stream].at].value
+
+  sides = [inputs.left, inputs.right]
+  values = sides.filter(input => @head(input) == @head(stream)).map(input => @value(input))
+  [left, right] = values else return values[0]
+  inputs.operation.apply(try left, try right)
+}
+
+fn PlainMachine.pull_repeating(edit self, stream: StreamRegister) -> Int? {
+  (key, value) = (@head(stream), @value(stream))
+  for list in @makers(stream, key) { @memory.load(@streams[list].buffer, @streams[list].at) }
+  if not @step(stream, key) { @skip(stream, key + 1) }
+  value
+}
+
+fn PlainMachine.step(edit self, stream: StreamRegister, key: Int) -> Bool {
+  if @head(stream) != key or @wiring.sources[stream] is :list(:unique) { return false }
+  :junction(inputs, _) = @wiring.sources[stream] else {
+    is_same = @test_key(stream, @streams[stream].at + 1) == key
+    if is_same { @streams[stream].at += 1 }
+    return is_same
+  }
+
+  if not @step(inputs.right, key) {
+    if not @step(inputs.left, key) { return false }
+    for list in @makers(inputs.right, key) {
+      place = @places[stream][list]
+      if replace(edit @streams[list].at, place) != place { _ = @test_key(list, place) }
+    }
+  }
+
+  @memory.pass(@hardware.compare_cycles)
+  true
 }
 
 fn PlainMachine.skip(edit self, stream: StreamRegister, target: Int) {

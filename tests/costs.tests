@@ -83,3 +83,43 @@ test "a report adds up the time that lines wait for the port" {
   expect report.stall_cycles == 8 + (42 - 12)
   expect report.cycles == 42 + 1
 }
+
+// Intersects two lists that are opened as repeating, and emits all of their pairs.
+fn repeating_join(lists: [List<u32>], hardware: Hardware) -> Report {
+  var memory = Memory(), code = Builder()
+  for stream, keys in lists {
+    list = memory.add_repeating(keys.map(key => Entry { key, value: 1 }))
+    code.open_repeating(streamcpu.StreamRegister(stream), code.register(list))
+  }
+
+  code.intersect(2, 0, 1, :add)
+  code.emit_all(2)
+  streamcpu.run(code.finish(), memory, hardware)
+}
+
+test "a join of two rows with two tests keys to step, to go back and to leave the key" {
+  report = repeating_join([[5, 5, 7], [5, 5, 7]], Hardware {})
+
+  // The right steps, and the junction compares.
+  right_steps = 1 + 1
+
+  // The right can't step, the left does, the right goes back, and the junction compares.
+  left_steps = 1 + 1 + 1 + 1
+
+  // Neither can step. The left is skipped, and after a comparison, so is the right.
+  next_key = 2 + (1 + 1) + (1 + 1)
+
+  // The same, but the left ends, so the right stays.
+  last_key = 2 + (1 + 1)
+
+  tests = 2 + 1 + right_steps + left_steps + right_steps + next_key + last_key
+  (instructions, stalls, last_pull) = (3 + 5 * 3 + 2, 2 * (3 + 40), 12)
+  expect report.cycles == instructions + tests + stalls + last_pull
+}
+
+test "going back fetches a line again exactly when the buffer has lost it" {
+  lines: u16 = each(2, 3)
+  hardware = Hardware { line_entries: 1, buffer_lines: lines, read_ahead_lines: 0 }
+  report = repeating_join([[5, 5], [5, 5, 5]], hardware)
+  expect report.bytes_fetched == 8 * (2 + if lines == 3 { 3 } else { 3 + 3 })
+}

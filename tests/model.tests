@@ -8,6 +8,7 @@ import streamcpu { Builder, Entry, Hardware, Memory, Operation, Program, Row, St
 // forward. A repeat jumps until the program's few repeats are used up.
 type Step =
   | open(StreamRegister, Int)
+  | open_repeating(StreamRegister, Int)
   | intersect(StreamRegister, StreamRegister, StreamRegister, Operation)
   | merge(StreamRegister, StreamRegister, StreamRegister, Operation)
   | pull(StreamRegister, Int)
@@ -19,13 +20,23 @@ type Step =
 const repeats = 6
 
 pub data Outcome { answers: List<Row>, trap: Trap? }
-pub type Scenario { pub lists: List<List<Entry>>, steps: List<Step>, pub hardware: Hardware }
 
-// A value is none if it overflowed.
-type PlainStream { rows: Map<Int, Int?>, inputs: List<StreamRegister> = [] }
+pub type Scenario {
+  pub lists: List<List<Entry>>,
+  // The numbers of the lists that are stored as repeating.
+  pub repeating: List<Int> = [],
+  steps: List<Step>,
+  pub hardware: Hardware,
+}
+
+// The values of each key's rows, in order. A value is none if it overflowed.
+type Rows = Map<Int, List<Int?>>
+
+type PlainStream { rows: Rows, inputs: List<StreamRegister> = [], last_pulled: Int? = none }
 
 type Model {
   lists: List<List<Entry>>,
+  repeating: List<Int>,
   streams: Map<StreamRegister, PlainStream> = Map(),
   answers: List<Row> = [],
   repeats_left: Int = repeats,
@@ -40,7 +51,7 @@ fn Model.upstream(self, stream: StreamRegister) -> List<StreamRegister> {
   found
 }
 
-fn Model.readable(self, stream: StreamRegister) -> Map<Int, Int?> fails Trap {
+fn Model.readable(self, stream: StreamRegister) -> Rows fails Trap {
   if @streams.any((_, plain) => plain.inputs.has(stream)) { fail :in_use(stream) }
   (@streams.get(stream) else fail :not_open(stream)).rows
 }
@@ -53,8 +64,11 @@ fn Model.close(edit self, stream: StreamRegister) fails Trap {
 fn Model.pull(edit self, stream: StreamRegister) -> Bool fails Trap {
   rows = @readable(stream)
   key = rows.keys().min() else return false
-  @answers.push(Row { key, value: rows[key] else fail :overflow })
-  _ = @streams[stream].rows.swap_remove(key)
+  @answers.push(Row { key, value: rows[key][0] else fail :overflow })
+  edit plain = @streams[stream]
+  _ = plain.rows[key].remove(0)
+  plain.rows.retain((_, values) => not values.is_empty())
+  plain.last_pulled = key
   true
 }
 
@@ -76,9 +90,11 @@ fn combined(operation: Operation, left: Int?, right: Int?) -> Int? {
 // Returns the step to jump to, if any.
 fn Model.perform(edit self, step: Step) -> Int? fails Trap {
   match step {
-    :open(stream, list) => {
+    :open(stream, list) | :open_repeating(stream, list) => {
       entries = @lists.get(list) else fail :no_such_list(list)
-      rows = Map.of(entries, entry => (Int(entry.key), some(Int(entry.value))))
+      if step is :open(_, _) and @repeating.has(list) { fail :repeating_list(list) }
+      var rows = Map<Int, List<Int?>>()
+      for entry in entries { rows.get_or_insert(entry.key, []).push(Int(entry.value)) }
       @close(stream)
       @streams[stream] = PlainStream { rows }
     }
@@ -86,10 +102,10 @@ fn Model.perform(edit self, step: Step) -> Int? fails Trap {
       if (@upstream(left) + @upstream(right)).has(stream) { fail :feeds_itself(stream) }
       (a, b) = (@readable(left), @readable(right))
       if left == right { fail :in_use(left) }
-      var rows = Map<Int, Int?>()
+      var rows = Map<Int, List<Int?>>()
       for key in a.keys() + b.keys() {
         if a.has(key) and b.has(key) {
-          rows[key] = combined(operation, a[key], b[key])
+          rows[key] = a[key].flat_map(x => b[key].map(y => combined(operation, x, y)))
         } else if step is :merge(_, _, _, _) {
           rows[key] = if a.has(key) { a[key] } else { b[key] }
         }
@@ -117,7 +133,7 @@ fn Model.perform(edit self, step: Step) -> Int? fails Trap {
 }
 
 pub fn Scenario.expected(self) -> Outcome {
-  var model = Model { lists: @lists }, at = 0
+  var model = Model { lists: @lists, repeating: @repeating }, at = 0
   while at < @steps.size {
     jump = model.perform(@steps[at]) catch trap { return Outcome { answers: model.answers, trap } }
     at = jump else (at + 1)
@@ -128,13 +144,29 @@ pub fn Scenario.expected(self) -> Outcome {
 
 // The most registers that the program wires into one stream and emits, if it takes no jumps.
 pub fn Scenario.largest_stream(self) -> Int {
-  var model = Model { lists: @lists }, largest = 0
+  var model = Model { lists: @lists, repeating: @repeating }, largest = 0
   for step in @steps {
     _ = model.perform(step) catch _ { break }
     if step is :emit_all(stream) { largest = max(largest, model.upstream(stream).size) }
   }
 
   largest
+}
+
+// Whether a junction that's in the middle of a key becomes a right input, if no jump is taken.
+pub fn Scenario.connects_in_mid_key(self) -> Bool {
+  var model = Model { lists: @lists, repeating: @repeating }
+  for step in @steps {
+    if step is :intersect(_, _, right, _) | :merge(_, _, right, _)
+        and model.streams.get(right) is some(plain)
+        and plain.last_pulled is some(key) {
+      if plain.rows.has(key) and not plain.inputs.is_empty() { return true }
+    }
+
+    _ = model.perform(step) catch _ { break }
+  }
+
+  false
 }
 
 pub fn Scenario.with_merges_only(self) -> Scenario {
@@ -148,7 +180,10 @@ pub fn Scenario.with_merges_only(self) -> Scenario {
 
 pub fn Scenario.memory(self) -> Memory {
   var memory = Memory()
-  for entries in @lists { _ = memory.add(entries) }
+  for number, entries in @lists {
+    _ = if @repeating.has(number) { memory.add_repeating(entries) } else { memory.add(entries) }
+  }
+
   memory
 }
 
@@ -160,6 +195,7 @@ pub fn Scenario.program(self) -> Program {
     code.place(labels[at])
     match step {
       :open(stream, list) => code.open(stream, code.register(list))
+      :open_repeating(stream, list) => code.open_repeating(stream, code.register(list))
       :intersect(stream, left, right, operation) => code.intersect(stream, left, right, operation)
       :merge(stream, left, right, operation) => code.merge(stream, left, right, operation)
       :pull(stream, at_end) => {
@@ -180,18 +216,38 @@ pub fn Scenario.program(self) -> Program {
   code.finish()
 }
 
-// Most random steps would trap, so nearly all of those are drawn again. The program ends by
-// emitting what is left in each stream, so that no connection goes unchecked.
 pub fn Scenario.new(seed: u64) -> Scenario {
   var rng = random.new(seed)
   lists = List.filled_by(5, _ => random_list(edit rng))
-  size = rng.between(1, 40)
-  var model = Model { lists }, steps = List<Step>()
+  random_scenario(edit rng, lists, [])
+}
+
+// Three of its lists repeat. They have few keys, so that streams often meet in the middle of one.
+pub fn Scenario.with_repeats(seed: u64) -> Scenario {
+  var rng = random.new(seed)
+  key_count = rng.between(1, 8)
+  lists = List.filled_by(5, number => {
+    draws = List.filled_by(3, _ => random_list(edit rng)).sorted_by(entries => entries.size)
+    entries = draws[rng.between(1, 2)].filter(entry => not key_count <= entry.key < 40)
+    entries.flat_map(entry => List.filled_by(if number < 3 { rng.between(1, 4) } else { 1 }, n => {
+      Entry { ..entry, value: entry.value - i32(n) }
+    }))
+  })
+
+  random_scenario(edit rng, lists, [0, 1, 2])
+}
+
+// Most random steps would trap, so nearly all of those are drawn again. The program ends by
+// emitting what is left in each stream, so that no connection goes unchecked.
+fn random_scenario(edit rng: random.Rng, lists: [List<Entry>], repeating: [Int]) -> Scenario {
+  size = rng.between(1, if repeating.is_empty() { 40 } else { 60 })
+  var model = Model { lists, repeating }, steps = List<Step>()
   while steps.size < size {
-    step = random_step(edit rng, steps.size, size)
+    var step = random_step(edit rng, steps.size, size)
+    if not repeating.is_empty() { step = suited_to_repeats(edit rng, step, steps) }
     if model.replaces_junction(step) and rng.chance(0.9) { continue }  // Let streams grow deep.
     _ = model.perform(step) catch _ {
-      if not rng.chance(0.002) { continue }
+      if not rng.chance(if repeating.is_empty() { 0.002 } else { 0.0002 }) { continue }
     }
 
     steps.push(step)
@@ -203,12 +259,15 @@ pub fn Scenario.new(seed: u64) -> Scenario {
   }
 
   if rng.chance(0.2) { steps.push(:repeat(0)) }
-  Scenario { lists, steps, hardware: random_hardware(edit rng) }
+  Scenario { lists, repeating, steps, hardware: random_hardware(edit rng) }
 }
 
 fn Model.replaces_junction(self, step: Step) -> Bool {
   match step {
-    :open(stream, _) | :intersect(stream, _, _, _) | :merge(stream, _, _, _) => {
+    :open(stream, _)
+        | :open_repeating(stream, _)
+        | :intersect(stream, _, _, _)
+        | :merge(stream, _, _, _) => {
       @upstream(stream).size > 1
     }
     else => false
@@ -236,6 +295,24 @@ fn random_step(edit rng: random.Rng, at: Int, size: Int) -> Step {
     50..=57 => :skip(stream, if rng.chance(0.1) { extreme } else { rng.below(45) })
     58 => :close(stream)
     else => :repeat(rng.between(0, size))
+  }
+}
+
+// Often pulls a new junction straight away, and opens most lists as repeating. Most jumps would
+// lead to a trap, and most skips and emit_alls would use up the few keys, so those become pulls.
+fn suited_to_repeats(edit rng: random.Rng, step: Step, earlier: [Step]) -> Step {
+  next = earlier.size + 1
+  if earlier.last() is some(:intersect(made, _, _, _) | :merge(made, _, _, _)) and rng.chance(0.2) {
+    return :pull(made, next)
+  }
+
+  match step {
+    :pull(stream, _) if rng.chance(0.8) => :pull(stream, next)
+    :repeat(_) if rng.chance(0.9) => :pull(random_stream(edit rng), next)
+    :open(stream, list) if rng.chance(0.6) => :open_repeating(stream, list)
+    :skip(stream, _) | :emit_all(stream) if rng.chance(0.6) => :pull(stream, next)
+    :skip(stream, target) if 0 <= target < 45 => :skip(stream, target / 8)
+    else => step
   }
 }
 

@@ -20,6 +20,25 @@ test "their scalar translations give the model's answers and traps too" {
   expect outcome_of(scalar, scenario) == scenario.expected()
 }
 
+test "so do random programs on lists that repeat, and their translations" {
+  scenario = Scenario.with_repeats(u64(each(0..3000)))
+  (program, expected) = (scenario.program(), scenario.expected())
+  expect outcome_of(program, scenario) == expected
+  for search in Search.all {
+    expect outcome_of(streamcpu.to_scalar(program, search), scenario) == expected
+  }
+}
+
+test "those often nest, finish and connect a junction in the middle of a key" {
+  scenarios = List.filled_by(500, seed => Scenario.with_repeats(u64(seed)))
+  expect scenarios.count(scenario => scenario.largest_stream() >= 7) > 50
+  expect scenarios.count(scenario => scenario.connects_in_mid_key()) > 25
+  outcomes = scenarios.map(scenario => scenario.expected())
+  expect outcomes.count(outcome => outcome.trap is none and outcome.answers.size > 20) > 100
+  traps = outcomes.filter_map(outcome => outcome.trap)
+  expect traps.any(trap => trap is :repeating_list(_)) and traps.has(:overflow)
+}
+
 // A stream searches for an intersection's rows before they're needed, and so tests other keys.
 test "with no intersection, galloping scalar code fetches exactly as many bytes as the streams do" {
   scenario = Scenario(u64(each(0..500))).with_merges_only()

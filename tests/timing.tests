@@ -13,7 +13,8 @@ fn report_of(program: Program, scenario: Scenario) -> Report {
 }
 
 fn expect_plain_report(program: Program, scenario: Scenario) {
-  expect report_of(program, scenario) == expected_report(program, scenario.lists, scenario.hardware)
+  expect report_of(program, scenario)
+    == expected_report(program, scenario.lists, scenario.hardware, scenario.repeating)
 }
 
 test "random programs cost what the plain machine says" {
@@ -23,6 +24,16 @@ test "random programs cost what the plain machine says" {
 
 test "their scalar translations do too" {
   scenario = Scenario(u64(each(0..200)))
+  expect_plain_report(streamcpu.to_scalar(scenario.program(), each(Search.all)), scenario)
+}
+
+test "so do programs on lists that repeat" {
+  scenario = Scenario.with_repeats(u64(each(0..600)))
+  expect_plain_report(scenario.program(), scenario)
+}
+
+test "and their translations" {
+  scenario = Scenario.with_repeats(u64(each(0..100)))
   expect_plain_report(streamcpu.to_scalar(scenario.program(), each(Search.all)), scenario)
 }
 
