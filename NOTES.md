@@ -1,7 +1,13 @@
 # Notes
 
 ## Open questions
-None.
+- **Does the 130% limit on a foreign-key join cover these two cases?** It's taken to be about lists
+  that are long enough to measure, and not about the state that a predictor happens to start in.
+  - A join of a few rows can pass it by up to 60 cycles, which go on starting and ending.
+  - If every customer has two orders, a branch goes each way in turn, and its predictor is wrong
+    either half the time or always. The scalar run then takes 84% of the textbook loop's cycles, but
+    151% if just the first customer has three. Copying that loop's predictor exactly would keep the
+    limit, but would make the baseline a third slower on the first case, which is far likelier.
 
 ## Rules that must always hold
 1. An intersection yields exactly the keys that are in both inputs, in order. A merge yields exactly

@@ -7,7 +7,7 @@
 // with no key left below it. It's *confirmed* once it's known to be a row, and the lists that make
 // that row all stand at it. A junction only keeps its head up to date while it's an input.
 
-part scalar_repeats
+part scalar_list_join, scalar_repeats
 
 import ./cursor { ended }
 import ./memory { ListKind }
@@ -25,7 +25,7 @@ type StreamState {
   base: Base,
   index: Register,
   size: Register,
-  // A junction keeps its second input's value here.
+  // A junction keeps one input's value here.
   operand: Register,
   // An intersection keeps the key at which it last tried its first input here.
   tried: Register,
@@ -82,8 +82,11 @@ pub fn Writer.open(edit self, stream: StreamRegister, list: Register, kind: List
 }
 
 pub fn Writer.connect(edit self, wiring: Wiring, stream: StreamRegister, inputs: Connection) {
-  @update_head(wiring, inputs.left)
-  @update_head(wiring, inputs.right)
+  for input in [inputs.left, inputs.right] {
+    if list_join(wiring, input) is some(join) { @put_back(join) }
+    @update_head(wiring, input)
+  }
+
   if repeats(wiring, stream) { @code.move(@states[stream].begun, @no_key) }
 }
 
@@ -95,6 +98,7 @@ pub fn Writer.pull(
   stream: StreamRegister,
   at_end: Label,
 ) {
+  if list_join(wiring, stream) is some(join) { return @pull_list_join(join, key, value, at_end) }
   :junction(inputs, _) = wiring.sources[stream] else {
     @pull_key(stream, key, at_end)
     return @pull_value(wiring, stream, value, :step)
@@ -115,6 +119,7 @@ pub fn Writer.pull(
 
 pub fn Writer.skip(edit self, wiring: Wiring, stream: StreamRegister, target: Register) {
   done = @code.label()
+  if list_join(wiring, stream) is not none { @leave_key_below(stream, target, done) }
   @update_head(wiring, stream)
   @code.branch(@head(stream), :at_least, target, done)
   @advance(wiring, stream, target)

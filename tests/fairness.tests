@@ -105,3 +105,154 @@ test "at any densities, a merge costs at most 130% of the textbook loop" {
   densities = [0.01, 0.03, 0.1, 0.3, 0.5, 0.7, 0.9, 1.0]
   expect cost_percent(true, [each(densities), each(densities)]) < 130
 }
+
+// The textbook join of list `outer` with the other, which repeats. It holds an outer row's value
+// while a tight loop goes through the inner rows with its key, and goes back over those if the
+// outer list repeats too.
+fn textbook_join(outer: Int, both_repeat: Bool) -> Program {
+  var code = Builder()
+  inner = 1 - outer
+  bases = [code.base(), code.base()]
+  (indexes, sizes) = ([code.register(), code.register()], [code.register(), code.register()])
+  (keys, values) = ([code.register(), code.register()], [code.register(), code.register()])
+  (is_lower, inner_ended, done) = ([code.label(), code.label()], code.label(), code.label())
+  (one, key, start) = (code.register(1), code.register(), code.register())
+  for side in 0..2 { code.attach(bases[side], code.register(side), sizes[side]) }
+  for side in 0..2 {
+    code.branch(indexes[side], :equal, sizes[side], done)
+    code.load_key(keys[side], bases[side], indexes[side])
+  }
+
+  compare = code.here()
+  for side in [outer, inner] {
+    code.branch(keys[side], :less, keys[1 - side], is_lower[side])
+  }
+
+  if both_repeat {
+    code.move(key, keys[outer])
+    code.move(start, indexes[inner])
+  }
+
+  outer_row = code.here()
+  code.load_value(values[outer], bases[outer], indexes[outer])
+  if both_repeat { code.move(indexes[inner], start) }
+
+  inner_row = code.here()
+  code.load_value(values[inner], bases[inner], indexes[inner])
+  code.compute(values[inner], :subtract, values[0], values[1])
+  code.emit(keys[outer], values[inner])
+  code.compute(indexes[inner], :add, indexes[inner], one)
+  code.branch(indexes[inner], :equal, sizes[inner], if both_repeat { inner_ended } else { done })
+  code.load_key(keys[inner], bases[inner], indexes[inner])
+  code.branch(keys[inner], :equal, keys[outer], inner_row)
+
+  code.place(inner_ended)
+  if both_repeat {
+    code.compute(indexes[outer], :add, indexes[outer], one)
+    code.branch(indexes[outer], :equal, sizes[outer], done)
+    code.load_key(keys[outer], bases[outer], indexes[outer])
+    code.branch(keys[outer], :equal, key, outer_row)
+    code.branch(indexes[inner], :not_equal, sizes[inner], compare)
+    code.jump(done)
+  }
+
+  for side in [outer, inner] {
+    code.place(is_lower[side])
+    code.compute(indexes[side], :add, indexes[side], one)
+    code.branch(indexes[side], :equal, sizes[side], done)
+    code.load_key(keys[side], bases[side], indexes[side])
+    code.jump(compare)
+  }
+
+  code.place(done)
+  code.finish()
+}
+
+// The cycles of the translation and of that loop, where list n has the key k counts[n][k] times.
+// The outer list is opened the old way, unless both repeat.
+fn join_cycles(counts: [List<Int>], outer: Int, both_repeat: Bool) -> (Int, Int) {
+  var rng = random.new(1), memory = Memory(), code = Builder()
+  for side in 0..2 {
+    var entries = List<Entry>()
+    for key, count in counts[side] {
+      for _ in 0..count {
+        entries.push(Entry { key: u32(key), value: i32(rng.below(100)) })
+      }
+    }
+
+    if side == outer and not both_repeat {
+      code.open(u8(side), code.register(memory.add(entries)))
+    } else {
+      code.open_repeating(u8(side), code.register(memory.add_repeating(entries)))
+    }
+  }
+
+  code.intersect(2, 0, 1, :subtract)
+  code.emit_all(2)
+  translated = streamcpu.run(streamcpu.to_scalar(code.finish(), :linear), memory)
+  by_hand = streamcpu.run(textbook_join(outer, both_repeat), memory)
+  expect translated.answers == by_hand.answers
+  (translated.cycles, by_hand.cycles)
+}
+
+fn join_percent(counts: [List<Int>], outer: Int, both_repeat: Bool) -> Int {
+  (translated, by_hand) = join_cycles(counts, outer, both_repeat)
+  100 * translated / by_hand
+}
+
+// The percentages with the orders on the left, and then on the right.
+fn foreign_key_percents(customers: [Int], orders: [Int]) -> List<Int> {
+  [join_percent([orders, customers], 1, false), join_percent([customers, orders], 0, false)]
+}
+
+// Each of 2000 keys has from `least` to `most` rows with this chance, and otherwise none.
+fn random_counts(seed: u64, least: Int, most: Int, chance: F64 = 1.0) -> List<Int> {
+  var rng = random.new(seed)
+  List.filled_by(2000, _ => if rng.chance(chance) { rng.between(least, most) } else { 0 })
+}
+
+// README.md quotes these.
+test "the cost of a join that repeats is known against the textbook loops" {
+  customers = random_counts(1, 1, 1)
+  expect foreign_key_percents(customers, random_counts(2, 0, 8)) == [118, 118]
+  expect [1, 2, 3, 4, 5, 6, 7, 8].map(count => {
+    foreign_key_percents(customers, random_counts(2, count, count)).max()
+  }) == [121, 84, 117, 119, 120, 121, 122, 122]
+
+  expect join_percent([random_counts(1, 0, 8), random_counts(2, 0, 8)], 0, true) == 117
+}
+
+test "with up to eight orders each, a foreign-key join costs at most 130% of the textbook loop" {
+  (least, most) = (each(0..=8), each(1..=8))
+  if least > most { return }
+
+  // Some customers have no orders, and some orders have lost their customer.
+  customers = random_counts(1, 1, 1, each(0.05, 0.5, 1.0))
+  orders = random_counts(2, least, most, each(0.05, 0.5, 1.0))
+  expect foreign_key_percents(customers, orders).all(percent => percent < 130)
+}
+
+// A branch that goes each way in turn can be mispredicted every time.
+test "so it does when the counts of orders follow a pattern" {
+  pattern = [each(0..=8), each(0..=8), each(0..=8)].first_items(each(2, 3))
+  if pattern.sum() == 0 { return }  // The next test has the joins that are over at once.
+  orders = List.filled_by(300, key => pattern[key % pattern.size])
+  expect foreign_key_percents(List.filled(300, 1), orders).all(percent => percent < 130)
+}
+
+// Opening a list loads its first key, even if the other is empty, and a pull takes a few more wrong
+// guesses than the textbook loop to see the end. NOTES.md asks the owner about both of these tests.
+test "a tiny join may pass that limit, by under 60 cycles" {
+  orders = [each(0..=8), each(0..=8), each(0..=8)].first_items(each(0..=3))
+  customers = List.filled(orders.size, 1)
+  outer = each(0, 1)
+  counts = if outer == 0 { [customers, orders] } else { [orders, customers] }
+  (translated, by_hand) = join_cycles(counts, outer, false)
+  expect translated < by_hand * 130 / 100 + 60
+}
+
+test "on pairs of orders, one customer can decide which loop's predictor is always wrong" {
+  customers = List.filled(2000, 1)
+  expect foreign_key_percents(customers, [2] + List.filled(1999, 2)) == [84, 84]
+  expect foreign_key_percents(customers, [3] + List.filled(1999, 2)) == [151, 151]
+}
