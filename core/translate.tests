@@ -5,6 +5,16 @@ import ./memory { Entry, Memory }
 import ./stream { Kind }
 import ./wiring { Connection, StreamRegister }
 
+// Connects streams 1 to 16, one at a time, into stream 31.
+fn connect_in_a_chain(edit code: Builder, kinds: [Kind], leans_left: Bool) {
+  for level in 1..16 {
+    (deep, list) = (StreamRegister(15 + level), StreamRegister(level))
+    (left, right) = if leans_left { (deep, list) } else { (list, deep) }
+    connection = Connection { kind: kinds[level % 2], left, right, operation: :subtract }
+    code.append(:connect(deep + 1, connection))
+  }
+}
+
 test "the deepest streams translate to modest code, with no stream instruction left" {
   kinds = [each(Kind.all), each(Kind.all)]
   leans_left = each(true, false)
@@ -15,13 +25,7 @@ test "the deepest streams translate to modest code, with no stream instruction l
     code.open(StreamRegister(list + 1), code.register(number))
   }
 
-  for level in 1..16 {
-    (deep, list) = (StreamRegister(15 + level), StreamRegister(level))
-    (left, right) = if leans_left { (deep, list) } else { (list, deep) }
-    connection = Connection { kind: kinds[level % 2], left, right, operation: :subtract }
-    code.append(:connect(deep + 1, connection))
-  }
-
+  connect_in_a_chain(edit code, kinds, leans_left)
   code.emit_all(31)
 
   // There are about 270 searches, and a gallop is three times as long as a scan.
@@ -34,6 +38,30 @@ test "the deepest streams translate to modest code, with no stream instruction l
   answers = machine.run(code.finish(), memory, Hardware {}).answers
   expect answers.size >= 20
   expect machine.run(scalar, memory, Hardware {}).answers == answers
+}
+
+test "so do the deepest streams that repeat" {
+  kinds = [each(Kind.all), each(Kind.all)]
+  leans_left = each(true, false)
+  var memory = Memory(), code = Builder()
+  for list in 0..16 {
+    // Each key is in a few lists twice, and one is missing from this list.
+    keys = List.filled_by(20, n => n).filter(key => key != list)
+    entries = keys.flat_map(key => {
+      count = if (key + list) % 5 == 0 { 2 } else { 1 }
+      List.filled_by(count, n => Entry { key: u32(key), value: i32((n + 1) << list) })
+    })
+
+    code.open_repeating(StreamRegister(list + 1), code.register(memory.add_repeating(entries)))
+  }
+
+  connect_in_a_chain(edit code, kinds, leans_left)
+  code.emit_all(31)
+  (search, max_added) = each((Search.linear, 5000), (Search.galloping, 10_000))
+  answers = machine.run(code.finish(), memory, Hardware {}).answers
+  expect answers.size >= 32
+  expect machine.run(to_scalar(code.finish(), search, max_added), memory, Hardware {}).answers
+    == answers
 }
 
 test "a program whose branches multiply its wirings is refused" {

@@ -127,6 +127,20 @@ fn random_keys(edit rng: random.Rng, key_count: Int) -> List<Int> {
   List.filled_by(key_count, n => n).filter(_ => rng.chance(density))
 }
 
+// The first `repeating` of these lists have each of their keys up to three times.
+fn random_lists(
+  edit rng: random.Rng,
+  count: Int,
+  key_count: Int,
+  repeating: Int,
+) -> List<List<Int>> {
+  List.filled_by(count, list => {
+    keys = random_keys(edit rng, key_count)
+    if list >= repeating { return keys }
+    keys.flat_map(key => List.filled(rng.between(1, 3), key))
+  })
+}
+
 // Keys for the end of a list, which are above every random key and in no other list.
 fn unmatched_keys(list: Int, count: Int) -> List<Int> {
   List.filled_by(count, n => 1000 + 8 * n + list)
@@ -135,7 +149,8 @@ fn unmatched_keys(list: Int, count: Int) -> List<Int> {
 fn report_of(program: Program, lists: [List<Int>]) -> Report {
   var memory = Memory()
   for keys in lists {
-    _ = memory.add(keys.map(key => Entry { key: u32(key), value: i32(key) }))
+    entries = keys.map(key => Entry { key: u32(key), value: i32(key) })
+    _ = memory.add(entries) catch _ { memory.add_repeating(entries) }
   }
 
   streamcpu.run(program, memory)
@@ -144,11 +159,12 @@ fn report_of(program: Program, lists: [List<Int>]) -> Report {
 // A stream that the program may use, and the lists that feed it.
 type Root { stream: StreamRegister, lists: List<Int> }
 
-// Opens list n in stream n.
-fn open_roots(edit code: Builder, count: Int) -> List<Root> {
+// Opens list n in stream n, and the first `repeating` of them as repeating.
+fn open_roots(edit code: Builder, count: Int, repeating: Int) -> List<Root> {
   List.filled_by(count, list => {
-    code.open(StreamRegister(list), code.register(list))
-    Root { stream: StreamRegister(list), lists: [list] }
+    (stream, number) = (StreamRegister(list), code.register(list))
+    if list < repeating { code.open_repeating(stream, number) } else { code.open(stream, number) }
+    Root { stream, lists: [list] }
   })
 }
 
@@ -173,8 +189,9 @@ fn take_any<T: Owned>(edit rng: random.Rng, edit items: List<T>) -> T {
 // all.
 test "random pulls, skips and connections never look beyond the keys that they reach" {
   var rng = random.new(u64(each(0..1500))), code = Builder()
-  lists = List.filled_by(6, _ => random_keys(edit rng, 200))
-  var roots = open_roots(edit code, lists.size), reached = List.filled(lists.size, -1)
+  repeating = each(0, 4)
+  lists = random_lists(edit rng, 6, 200, repeating)
+  var roots = open_roots(edit code, lists.size, repeating), reached = List.filled(lists.size, -1)
   for _ in 0..rng.between(1, 20) {
     if roots.size > 1 and rng.chance(0.4) {
       (left, right) = (take_any(edit rng, edit roots), take_any(edit rng, edit roots))
@@ -211,9 +228,11 @@ test "random pulls, skips and connections never look beyond the keys that they r
 // Once its short lists have ended, no row is needed from the long ones, however long they are.
 test "finding a short stream's end never searches the long lists inside it" {
   var rng = random.new(u64(each(0..1000))), code = Builder()
-  lists = List.filled_by(rng.between(3, 8), _ => random_keys(edit rng, 20))
+  (count, repeating) = (rng.between(3, 8), each(0, 4))
+  lists = random_lists(edit rng, count, 20, repeating)
   is_short = lists.map(_ => rng.chance(0.3))
-  var roots = open_roots(edit code, lists.size).map(root => (root, is_short[root.stream]))
+  var roots =
+    open_roots(edit code, lists.size, repeating).map(root => (root, is_short[root.stream]))
   while roots.size > 1 {
     (left, left_is_short) = take_any(edit rng, edit roots)
     (right, right_is_short) = take_any(edit rng, edit roots)

@@ -217,3 +217,17 @@ test "a skip doesn't work through the pairs that it drops" {
   expect costs.streams.cycles < 10_000 and costs.galloping.cycles < 10_000
   expect costs.scalar.cycles < 1_000_000
 }
+
+test "going back over a join doesn't repeat its search for its next key" {
+  var job = join(interleaved(10), interleaved(11), :add)
+  job.open(3, fives(100))
+  job.code.intersect(4, 3, 2, :add)
+  job.code.emit_all(4)
+  report = job.run()
+  expect report.answers.size == 100 * 4 and report.bytes_fetched < 2 * (2 * 8 * 1000)
+}
+
+// The key 5 twice, and then every other key.
+fn interleaved(first: Int) -> Rows {
+  fives(2) + List.filled_by(1000, n => (u32(first + 2 * n), i32(1)))
+}
