@@ -80,3 +80,24 @@ test "so do long skips, on hardware at the ends of its ranges" {
     expect streamcpu.run(program, memory, hardware) == expected_report(program, lists, hardware)
   }
 }
+
+// These totals were taken before lists could repeat. They include where each trap happened.
+test "programs that open no list as repeating cost what they always have" {
+  var totals = [0, 0, 0]
+  for seed in 0..1000 {
+    scenario = Scenario(u64(seed))
+    streams = scenario.program()
+    programs = [streams] + Search.all.map(search => streamcpu.to_scalar(streams, search))
+    for index, program in programs {
+      report = streamcpu.run(program, scenario.memory(), scenario.hardware) catch Trapped(trapped) {
+        totals[index] += trapped.address
+        trapped.so_far
+      }
+
+      totals[index] += report.cycles + report.bytes_fetched + report.instructions
+      totals[index] += report.mispredictions + report.stall_cycles + report.queue_cycles
+    }
+  }
+
+  expect totals == [1_662_410, 2_277_329, 2_377_034]
+}
