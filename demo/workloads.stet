@@ -13,6 +13,8 @@ pub fn all(key_count: u32) -> List<Workload> {
     merge(key_count),
     ranged_search(key_count),
     triangles(key_count / 100),
+    foreign_key_join(key_count / 8),
+    many_to_many_join(key_count / 32),
   ]
 }
 
@@ -59,6 +61,44 @@ fn ranged_search(key_count: u32) -> Workload {
   code.skip(4, code.register(key_count / 2))
   code.emit_all(4)
   Workload { name: "(a or b) and c", memory, program: code.finish() }
+}
+
+// Makes up to eight rows for each customer, and opens them as a repeating list.
+fn open_rows_of_customers(
+  edit code: Builder,
+  edit memory: Memory,
+  edit rng: random.Rng,
+  stream: StreamRegister,
+  customer_count: u32,
+) {
+  var entries = List<Entry>()
+  for key in 0..customer_count {
+    for _ in 0..rng.between(0, 8) {
+      entries.push(Entry { key: u32(key), value: i32(rng.below(100)) })
+    }
+  }
+
+  code.open_repeating(stream, code.register(memory.add_repeating(entries)))
+}
+
+// Joins customers with their orders.
+fn foreign_key_join(customer_count: u32) -> Workload {
+  var rng = random.new(2), code = Builder()
+  var memory = open_lists(edit code, customer_count, [1.0])
+  open_rows_of_customers(edit code, edit memory, edit rng, 1, customer_count)
+  code.intersect(2, 0, 1, :multiply)
+  code.emit_all(2)
+  Workload { name: "join, foreign key", memory, program: code.finish() }
+}
+
+// Pairs each of a customer's orders with each of their payments.
+fn many_to_many_join(customer_count: u32) -> Workload {
+  var rng = random.new(2), memory = Memory(), code = Builder()
+  open_rows_of_customers(edit code, edit memory, edit rng, 0, customer_count)
+  open_rows_of_customers(edit code, edit memory, edit rng, 1, customer_count)
+  code.intersect(2, 0, 1, :subtract)
+  code.emit_all(2)
+  Workload { name: "join, both repeat", memory, program: code.finish() }
 }
 
 // Makes a graph in which each node is linked to about half of the next 32.

@@ -14,6 +14,12 @@ merge              scalar     750,085   7,999,224  15,101,773   1.0x
 count triangles    scalar      10,000  42,763,816  66,078,082   1.0x
                    galloping   10,000  42,763,816  84,019,490   0.8x
                    streams     10,000  42,763,816  26,613,334   2.5x
+join, foreign key  scalar     500,548   5,004,384   7,158,959   1.0x
+                   galloping  500,548   5,004,384   7,254,883   1.0x
+                   streams    500,548   5,004,384   2,863,560   2.5x
+join, both repeat  scalar     500,723   2,002,352   7,342,439   1.0x
+                   galloping  500,723   2,002,352   7,431,286   1.0x
+                   streams    500,723   2,002,352   2,793,121   2.6x
 
 join, equal sizes    program    answers      bytes      cycles  speed
 default              scalar     249,818  7,999,224  12,929,757   1.0x
