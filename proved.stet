@@ -4,12 +4,14 @@ import ./core/bus { Bus }
 import ./core/cursor { ended }
 import ./core/memory { SortedList }
 import ./core/operation { Operation }
-import ./core/stream { Stream, head_is_least }
+import ./core/pairs { all_pairs, combined }
+import ./core/stream { Kind, Stream, has_rows, joined }
 import ./core/stream_unit { Row, StreamUnit }
 import ./core/trap { Trap }
 import ./core/wiring { Connection, StreamRegister, Wiring }
 
-// An intersection yields exactly the keys that are in both inputs, in order.
+// An intersection yields exactly the keys that are in both inputs, in order. Where no list repeats,
+// each comes once.
 pub fn intersection_keys(
   take left: Stream,
   take right: Stream,
@@ -20,14 +22,16 @@ pub fn intersection_keys(
     result.has(key) == ((old left).has(key) and (old right).has(key))
   }
 
-  claim strictly_rise(result)
+  claim never_fall(result)
+  claim (old left).repeats() or (old right).repeats() or strictly_rise(result)
   claim terminates
 
   both = Stream.connect(:intersection, operation, left, right, edit bus)
   pull_all(both, edit bus)
 }
 
-// A merge yields exactly the keys that are in either input, in order, once each.
+// A merge yields exactly the keys that are in either input, in order. Where no list repeats, each
+// comes once.
 pub fn merged_keys(
   take left: Stream,
   take right: Stream,
@@ -38,7 +42,8 @@ pub fn merged_keys(
     result.has(key) == ((old left).has(key) or (old right).has(key))
   }
 
-  claim strictly_rise(result)
+  claim never_fall(result)
+  claim (old left).repeats() or (old right).repeats() or strictly_rise(result)
   claim terminates
 
   either = Stream.connect(:merge, operation, left, right, edit bus)
@@ -47,33 +52,97 @@ pub fn merged_keys(
 
 fn pull_all(take rest: Stream, edit bus: Bus) -> List<Int> {
   claim every key: Int { result.has(key) == (old rest).has(key) }
-  claim strictly_rise(result)
+  claim never_fall(result)
+  claim (old rest).repeats() or strictly_rise(result)
   claim terminates
 
   var keys = List<Int>()
+  proof has_rows(rest)
   while rest.head() != ended {
-    decreases ended - rest.head()
+    decreases (ended - rest.head(), rest.rows(rest.head()).size)
 
     invariant every key: Int { (keys.has(key) or rest.has(key)) == (old rest).has(key) }
+    invariant rest.repeats() == (old rest).repeats()
+    invariant never_fall(keys) and (rest.repeats() or strictly_rise(keys))
+    invariant every key in keys { key < rest.head() or (key == rest.head() and rest.repeats()) }
 
-    proof head_is_least(rest)
+    proof has_rows(rest)
     keys.push(rest.head())
     _ = rest.pull(edit bus)
-    proof head_is_least(rest)
+    proof has_rows(rest)
   }
 
-  proof head_is_least(rest)
+  proof has_rows(rest)
   keys
+}
+
+spec fn never_fall(keys: [Int]) -> Bool {
+  every index in 1..keys.size { keys[index - 1] <= keys[index] }
 }
 
 spec fn strictly_rise(keys: [Int]) -> Bool {
   every index in 1..keys.size { keys[index - 1] < keys[index] }
 }
 
+// Pulling all of a join yields, for any key, each pair of the rows that its inputs had left. The
+// inputs may be any streams, after any pulls and skips.
+pub fn values_of_join(
+  kind: Kind,
+  take left: Stream,
+  take right: Stream,
+  operation: Operation,
+  key: Int,
+  edit bus: Bus,
+) -> List<Int?> {
+  spec lefts = (old left).rows(key)
+  spec rights = (old right).rows(key)
+
+  claim if lefts.size > 0 and rights.size > 0 {
+    result == all_pairs(operation, lefts, rights)
+  } else {
+    result == if kind is :merge { lefts + rights } else { [] }
+  }
+
+  claim terminates
+
+  var rest = Stream.connect(kind, operation, left, right, edit bus), values = List<Int?>()
+  while rest.head() != ended {
+    decreases (ended - rest.head(), rest.rows(rest.head()).size)
+
+    invariant values + rest.rows(key) == joined(kind, operation, lefts, rights)
+
+    proof has_rows(rest)
+    has_key = rest.head() == key
+    value = rest.pull(edit bus)
+    if has_key { values.push(value) }
+    proof has_rows(rest)
+  }
+
+  proof has_rows(rest)
+  values
+}
+
+// No pair is lost or comes twice. There are just enough rows, and each pair has a place of its own.
+pub proof fn each_pair_once(operation: Operation, left: [Int?], right: [Int?], i: Int, j: Int) {
+  decreases left.size
+
+  spec rows = all_pairs(operation, left, right)
+
+  claim rows.size == left.size * right.size
+  claim if 0 <= i < left.size and 0 <= j < right.size {
+    i * right.size + j < rows.size
+      and rows[i * right.size + j] == combined(operation, left[i], right[j])
+  }
+
+  if left.size > 0 { each_pair_once(operation, left[1..], right, i - 1, j) }
+}
+
 // A join never loses a match or mixes up its rows. This is said of the lists' own entries, so it
 // doesn't rest on the definitions that the instructions' claims use.
 pub fn look_up_difference(left: SortedList, right: SortedList, key: u32, edit bus: Bus) -> Row?
     fails Trap {
+  require left.kind is :unique, right.kind is :unique
+
   claim succeeds
   claim every a in left.entries {
     every b in right.entries {
@@ -91,12 +160,56 @@ pub fn look_up_difference(left: SortedList, right: SortedList, key: u32, edit bu
     Connection { kind: :intersection, left: 0, right: 1, operation: :subtract },
     edit bus,
   )
+
+  proof stream_unit.rows_match_keys(unit, 2)
   prove every each: Int {
-    if unit.has(2, each) { unit.value(2, each) is not none }
+    unit.rows(2, each) == joined(:intersection, :subtract, left.rows(each), right.rows(each))
   }
 
+  prove every each: Int {
+    unit.rows(2, each).size == 0 or unit.rows(2, each)[0] is not none
+  } by {
+    first_difference(left, right, each)
+  }
+
+  proof first_difference(left, right, key)
   unit.skip(2, key, edit bus)
+  proof stream_unit.rows_match_keys(unit, 2)
+  prove not unit.next_row_overflows(2)
   unit.pull(2, edit bus)
+}
+
+proof fn first_difference(left: SortedList, right: SortedList, key: Int) {
+  require left.kind is :unique, right.kind is :unique
+
+  spec rows = joined(:intersection, :subtract, left.rows(key), right.rows(key))
+
+  claim rows.size == 0 or rows[0] is not none
+  claim every a in left.entries {
+    every b in right.entries {
+      if a.key == key and b.key == key { rows.size > 0 and rows[0] == a.value - b.value }
+    }
+  }
+
+  first_row_is_stored(left, key)
+  first_row_is_stored(right, key)
+  if rows.size > 0 {
+    prove rows[0] == combined(:subtract, left.rows(key)[0], right.rows(key)[0])
+    if left.rows(key)[0] is some(a) and right.rows(key)[0] is some(b) {
+      prove Operation.subtract.outcome(a, b) == a - b
+    }
+  }
+}
+
+proof fn first_row_is_stored(list: SortedList, key: Int) {
+  require list.kind is :unique
+
+  spec rows = list.rows(key)
+
+  claim rows.size == 0 or (rows[0] is some(value) and -(1 << 31) <= value < 1 << 31)
+  claim every entry in list.entries {
+    if entry.key == key { rows.size > 0 and rows[0] == Int(entry.value) }
+  }
 }
 
 // However the registers came to be wired, a chain in which each stream reads the next never comes

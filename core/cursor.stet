@@ -1,5 +1,7 @@
 // A position in one sorted list. It only moves back over rows that have its head's key.
 
+part proofs/cursor
+
 import ./buffer { Buffer }
 import ./bus { Bus }
 import ./memory { Entry, ListKind, SortedList }
@@ -16,6 +18,7 @@ pub type Cursor {
   pub readonly repeats: Bool,
 }
   claim 0 <= @at <= @buffer.size() and @head == head_at(@buffer.list.entries, @at)
+  claim @repeats or @buffer.list.kind is :unique
 
 spec fn head_at(entries: [Entry], index: Int) -> Int {
   if 0 <= index < entries.size { entries[index].key } else { ended }
@@ -26,7 +29,39 @@ pub spec fn Cursor.has(self, key: Int) -> Bool {
   any index in 0..@buffer.size() { index >= @at and @buffer.list.entries[index].key == key }
 }
 
-pub spec fn Cursor.value(self, key: Int) -> Int? { @buffer.list.value(key) }
+// The values that are still to come with this key, in order.
+pub spec fn Cursor.rows(self, key: Int) -> [Int?] { @rows_from(@at, key) }
+
+// The same, if it were at this index.
+pub spec fn Cursor.rows_from(self, index: Int, key: Int) -> [Int?] {
+  values_from(@buffer.list.entries, index, key)
+}
+
+spec fn values_from(entries: [Entry], index: Int, key: Int) -> [Int?] {
+  decreases entries.size - index
+
+  if not 0 <= index < entries.size { return [] }
+  later = values_from(entries, index + 1, key)
+  if entries[index].key == key { [some(Int(entries[index].value))] + later } else { later }
+}
+
+// Whether its head would be the same at this index.
+pub spec fn Cursor.fits(self, index: Int) -> Bool {
+  0 <= index <= @buffer.size() and head_at(@buffer.list.entries, index) == @head
+}
+
+// Whether it's on the same list, opened in the same way.
+pub spec fn Cursor.is_on_list_of(self, before: Cursor) -> Bool {
+  identical(@buffer.list, before.buffer.list) and @repeats == before.repeats
+}
+
+pub proof fn rows_match_keys(cursor: Cursor) {
+  claim every key: Int { cursor.has(key) == (cursor.rows(key).size > 0) }
+  claim every key: Int { cursor.repeats or cursor.rows(key).size <= 1 }
+
+  has_values(cursor.buffer.list.entries, cursor.at)
+  if not cursor.repeats { has_one_value(cursor.buffer.list.entries, cursor.at) }
+}
 
 pub proof fn head_is_least(cursor: Cursor) {
   claim cursor.head == ended or cursor.has(cursor.head)
@@ -40,12 +75,16 @@ pub fn Cursor.new(
   edit bus: Bus,
   kind: ListKind = :unique,
 ) -> Cursor {
+  proved require kind is :repeating or list.kind is :unique
+
+  claim result.repeats == (kind is :repeating)
   claim every key: Int {
     result.has(key) == any entry in (old list).entries { entry.key == key }
   }
 
-  claim every key: Int { result.value(key) == (old list).value(key) }
+  claim every key: Int { result.rows(key) == (old list).rows(key) }
 
+  proof values_are_filtered(list.entries, 0)
   var buffer = Buffer(list, bus.hardware)
   head = probe(edit buffer, 0, edit bus)
   Cursor { buffer, at: 0, head, repeats: kind is :repeating }
@@ -53,16 +92,14 @@ pub fn Cursor.new(
 
 // Returns the head's value, and moves to the next entry.
 pub fn Cursor.pull(edit self, edit bus: Bus) -> Int {
-  proved require @head != ended
-
-  claim every entry in @buffer.list.entries {
-    if entry.key == old @head { result == entry.value }
-  }
+  proved require @head != ended and not @repeats
 
   claim every key: Int { @has(key) == ((old self).has(key) and key > old @head) }
-  claim result == (old self).value(old @head)
-  claim every key: Int { @value(key) == (old self).value(key) }
+  claim (old self).rows(old @head) == [some(result)]
+  claim every key: Int { key == old @head or @rows(key) == (old self).rows(key) }
+  claim @is_on_list_of(old self)
 
+  proof has_one_value(@buffer.list.entries, @at)
   value = @buffer.load(@at, edit bus).value
   @at += 1
   @head = probe(edit @buffer, @at, edit bus)
@@ -70,10 +107,25 @@ pub fn Cursor.pull(edit self, edit bus: Bus) -> Int {
 }
 
 // Returns the head's value, and stays there.
-pub fn Cursor.read(edit self, edit bus: Bus) -> Int { @buffer.load(@at, edit bus).value }
+pub fn Cursor.read(edit self, edit bus: Bus) -> Int {
+  proved require @head != ended
+
+  claim @rows(@head).size > 0 and @rows(@head)[0] == result
+  claim @is_on_list_of(old self) and @at == old @at
+
+  @buffer.load(@at, edit bus).value
+}
 
 // Moves to the next entry if it has the same key, and returns whether it did.
 pub fn Cursor.step(edit self, edit bus: Bus) -> Bool {
+  proved require @head != ended
+
+  claim result == ((old self).rows(@head).size > 1)
+  claim @rows(@head) == (old self).rows(@head)[if result { 1 } else { 0 }..]
+  claim every key: Int { key == @head or @rows(key) == (old self).rows(key) }
+  claim @is_on_list_of(old self) and @head == old @head
+
+  proof has_values(@buffer.list.entries, @at + 1)
   if not @repeats or probe(edit @buffer, @at + 1, edit bus) != @head { return false }
   @at += 1
   true
@@ -81,6 +133,12 @@ pub fn Cursor.step(edit self, edit bus: Bus) -> Bool {
 
 // Returns to an entry that has the head's key. It's tested again, so its line may be fetched again.
 pub fn Cursor.go_back(edit self, index: Int, edit bus: Bus) {
+  proved require @fits(index)
+
+  claim @is_on_list_of(old self) and @at == index and @head == old @head
+  claim every key: Int { key == @head or @rows(key) == (old self).rows(key) }
+
+  proof passes_others(@buffer.list.entries, min(index, @at), max(index, @at))
   if index == @at { return }
   (@at, @head) = (index, probe(edit @buffer, index, edit bus))
 }
@@ -89,7 +147,8 @@ pub fn Cursor.go_back(edit self, index: Int, edit bus: Bus) {
 // halves the last stride, so passing n entries takes about 2 log n probes.
 pub fn Cursor.skip(edit self, target: Int, edit bus: Bus) {
   claim every key: Int { @has(key) == ((old self).has(key) and key >= target) }
-  claim every key: Int { @value(key) == (old self).value(key) }
+  claim every key: Int { key < target or @rows(key) == (old self).rows(key) }
+  claim @is_on_list_of(old self)
   claim @head >= target
   claim terminates
 
@@ -116,6 +175,7 @@ pub fn Cursor.skip(edit self, target: Int, edit bus: Bus) {
     if key < target { low = middle } else { (high, head) = (middle, key) }
   }
 
+  proof passes_others(@buffer.list.entries, @at, high)
   (@at, @head) = (high, head)
 }
 

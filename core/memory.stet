@@ -23,14 +23,9 @@ pub spec fn keys_rise(entries: [Entry]) -> Bool {
   }
 }
 
-// The value that's stored with a key, or none if the key isn't there.
-pub spec fn SortedList.value(self, key: Int) -> Int? {
-  claim every entry in @entries {
-    if entry.key == key { result == Int(entry.value) }
-  }
-
-  index = try @entries.find_where(entry => entry.key == key)
-  Int(@entries[index].value)
+// The values that are stored with a key, in order. They're optional, as a stream's values are.
+pub spec fn SortedList.rows(self, key: Int) -> [Int?] {
+  @entries.filter(entry => entry.key == key).map(entry => some(Int(entry.value)))
 }
 
 // The key at this index isn't greater than the one before it.

@@ -5,9 +5,12 @@
 // fastest. No head changes until the key's last row is pulled, so going back over the rows only has
 // to restore each list's index, and never repeats a search.
 
+part proofs/stream
+
 import ./bus { Bus }
 import ./cursor { Cursor, ended }
 import ./operation { Operation }
+import ./pairs { all_pairs, combined, with_each }
 
 pub type Kind = intersection | merge
 pub type Stream = list(Cursor) | junction(Box<Junction>)
@@ -28,6 +31,8 @@ pub type Junction {
 }
   claim @head == next_head(@kind, @left.head(), @right.head())
   claim if @kind is :intersection { @left.head() == @right.head() or @head == ended }
+  claim (@restart is not none) == (@left.repeats() or @right.repeats())
+  claim if @restart is some(place) { @right.fits(place) }
 
 // Whether this key is still to come. This is what it means to intersect or merge.
 pub spec fn Stream.has(self, key: Int) -> Bool {
@@ -40,26 +45,98 @@ pub spec fn Stream.has(self, key: Int) -> Bool {
   }
 }
 
-// The value that will come with a key that the stream has, or none if it overflows.
-pub spec fn Stream.value(self, key: Int) -> Int? {
+// The values that are still to come with this key, in order. One is none if it overflows.
+pub spec fn Stream.rows(self, key: Int) -> [Int?] {
   match self {
-    :list(cursor) => cursor.value(key)
-    :junction(junction) => joined_value(junction.operation, junction.left, junction.right, key)
+    :list(cursor) => cursor.rows(key)
+    :junction(junction) => {
+      (left, right) = (junction.left.rows(key), junction.right.rows(key))
+      if key == junction.head and junction.restart is some(restart) {
+        resumed(
+          junction.kind,
+          junction.operation,
+          left,
+          right,
+          junction.right.rows_from(restart, key),
+        )
+      } else {
+        joined(junction.kind, junction.operation, left, right)
+      }
+    }
   }
 }
 
-// A key that's in both inputs gets their two values combined, and any other keeps the one it has.
-pub spec fn joined_value(operation: Operation, left: Stream, right: Stream, key: Int) -> Int? {
-  if not right.has(key) { return left.value(key) }
-  if not left.has(key) { return right.value(key) }
-  operation.outcome(try left.value(key), try right.value(key))
+// The same if the stream went back to this place, or none of them unless the key is its head.
+spec fn Stream.rows_from(self, place: Place, key: Int) -> [Int?] {
+  if key != @head() { return [] }
+  match self {
+    :list(cursor) => if place is :list(index) { cursor.rows_from(index, key) } else { [] }
+    :junction(junction) => {
+      :junction(places) = place else return []
+      left = junction.left.rows_from(places.left, key)
+      right = junction.right.rows_from(places.right, key)
+      if junction.restart is some(restart) {
+        resumed(
+          junction.kind,
+          junction.operation,
+          left,
+          right,
+          junction.right.rows_from(restart, key),
+        )
+      } else {
+        joined(junction.kind, junction.operation, left, right)
+      }
+    }
+  }
 }
 
-// Whether each key that's still to come has the value that it had before.
-pub spec fn Stream.keeps_values_of(self, before: Stream) -> Bool {
+// A key that's in both inputs gets every pair of their rows, and a merge keeps any other's rows.
+pub spec fn joined(kind: Kind, operation: Operation, left: [Int?], right: [Int?]) -> [Int?] {
+  if kind is :merge and right.size == 0 { return left }
+  if kind is :merge and left.size == 0 { return right }
+  all_pairs(operation, left, right)
+}
+
+// The same when the first left row has only these right rows to go, and the others have `again`.
+spec fn resumed(
+  kind: Kind,
+  operation: Operation,
+  left: [Int?],
+  right: [Int?],
+  again: [Int?],
+) -> [Int?] {
+  if left.size == 0 or right.size == 0 { return joined(kind, operation, left, right) }
+  with_each(operation, left[0], right) + all_pairs(operation, left[1..], again)
+}
+
+// Whether this place has the stream's shape, and each list would have the same head there.
+spec fn Stream.fits(self, place: Place) -> Bool {
+  match self {
+    :list(cursor) => place is :list(index) and cursor.fits(index)
+    :junction(junction) => {
+      place is :junction(places)
+        and junction.left.fits(places.left)
+        and junction.right.fits(places.right)
+    }
+  }
+}
+
+// Whether each key that's still to come has the rows that it had before.
+pub spec fn Stream.keeps_rows_of(self, before: Stream) -> Bool {
   every key: Int {
-    if @has(key) { @value(key) == before.value(key) }
+    if @has(key) { @rows(key) == before.rows(key) }
   }
+}
+
+// Whether it has only moved among its head's rows, so that every place means what it did.
+spec fn Stream.stays_at_key_of(self, before: Stream) -> Bool {
+  @head() == before.head()
+    and @repeats() == before.repeats()
+    and every key: Int { key == @head() or @rows(key) == before.rows(key) }
+    and every place: Place { @fits(place) == before.fits(place) }
+    and every place: Place {
+      @rows_from(place, @head()) == before.rows_from(place, @head())
+    }
 }
 
 // How many junctions are on the longest path down to a list.
@@ -88,6 +165,11 @@ pub inline fn Stream.repeats(self) -> Bool {
 }
 
 fn Stream.place(self) -> Place {
+  claim @fits(result)
+  claim @rows_from(result, @head()) == @rows(@head())
+  claim terminates
+
+  proof inputs_have_rows(self)
   match self {
     :list(cursor) => :list(cursor.at)
     :junction(junction) => {
@@ -111,6 +193,20 @@ pub proof fn head_is_least(stream: Stream) {
   }
 }
 
+// A stream has rows for just the keys that it has, and only one for each unless it repeats.
+pub proof fn rows_match_keys(stream: Stream) {
+  claim every key: Int { stream.has(key) == (stream.rows(key).size > 0) }
+  claim every key: Int { stream.repeats() or stream.rows(key).size <= 1 }
+
+  match stream {
+    :list(list) => cursor.rows_match_keys(list)
+    :junction(junction) => {
+      rows_match_keys(junction.left)
+      rows_match_keys(junction.right)
+    }
+  }
+}
+
 pub fn Stream.connect(
   kind: Kind,
   operation: Operation,
@@ -126,28 +222,59 @@ pub fn Stream.connect(
   }
 
   claim every key: Int {
-    if result.has(key) {
-      result.value(key) == joined_value(operation, old left, old right, key)
-    }
+    result.rows(key) == joined(kind, operation, (old left).rows(key), (old right).rows(key))
   }
 
+  claim result.repeats() == ((old left).repeats() or (old right).repeats())
   claim terminates
 
+  proof has_rows(left)
+  proof has_rows(right)
   head = settle(kind, edit left, edit right, edit bus)
+  proof has_rows(left)
+  proof has_rows(right)
   restart: Place? = if left.repeats() or right.repeats() { right.place() } else { none }
   :junction(Box.of(Junction { kind, operation, left, right, head, restart }))
 }
 
 // Returns the next row's value, and moves past that row. The value is none if it overflowed.
 pub fn Stream.pull(edit self, edit bus: Bus) -> Int? {
-  if not @repeats() { return @pull_unique(edit bus) }
+  proved require @head() != ended
+
+  spec pulled = (old self).head()
+
+  // It takes the first row of the least key, and leaves every other row as it was.
+  claim (old self).rows(pulled) == [result] + @rows(pulled)
+  claim every key: Int { key == pulled or @rows(key) == (old self).rows(key) }
+  claim @repeats() == (old self).repeats()
+  claim terminates
+
+  proof has_rows(self)
+  if not @repeats() {
+    value = @pull_unique(edit bus)
+    proof has_rows(self)
+    return value
+  }
+
   value = @read(edit bus)
-  if not @step(edit bus) { @skip(@head() + 1, edit bus) }
+  if not @step(edit bus) {
+    proof has_rows(self)
+    @skip(@head() + 1, edit bus)
+    proof has_rows(self)
+  }
+
   value
 }
 
 // Returns the next row's value, and moves nothing.
 fn Stream.read(edit self, edit bus: Bus) -> Int? {
+  proved require @head() != ended
+
+  claim @rows(@head()).size > 0 and result == @rows(@head())[0]
+  claim @stays_at_key_of(old self) and @rows(@head()) == (old self).rows(@head())
+  claim terminates
+
+  proof inputs_have_rows(self)
   match edit self {
     :list(cursor) => cursor.read(edit bus)
     :junction(junction) => {
@@ -162,6 +289,15 @@ fn Stream.read(edit self, edit bus: Bus) -> Int? {
 
 // Moves to the next row if it has the same key, and returns whether it did.
 fn Stream.step(edit self, edit bus: Bus) -> Bool {
+  proved require @head() != ended
+
+  claim result == ((old self).rows(@head()).size > 1)
+  claim @rows(@head()) == (old self).rows(@head())[if result { 1 } else { 0 }..]
+  claim @stays_at_key_of(old self)
+  claim terminates
+
+  proof has_rows(self)
+  proof inputs_have_rows(self)
   match edit self {
     :list(cursor) => cursor.step(edit bus)
     :junction(junction) => {
@@ -182,6 +318,14 @@ fn Stream.step(edit self, edit bus: Bus) -> Bool {
 
 // If the stream is at this key, it returns to a place where it was earlier in that key.
 fn Stream.go_back(edit self, place: Place, key: Int, edit bus: Bus) {
+  proved require @fits(place)
+
+  claim @rows(@head())
+    == if @head() == key { (old self).rows_from(place, key) } else { (old self).rows(@head()) }
+  claim @stays_at_key_of(old self)
+  claim terminates
+
+  proof inputs_have_rows(self)
   if @head() != key { return }
   match edit self {
     :list(cursor) => {
@@ -198,16 +342,17 @@ fn Stream.go_back(edit self, place: Place, key: Int, edit bus: Bus) {
 
 // A pull for a stream that doesn't repeat, in which each list moves on as soon as it's read.
 fn Stream.pull_unique(edit self, edit bus: Bus) -> Int? {
-  proved require @head() != ended
+  proved require @head() != ended and not @repeats()
 
   claim every key: Int {
     @has(key) == ((old self).has(key) and key > (old self).head())
   }
 
-  claim result == (old self).value((old self).head())
-  claim @keeps_values_of(old self)
+  claim (old self).rows((old self).head()) == [result]
+  claim @keeps_rows_of(old self) and not @repeats()
   claim terminates
 
+  proof inputs_have_rows(self)
   match edit self {
     :list(cursor) => cursor.pull(edit bus)
     :junction(junction) => {
@@ -224,6 +369,8 @@ fn Stream.pull_unique(edit self, edit bus: Bus) -> Int? {
       }
 
       junction.head = settle(junction.kind, edit junction.left, edit junction.right, edit bus)
+      proof has_rows(junction.left)
+      proof has_rows(junction.right)
       value
     }
   }
@@ -234,7 +381,7 @@ pub fn Stream.skip(edit self, target: Int, edit bus: Bus) {
   decreases 2 * @height()
 
   claim every key: Int { @has(key) == ((old self).has(key) and key >= target) }
-  claim @keeps_values_of(old self)
+  claim @keeps_rows_of(old self) and @repeats() == (old self).repeats()
   claim @head() >= target
   claim @height() == (old self).height()
   claim terminates
@@ -249,10 +396,13 @@ pub fn Stream.skip(edit self, target: Int, edit bus: Bus) {
       if junction.kind is :merge { junction.right.skip(target, edit bus) }
       junction.head = settle(junction.kind, edit junction.left, edit junction.right, edit bus)
       if junction.restart is not none { junction.restart = junction.right.place() }
+      proof has_rows(junction.left)
+      proof has_rows(junction.right)
     }
   }
 
   proof head_is_least(old self)
+  proof inputs_have_rows(old self)
 }
 
 // Returns a junction's head after its inputs have moved. An intersection's inputs first leapfrog
@@ -264,7 +414,8 @@ fn settle(kind: Kind, edit left: Stream, edit right: Stream, edit bus: Bus) -> I
   claim if kind is :merge { identical(left, old left) and identical(right, old right) }
   claim if kind is :intersection { left.head() == right.head() or result == ended }
   claim share_same_keys(left, right, old left, old right)
-  claim left.keeps_values_of(old left) and right.keeps_values_of(old right)
+  claim left.keeps_rows_of(old left) and right.keeps_rows_of(old right)
+  claim left.repeats() == (old left).repeats() and right.repeats() == (old right).repeats()
   claim left.head() >= (old left).head()
   claim left.height() == (old left).height() and right.height() == (old right).height()
   claim terminates

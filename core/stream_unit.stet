@@ -6,7 +6,7 @@
 import ./bus { Bus }
 import ./cursor { Cursor, ended }
 import ./memory { ListKind, SortedList }
-import ./stream { Stream }
+import ./stream { Stream, joined }
 import ./trap { Trap }
 import ./wiring { Connection, StreamRegister, Wiring, stream_count }
 
@@ -23,31 +23,34 @@ pub spec fn StreamUnit.has(self, register: StreamRegister, key: Int) -> Bool {
   @streams[register] is some(found) and found.has(key)
 }
 
-// The value that will come with a key that the register has, or none if it overflows.
-pub spec fn StreamUnit.value(self, register: StreamRegister, key: Int) -> Int? {
-  if @streams[register] is some(found) { found.value(key) } else { none }
+// The values that the program can still get with this key, in order. One is none if it overflows.
+pub spec fn StreamUnit.rows(self, register: StreamRegister, key: Int) -> [Int?] {
+  if @streams[register] is some(found) { found.rows(key) } else { [] }
 }
 
-// A key that's in both inputs gets their two values combined, and any other keeps the one it has.
-pub spec fn StreamUnit.joined_value(self, inputs: Connection, key: Int) -> Int? {
-  if not @has(inputs.right, key) { return @value(inputs.left, key) }
-  if not @has(inputs.left, key) { return @value(inputs.right, key) }
-  inputs.operation.outcome(try @value(inputs.left, key), try @value(inputs.right, key))
-}
-
-// Whether each key that's still to come from this register has the value that it had before.
-pub spec fn StreamUnit.keeps_values_of(self, before: StreamUnit, register: StreamRegister) -> Bool {
-  every key: Int {
-    if @has(register, key) { @value(register, key) == before.value(register, key) }
-  }
+// Whether any list in this register's stream was opened as repeating.
+pub spec fn StreamUnit.repeats(self, register: StreamRegister) -> Bool {
+  @streams[register] is some(found) and found.repeats()
 }
 
 pub spec fn StreamUnit.next_row_overflows(self, register: StreamRegister) -> Bool {
   any key: Int {
     @has(register, key)
-      and @value(register, key) is none
+      and @rows(register, key).size > 0
+      and @rows(register, key)[0] is none
       and every earlier: Int { earlier >= key or not @has(register, earlier) }
   }
+}
+
+// A register has rows for just the keys that it has, and only one for each unless it repeats.
+pub proof fn rows_match_keys(unit: StreamUnit, register: StreamRegister) {
+  claim every key: Int {
+    unit.has(register, key) == (unit.rows(register, key).size > 0)
+  }
+
+  claim every key: Int { unit.repeats(register) or unit.rows(register, key).size <= 1 }
+
+  if unit.streams[register] is some(found) { stream.rows_match_keys(found) }
 }
 
 // Whether every other register holds what it did, down to its place in each list and its buffers.
@@ -68,6 +71,9 @@ pub fn StreamUnit.open(
   edit bus: Bus,
   kind: ListKind = :unique,
 ) fails Trap {
+  // No list that may repeat is ever opened as one that can't.
+  proved require kind is :repeating or list.kind is :unique
+
   claim succeeds == not (old @wiring).is_input(register)
   claim if fails cause { cause == :in_use(register) }
   claim if fails { identical(self, old self) and identical(bus, old bus) }
@@ -78,9 +84,10 @@ pub fn StreamUnit.open(
   }
 
   claim if succeeds {
-    every entry in (old list).entries { @value(register, entry.key) == Int(entry.value) }
+    every key: Int { @rows(register, key) == (old list).rows(key) }
   }
 
+  claim if succeeds { @repeats(register) == (kind is :repeating) }
   claim @changed_only([register], old self)
   claim if succeeds { @wiring.closed_only_inputs_of(register, old @wiring) }
   claim if succeeds { @wiring.sources[register] == :list(kind) }
@@ -120,10 +127,18 @@ pub fn StreamUnit.connect(
 
   claim if succeeds {
     every key: Int {
-      if @has(register, key) {
-        @value(register, key) == (old self).joined_value(connection, key)
-      }
+      @rows(register, key) == joined(
+        connection.kind,
+        connection.operation,
+        (old self).rows(connection.left, key),
+        (old self).rows(connection.right, key),
+      )
     }
+  }
+
+  claim if succeeds {
+    @repeats(register)
+      == ((old self).repeats(connection.left) or (old self).repeats(connection.right))
   }
 
   claim @changed_only([register, connection.left, connection.right], old self)
@@ -163,12 +178,29 @@ pub fn StreamUnit.pull(edit self, register: StreamRegister, edit bus: Bus) -> Ro
   claim if succeeds and result is some(row) {
     every each: Int {
       (old self).has(register, each) == (each == row.key or @has(register, each))
-        and (each > row.key or not @has(register, each))
+        and (each >= row.key or not (old self).has(register, each))
     }
   }
 
-  claim if succeeds and result is some(row) { (old self).value(register, row.key) == row.value }
-  claim @keeps_values_of(old self, register)
+  // It takes that key's first row, and leaves every other row as it was.
+  claim if succeeds and result is some(row) {
+    (old self).rows(register, row.key) == [some(row.value)] + @rows(register, row.key)
+      and every each: Int {
+        each == row.key or @rows(register, each) == (old self).rows(register, each)
+      }
+  }
+
+  // Where no list repeats, that was the key's only row.
+  claim if succeeds and result is some(row) { @repeats(register) or not @has(register, row.key) }
+  claim @repeats(register) == (old self).repeats(register)
+
+  // Even if it traps, it takes no row but the least key's first.
+  claim every each: Int {
+    @rows(register, each) == (old self).rows(register, each)
+      or ((old self).rows(register, each).size > 0
+        and @rows(register, each) == (old self).rows(register, each)[1..]
+        and every earlier: Int { earlier >= each or not (old self).has(register, earlier) })
+  }
 
   // Only the row that's pulled can overflow.
   claim (fails :overflow) == (old self).next_row_overflows(register)
@@ -186,10 +218,12 @@ pub fn StreamUnit.pull(edit self, register: StreamRegister, edit bus: Bus) -> Ro
   claim never panics except [Bus.spend, Bus.fetch, Bus.wait_until, "deep recursion"]
 
   edit found = @streams[register] else fail why_unreadable(@wiring, register)
-  proof stream.head_is_least(found)
+  proof stream.has_rows(found)
   key = found.head()
   if key == ended { return none }
-  Row { key, value: found.pull(edit bus) else fail :overflow }
+  value = found.pull(edit bus)
+  proof stream.has_rows(found)
+  Row { key, value: value else fail :overflow }
 }
 
 pub fn StreamUnit.skip(edit self, register: StreamRegister, target: Int, edit bus: Bus) fails Trap {
@@ -202,13 +236,21 @@ pub fn StreamUnit.skip(edit self, register: StreamRegister, target: Int, edit bu
     }
   }
 
-  claim @keeps_values_of(old self, register)
+  claim if succeeds {
+    every key: Int {
+      @rows(register, key) == if key < target { [] } else { (old self).rows(register, key) }
+    }
+  }
+
+  claim @repeats(register) == (old self).repeats(register)
   claim @changed_only([register], old self) and @wiring == old @wiring
   claim terminates
   claim never panics except [Bus.spend, Bus.fetch, Bus.wait_until, "deep recursion"]
 
   edit found = @streams[register] else fail why_unreadable(@wiring, register)
+  proof stream.has_rows(found)
   found.skip(target, edit bus)
+  proof stream.has_rows(found)
 }
 
 fn why_unreadable(current: Wiring, register: StreamRegister) -> Trap {
