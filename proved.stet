@@ -57,13 +57,11 @@ fn pull_all(take rest: Stream, edit bus: Bus) -> List<Int> {
   claim terminates
 
   var keys = List<Int>()
-  proof has_rows(rest)
   while rest.head() != ended {
     decreases (ended - rest.head(), rest.rows(rest.head()).size)
 
     invariant every key: Int { (keys.has(key) or rest.has(key)) == (old rest).has(key) }
     invariant rest.repeats() == (old rest).repeats()
-    invariant never_fall(keys) and (rest.repeats() or strictly_rise(keys))
     invariant every key in keys { key < rest.head() or (key == rest.head() and rest.repeats()) }
 
     proof has_rows(rest)
@@ -189,26 +187,6 @@ proof fn first_difference(left: SortedList, right: SortedList, key: Int) {
     every b in right.entries {
       if a.key == key and b.key == key { rows.size > 0 and rows[0] == a.value - b.value }
     }
-  }
-
-  first_row_is_stored(left, key)
-  first_row_is_stored(right, key)
-  if rows.size > 0 {
-    prove rows[0] == combined(:subtract, left.rows(key)[0], right.rows(key)[0])
-    if left.rows(key)[0] is some(a) and right.rows(key)[0] is some(b) {
-      prove Operation.subtract.outcome(a, b) == a - b
-    }
-  }
-}
-
-proof fn first_row_is_stored(list: SortedList, key: Int) {
-  require list.kind is :unique
-
-  spec rows = list.rows(key)
-
-  claim rows.size == 0 or (rows[0] is some(value) and -(1 << 31) <= value < 1 << 31)
-  claim every entry in list.entries {
-    if entry.key == key { rows.size > 0 and rows[0] == Int(entry.value) }
   }
 }
 

@@ -12,10 +12,7 @@ proof fn values_are_filtered(entries: [Entry], index: Int) {
       == entries[index..].filter(entry => entry.key == key).map(entry => some(Int(entry.value)))
   }
 
-  if index < entries.size {
-    values_are_filtered(entries, index + 1)
-    prove entries[index..] == [entries[index]] + entries[index + 1..]
-  }
+  if index < entries.size { values_are_filtered(entries, index + 1) }
 }
 
 proof fn has_values(entries: [Entry], index: Int) {

@@ -11,7 +11,6 @@ pub proof fn has_rows(stream: Stream) {
     if stream.rows(key).size > 0 { stream.head() <= key < ended }
   }
 
-  head_is_least(stream)
   rows_match_keys(stream)
 }
 
