@@ -84,13 +84,24 @@ test "a missing list traps before a register that's in use does" {
 
 // Reads a stream of three lists, among scalar instructions and jumps in either direction. There are
 // only four registers, so operands are often the same one, or hold what another instruction wrote.
-fn mixed_program(seed: u64) -> Program {
+fn mixed_program(seed: u64, repeats: Bool) -> Program {
   var rng = random.new(seed), code = Builder()
   registers = List.filled_by(4, n => code.register(n))
   (base, root) = (code.base(), StreamRegister(31))
   code.attach(base, registers[1], code.register())
-  for stream in 0..3 { code.open(StreamRegister(stream), registers[stream]) }
-  junctions: List<[StreamRegister; 3]> = [[30, 0, 1], [root, 2, 30]]
+  for list in 0..3 {
+    (stream, number) = (StreamRegister(list), registers[list])
+    if repeats and list > 0 {
+      code.open_repeating(stream, number)
+    } else {
+      code.open(stream, number)
+    }
+  }
+
+  var junctions: List<[StreamRegister; 3]> = [[30, 0, 1], [root, 2, 30]]
+
+  // A join of just two lists that repeat has code of its own.
+  if repeats and rng.chance(0.5) { junctions = [[root, StreamRegister(rng.below(2)), 2]] }
   for [stream, left, right] in junctions {
     operation = Operation.all[rng.below(Operation.all.size)]
     if rng.chance(0.5) {
@@ -122,9 +133,24 @@ fn mixed_program(seed: u64) -> Program {
   code.finish()
 }
 
-fn outcome_of(program: Program, instruction_limit: Size) -> Outcome {
-  keys = List.filled_by(200, n => u32(n))
-  memory = memory_of([2, 3, 5, 7].map(gap => keys.filter(key => key % u32(gap) != 1)))
+// If they repeat, lists 1 and 2 have each of their keys up to three times.
+fn mixed_memory(repeats: Bool) -> Memory {
+  var memory = Memory()
+  for list, gap in [2, 3, 5, 7] {
+    keys = List.filled_by(200, n => n).filter(key => key % gap != 1)
+    is_repeating = repeats and list is 1 | 2
+    entries = keys.flat_map(key => {
+      count = if is_repeating { 3 - (key + list) % 3 } else { 1 }
+      List.filled_by(count, n => Entry { key: u32(key), value: i32(key * 10 + n) })
+    })
+
+    _ = if is_repeating { memory.add_repeating(entries) } else { memory.add(entries) }
+  }
+
+  memory
+}
+
+fn outcome_of(program: Program, memory: Memory, instruction_limit: Size) -> Outcome {
   report = streamcpu.run(program, memory, Hardware { instruction_limit }) catch Trapped(trapped) {
     return Outcome { answers: trapped.so_far.answers, trap: trapped.cause }
   }
@@ -133,13 +159,15 @@ fn outcome_of(program: Program, instruction_limit: Size) -> Outcome {
 }
 
 test "random mixed programs and their translations give the same answers and traps" {
+  repeats = each(false, true)
+  memory = mixed_memory(repeats)
   var finished = 0
   for seed in 0..1000 {
-    program = mixed_program(u64(seed))
-    expected = outcome_of(program, 300)
+    program = mixed_program(u64(seed), repeats)
+    expected = outcome_of(program, memory, 300)
     if expected.trap is none { finished += 1 }
     for search in Search.all {
-      actual = outcome_of(streamcpu.to_scalar(program, search), 60_000)
+      actual = outcome_of(streamcpu.to_scalar(program, search), memory, 60_000)
       if expected.trap == :instruction_limit {
         // The translation gets further, since its limit leaves room for it to scan whole lists.
         expect actual.answers.first_items(expected.answers.size) == expected.answers
