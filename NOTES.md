@@ -49,6 +49,7 @@
   values are read even for `:left` and `:right`, and `:pack` overflows unless its right fits a u32.
 - A connection that's wrong in several ways traps as `feeds_itself` first.
 - An instruction that traps is counted, with its one cycle, and so is the final halt.
+- Here, what a stream's pull costs is for one that doesn't repeat. The last section has the others.
 - A list tests one key when it's opened and one after each pull. Finding its end costs a test too,
   and fetches nothing. A key is paid for before its line is asked for.
 - A skip of a list tests the keys 1, 3, 7, 15, … entries ahead until one is high enough, and then
@@ -80,8 +81,8 @@
 A stream *repeats* if any list in it was opened by `open_repeating`, whatever its keys are. Opening,
 connecting and skipping cost what the rules above say. So does a pull that finds no row. Any other
 pull of a stream that repeats does these three things in order, and then makes its guess or traps.
-They only involve the lists and junctions in it that make the row, which are those whose head is the
-row's key.
+The first two only involve the lists and junctions that make the row. Those are the stream itself, and
+each input of one of them whose head is the row's key.
 1. **It reads the row.** Each of those lists loads its value, from left to right. That tests no key,
    and only waits if the line hasn't arrived.
 2. **It tries to step** to another row with the same key.
@@ -90,7 +91,8 @@ row's key.
    - A junction tries its right input, and if that can't step, its left. If the left steps, the right
      goes back. A junction that has stepped either input then compares their heads once.
    - An input *goes back* to where it was when the junction was connected or last moved to a new key.
-     From left to right, each of its lists that's anywhere else returns there, and tests that key.
+     From left to right, each of its lists that makes the row and is anywhere else returns there,
+     and tests that key.
      Remembering those places is free, and junctions compare nothing on going back.
 3. **If it couldn't step, it's skipped** to the row's key plus one, at a skip's usual cost. So a list
    tests the key after a run a second time, and nothing is searched for while a key has rows left.

@@ -38,7 +38,7 @@ fn main() {
 `galloping` for scalar code that searches a list as a stream does. The third shows how much of the gain
 needs no new instructions. `run` runs one program, and `to_scalar` returns a translation.
 
-The demo measures five jobs, and one of them on five processors. demo/workloads.stet has their
+The demo measures seven jobs, and one of them on five processors. demo/workloads.stet has their
 programs.
 
     stet build demo/main.stet -o tmp/demo && tmp/demo
@@ -50,26 +50,59 @@ programs.
 | Merge | 15,101,773 | 1.0x | 3.8x |
 | (a or b) and c | 2,519,615 | 1.1x | 3.9x |
 | Count triangles | 66,078,082 | 0.8x | 2.5x |
+| Join, foreign key | 7,158,959 | 1.0x | 2.5x |
+| Join, both repeat | 7,342,439 | 1.0x | 2.6x |
 
-It takes about 2 seconds. With lists of ten million entries, as `tmp/demo 20000000`, its 30 runs take
-about 45 seconds and 1.2 GB.
+It takes about 2 seconds. With lists of ten million entries, as `tmp/demo 20000000`, its 36 runs take
+about 45 seconds and 1.4 GB.
+
+## Keys that repeat
+A customer has many orders. Store such a list with `add_repeating`, and open it with `open_repeating`.
+
+```stet
+var memory = Memory()
+customers = memory.add([Entry { key: 1, value: 2 }, Entry { key: 3, value: 3 }])
+orders = memory.add_repeating([
+  Entry { key: 1, value: 10 },
+  Entry { key: 1, value: 20 },
+  Entry { key: 3, value: 30 },
+])
+
+var code = Builder()
+code.open_repeating(0, code.register(orders))
+code.open(1, code.register(customers))
+code.intersect(2, 0, 1, :multiply)
+code.emit_all(2)  // This answers 1:20, 1:40 and 3:90, in 124 cycles.
+```
+
+For a key that's in both inputs, an intersection or a merge yields every pair of rows, as SQL does.
+The first left row goes with each right row in turn, and then the second does. Either input may repeat,
+at any depth, and a stream that's partly read brings just its remaining rows to a connection.
+
+**Put long runs of a key on the left.** The left is gone through once, but the right's rows are read
+again for each left row, and fetched again unless they're still in the buffer. With the default
+hardware, a run of 32 rows always fits. Joining 1,000 rows of a key with 3 fetches under 9,000 bytes,
+but 3 with 1,000 fetches over 22,000. If one side doesn't repeat, nothing goes back, so either order
+will do. Swapping the inputs also swaps the operands, and changes the order of a key's rows.
 
 ## Instructions
-Keys are u32s that strictly rise, and values are i32s. `code.register(value)` makes a 64-bit register
-that starts with a value, which is also how to write a constant. Streams are numbered 0 to 31.
+Keys are u32s, and values are i32s. A list's keys strictly rise, or never fall if it's repeating.
+`code.register(value)` makes a 64-bit register that starts with a value, which is also how to write a
+constant. Streams are numbered 0 to 31.
 
 | Builder call | What it does |
 |-|-|
 | `open(stream, list)` | Starts a stream on the list whose number is in the register `list`. |
-| `intersect(stream, left, right, operation)` | Yields the keys in both inputs, with their values combined. |
-| `merge(stream, left, right, operation)` | Yields the keys in either, and combines the values of one that's in both. |
-| `skip(stream, target)` | Drops the keys below the register `target`. |
+| `open_repeating(stream, list)` | The same, for a list that may repeat keys. It takes either kind. |
+| `intersect(stream, left, right, operation)` | Yields each pair of rows that share a key, with their values combined. |
+| `merge(stream, left, right, operation)` | Yields those pairs, and the rows of each key that's in just one input. |
+| `skip(stream, target)` | Drops the rows whose keys are below the register `target`. |
 | `pull(key, value, stream, at_end)` | Takes the next row, or jumps to `at_end` if there's none. |
 | `close(stream)` | Frees a stream and all that feed it. |
 | `emit(key, value)`, `emit_all(stream)` | Adds a row to the answers, or loops to add all of a stream's. |
 | `compute(to, operation, left, right)`, `move(to, from)` | Does arithmetic on registers. |
 | `branch(left, condition, right, label)`, `jump(label)`, `halt()` | Controls the flow. Make labels with `label()` and `place(label)`, or `here()`. |
-| `attach(base, list, size)` | Points a `base()` at a list, and sets `size` to its length. |
+| `attach(base, list, size)` | Points a `base()` at either kind of list, and sets `size` to its length. |
 | `load_key(to, base, index)`, `load_value(to, base, index)` | Loads from that list. |
 
 The operations are `:add`, `:subtract`, `:multiply`, `:min`, `:max`, `:midpoint`, `:left`, `:right`
@@ -78,9 +111,9 @@ and `:pack`, which is left × 2³² + right. The conditions are `:equal`, `:not_
 
 A run fails with `Trapped`, which has the cause, the instruction and the report so far, if a stream
 would feed itself, if one is used while it's closed or feeding another, if a list or an index doesn't
-exist, or if a result overflows. From `compare`, its `run` field and its text also say which run
-trapped: `streams`, `scalar` or `galloping`, and the first in that order if several would. The cause,
-the instruction and the report are that run's.
+exist, if `open` is given a list that was stored as repeating, or if a result overflows. From `compare`,
+its `run` field and its text also say which run trapped: `streams`, `scalar` or `galloping`, and the
+first in that order if several would. The cause, the instruction and the report are that run's.
 
 `compare` and `to_scalar` fail with `TooLarge` if a translation would grow by more than `max_added`
 instructions, which is a million by default. Each stream that's opened under a branch and left open
@@ -101,7 +134,8 @@ Pass a `Hardware` to `compare` or `run` to change these, as in `Hardware { laten
 | `instruction_limit` | none | Traps a run that goes on longer than this. |
 
 An instruction takes one cycle, and the core waits for it to finish. Only reading ahead overlaps with
-other work. A stream always finds its next key straight away, and gallops when it skips.
+other work. A stream always finds its next key straight away, and gallops when it skips. NOTES.md
+has the exact rules, including those for going through a key's rows.
 
 Keep `buffer_lines` at least two above `read_ahead_lines`, or a search that steps back a line fetches
 its whole buffer again. Reading thousands of lines ahead also makes the emulator itself slow.
@@ -111,9 +145,16 @@ nested. So a program that stops early, as an EXISTS or a LIMIT does, can show th
 
 The scalar core issues one instruction at a time, has no vector instructions, and never spills a
 register. Its generated loops aren't hand-tuned. On six shapes of input, they take 69% to 115% of a
-textbook intersection's cycles, and 111% to 128% of a textbook merge's. So **some gains are overstated:**
+textbook intersection's cycles, and 111% to 128% of a textbook merge's. Where customers have from 0 to
+8 orders, their join takes **118%** of a textbook loop's cycles, with the orders on either side. Where
+both sides have from 0 to 8 rows of a key, it takes **117%**. So **some gains are overstated:**
 - A merge's, by 11% to 28% on those shapes, and by 50% on a long list and an empty one.
 - A dense intersection's, by up to 15% on those shapes.
+- That of a join of two lists that repeat, by about those figures, and by 22% if every customer has
+  eight orders. The other shapes that are tested stay under 30%, but for two that NOTES.md describes:
+  a join of a few rows, and one in which nearly every customer has exactly two orders.
+- That of any other junction that repeats, which is a merge, a nested join or a join of joins. Those
+  use more general code, which in one measurement took 152% and 168% on the two joins above.
 - That of an intersection inside another stream, if it's read to the end. The scalar code keeps
   stopping its search to see whether it's still needed. In one measurement of 48 such programs,
   `scalar` took 90% to 158% of the cycles of code that searched ahead, and `galloping` 86% to 207%.
@@ -122,12 +163,15 @@ To use your own baseline, write it with the scalar calls and `run` it, as tests/
 
 ## What's proved and what's tested
 Proved of the stream registers, for any lists and nesting:
-- An intersection yields exactly the keys in both inputs, and a merge exactly those in either, in
-  order and once each.
-- A row carries its inputs' values for that key, combined exactly if it's in both. A pull traps as
-  `overflow` exactly when a result for that row doesn't fit, or `:pack`'s right isn't a u32.
-- A skip drops exactly the keys below its target, so it never passes a possible match. Neither a skip
-  nor a pull changes the values of the keys that remain.
+- An intersection yields exactly the keys in both inputs, and a merge exactly those in either. Keys
+  never fall, and where no list repeats, each comes once.
+- An opened list yields its entries as they're stored. A join yields every pair of its inputs'
+  remaining rows that share a key exactly once, in the order above, even if it's connected in the
+  middle of a key. A merge yields the rows of a key that's in one input as they are.
+- A pair's values are combined exactly. A pull traps as `overflow` exactly when a result for that row
+  doesn't fit, or `:pack`'s right isn't a u32.
+- A pull takes just the first row, and a skip drops exactly the rows whose keys are below its target,
+  so it never passes a possible match. Neither changes the rows that remain.
 - A connection is accepted exactly when it names three different registers, both inputs are open, and
   none of the three feeds another stream. It traps as `feeds_itself` exactly when it would make a
   loop, and no loop ever exists.
@@ -140,8 +184,11 @@ Proved of the stream registers, for any lists and nesting:
   other proofs are about calls that don't panic.
 
 Proved of the rest:
-- No stream or load reads or fetches beyond a list's end.
-- A list is accepted exactly when its keys strictly rise. It's stored as given, and changes no other.
+- No stream or load reads or fetches outside a list, even on going back over a key's rows.
+- A list is accepted exactly when its keys strictly rise, or as repeating, exactly when they never
+  fall. It's stored as given, and changes no other. A repeating list's refusal names its first fall.
+- A list that's stored as repeating is never opened the old way: looking it up for that fails as
+  `repeating_list`, with its number. That the run then stops with nothing changed is only tested.
 - Each fetch is counted in full, and gets a turn on the port after all earlier ones that's long enough
   to carry it.
 - `compare`'s reports are those of running the program and its two translations, all on the caller's
@@ -160,7 +207,10 @@ The proofs stop at the core's loop and at the code that the translator writes. T
   and that `instruction_limit` stops an endless program. The same goes for the traps about missing
   lists and scalar loads.
 - That translating ends, and that both translations give the same answers and traps as the program.
-  They're compared with a plain model, and with the program itself, on random programs.
+  They're compared with a plain model, and with the program itself, on random programs. That
+  includes every rule above about keys that repeat.
+- That rows which are needed again are fetched at the usual cost, that a skip doesn't work through the
+  pairs that it drops, and that programs with no repeating list cost what they did before there were any.
 - That the translations search for no row that a pull doesn't need. Random programs have to cost
   exactly the same when the keys that they never reach are replaced.
 - That the translations are a fair baseline. Tests pin their cost against the textbook loops, and the

@@ -46,6 +46,29 @@ test "the example in README.md costs what it says" {
   expect (costs.scalar.cycles, costs.scalar.bytes_fetched) == (360_202, 720_272)
 }
 
+test "so does its foreign-key join" {
+  var lists = Memory(), code = Builder()
+  customers = lists.add([Entry { key: 1, value: 2 }, Entry { key: 3, value: 3 }])
+  orders = lists.add_repeating([
+    Entry { key: 1, value: 10 },
+    Entry { key: 1, value: 20 },
+    Entry { key: 3, value: 30 },
+  ])
+
+  code.open_repeating(0, code.register(orders))
+  code.open(1, code.register(customers))
+  code.intersect(2, 0, 1, :multiply)
+  code.emit_all(2)
+  costs = compare(code.finish(), lists)
+  expect costs.streams.answers.map(row => (row.key, row.value)) == [(1, 20), (1, 40), (3, 90)]
+
+  // It opens and connects, steps an order, and then leaves each of the two keys.
+  tests = (2 + 1) + (1 + 1) + (1 + 2 + 2) + (1 + 2)
+  (instructions, stalls, last_pull) = (3 + 3 * 3 + 2, (3 + 40) + (2 + 40), 12)
+  expect costs.streams.cycles == instructions + tests + stalls + last_pull
+  expect costs.streams.cycles == 124
+}
+
 fn trap_of_comparison(code: Program, lists: Memory, instruction_limit: Size) -> Trapped? {
   _ = compare(code, lists, Hardware { instruction_limit }) catch Trapped(trapped) { return trapped }
   none

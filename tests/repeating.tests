@@ -231,3 +231,12 @@ test "going back over a join doesn't repeat its search for its next key" {
 fn interleaved(first: Int) -> Rows {
   fives(2) + List.filled_by(1000, n => (u32(first + 2 * n), i32(1)))
 }
+
+// README.md gives this size.
+test "a right run of 32 rows is fetched once, wherever it starts in a line" {
+  before = List.filled(Size(each(0..8)), (u32(1), i32(1)))
+  right = before + fives(32) + List.filled(100, (u32(9), i32(1)))
+  var job = join(fives(100), right, :add)
+  job.code.emit_all(2)
+  expect job.run().bytes_fetched <= 8 * (100 + right.size)
+}
