@@ -1,19 +1,18 @@
 # Notes
 
 ## Open questions
-- **Does the 130% limit on a foreign-key join cover these two cases?** It's taken to be about lists
-  that are long enough to measure, and not about the state that a predictor happens to start in.
-  - A join of a few rows can pass it by up to 60 cycles, which go on starting and ending.
-  - If every customer has two orders, a branch goes each way in turn, and its predictor is wrong
-    either half the time or always. The scalar run then takes 84% of the textbook loop's cycles, but
-    151% if just the first customer has three. Copying that loop's predictor exactly would keep the
-    limit, but would make the baseline a third slower on the first case, which is far likelier.
+- **What should a part that reaches outside its list do?** The ticket has it yield `count` entries,
+  with no new trap, but rule 3 forbids reading the ones that aren't there. So it yields just those of
+  its positions that the list has. A last batch may be short, a part that starts past the end is
+  empty, and five entries from position -2 are the first three. The other choice is to trap, which
+  would catch a wrong position, but every loop would have to work out its last batch's size.
 
 ## Rules that must always hold
 1. An intersection yields exactly the keys that are in both inputs, in order. A merge yields exactly
    those in either, in order. Where no list repeats, each key comes once.
 2. Skipping ahead never passes a key that could still match.
-3. Nothing is read or fetched outside a list, even on going back over a key's rows.
+3. Nothing is read or fetched outside a list, even on going back over a key's rows, and whatever
+   position and count a part is given.
 4. A connection that would make a stream feed itself traps before anything changes.
 5. Both scalar programs give the same answers and trap for the same causes as the stream program,
    wherever it stops, and however it mixes pulls, skips and connections.
@@ -27,6 +26,8 @@
 10. Neither processor keeps more than one row for each stream. Rows that are needed again are read
     again through the buffers, at the usual costs.
 11. A program pays nothing for repeating lists unless it opens one as repeating.
+12. A part gives the same rows, in any join, as a list that held just its entries would.
+13. A program pays nothing for parts unless it opens one.
 
 ## Other rules
 - A list that's stored as repeating is refused at the first key that's below the one before it. Any
@@ -34,7 +35,10 @@
 - `open` traps as `repeating_list` on a list that was stored as repeating, even if no key repeats.
   Like a missing list, that comes before a register that's in use.
 - Where customers have up to eight orders each, the scalar run of their join takes at most 130% of a
-  textbook loop's cycles, with the orders on either side.
+  textbook loop's cycles, with the orders on either side. That doesn't cover a join of a few rows, or
+  a predictor that happens to be locked out of step.
+- Opening a part has the traps of opening its whole list, in the same order, even if it's empty. No
+  position or count overflows.
 - In the scalar programs, a nested intersection that's read to its end may pay for being lazy.
 - Pulling, skipping, replacing, closing or sharing a stream while it feeds another traps.
 - A stream finds its next key straight away, even if nothing pulls it. That's a true cost of this
@@ -54,6 +58,9 @@
   and fetches nothing. A key is paid for before its line is asked for.
 - A skip of a list tests the keys 1, 3, 7, 15, … entries ahead until one is high enough, and then
   halves the last gap, rounding down. A skip of any stream that's already there tests nothing.
+- A part is timed as a list is, from its first entry, and its end stands in for the list's. So an
+  empty one costs one test. Lines are still counted from the start of the whole list, and are read
+  ahead even past the part's end. The scalar programs go straight to the first entry too.
 - A junction compares its inputs' heads when it's connected, pulled or moved by a skip, and the left
   input always moves first. An intersection then skips its lower input to the other's head and
   compares again, until they agree or one ends. A skip of an intersection only moves its left input
@@ -78,7 +85,7 @@
   the same number. If there's none yet, the builder's call panics.
 
 ## The timing of a stream that repeats
-A stream *repeats* if any list in it was opened by `open_repeating`, whatever its keys are. Opening,
+A stream *repeats* if any list or part in it was opened as repeating, whatever its keys are. Opening,
 connecting and skipping cost what the rules above say. So does a pull that finds no row. Any other
 pull of a stream that repeats does these three things in order, and then makes its guess or traps.
 The first two only involve the lists and junctions that make the row. Those are the stream itself, and
@@ -86,8 +93,8 @@ each input of one of them whose head is the row's key.
 1. **It reads the row.** Each of those lists loads its value, from left to right. That tests no key,
    and only waits if the line hasn't arrived.
 2. **It tries to step** to another row with the same key.
-   - A list that was opened by `open` can't step, and pays nothing. One that was opened as repeating
-     tests its next key, or its end, and steps if the key is the same.
+   - A list that was opened as repeating tests its next key, or its end, and steps if the key is the
+     same. Any other can't step, and pays nothing.
    - A junction tries its right input, and if that can't step, its left. If the left steps, the right
      goes back. A junction that has stepped either input then compares their heads once.
    - An input *goes back* to where it was when the junction was connected or last moved to a new key.
