@@ -151,8 +151,12 @@ both sides have from 0 to 8 rows of a key, it takes **117%**. So **some gains ar
 - A merge's, by 11% to 28% on those shapes, and by 50% on a long list and an empty one.
 - A dense intersection's, by up to 15% on those shapes.
 - That of a join of two lists that repeat, by about those figures, and by 22% if every customer has
-  eight orders. The other shapes that are tested stay under 30%, but for two that NOTES.md describes:
-  a join of a few rows, and one in which nearly every customer has exactly two orders.
+  eight orders. With up to eight each, the limit is 130% of the textbook loop's cycles. The shapes
+  that are tested keep to it, but for two that it doesn't cover:
+  - A join of a few rows can pass it by up to **60 cycles**, which go on starting and ending.
+  - A predictor can be locked out of step. If every customer has two orders, a branch goes each way
+    in turn, and is guessed wrong either half the time or always. The scalar run then takes **84%**
+    of the textbook loop's cycles, but **151%** if just the first customer has three.
 - That of any other junction that repeats, which is a merge, a nested join or a join of joins. Those
   use more general code, which in one measurement took 152% and 168% on the two joins above.
 - That of an intersection inside another stream, if it's read to the end. The scalar code keeps

@@ -241,7 +241,8 @@ test "so it does when the counts of orders follow a pattern" {
 }
 
 // Opening a list loads its first key, even if the other is empty, and a pull takes a few more wrong
-// guesses than the textbook loop to see the end. NOTES.md asks the owner about both of these tests.
+// guesses than the textbook loop to see the end. The limit doesn't cover this test or the next, and
+// README.md quotes both.
 test "a tiny join may pass that limit, by under 60 cycles" {
   orders = [each(0..=8), each(0..=8), each(0..=8)].first_items(each(0..=3))
   customers = List.filled(orders.size, 1)
