@@ -81,11 +81,11 @@ test "so do long skips, on hardware at the ends of its ranges" {
   }
 }
 
-// These totals were taken before lists could repeat. They include where each trap happened.
-test "programs that open no list as repeating cost what they always have" {
+// Adds up every count in each of the three runs of 1000 programs, and where each trap happened.
+fn total_counts(scenario_for: fn(u64) -> Scenario) -> [Int; 3] {
   var totals = [0, 0, 0]
   for seed in 0..1000 {
-    scenario = Scenario(u64(seed))
+    scenario = scenario_for(u64(seed))
     streams = scenario.program()
     programs = [streams] + Search.all.map(search => streamcpu.to_scalar(streams, search))
     for index, program in programs {
@@ -99,5 +99,15 @@ test "programs that open no list as repeating cost what they always have" {
     }
   }
 
-  expect totals == [1_662_410, 2_277_329, 2_377_034]
+  totals
+}
+
+// These totals were taken before lists could repeat.
+test "programs that open no list as repeating cost what they always have" {
+  expect total_counts(seed => Scenario(seed)) == [1_662_410, 2_277_329, 2_377_034]
+}
+
+// These were taken before a part of a list could be opened.
+test "so do programs that repeat, and open no part" {
+  expect total_counts(seed => Scenario.with_repeats(seed)) == [1_932_065, 3_396_138, 3_595_413]
 }
