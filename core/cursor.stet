@@ -1,10 +1,11 @@
-// A position in one sorted list. It only moves back over rows that have its head's key.
+// A position in one sorted list, or in a part of one. It only moves back over rows that have its
+// head's key.
 
 part proofs/cursor
 
 import ./buffer { Buffer }
 import ./bus { Bus }
-import ./memory { Entry, ListKind, SortedList }
+import ./memory { Entry, ListKind, SortedList, Span, whole_list }
 
 // The head of a stream that has run out. It's above every key and no target is above it, so
 // comparisons need no special case for it.
@@ -13,6 +14,8 @@ pub const ended = Int.max_value()
 pub type Cursor {
   buffer: Buffer,
   pub readonly at: Int,
+  // The index after its last entry. The buffer knows nothing of it, and may read ahead past it.
+  end: Int,
   pub readonly head: Int,
   // Whether the list was opened as repeating, whatever its keys are.
   pub readonly repeats: Bool,
@@ -74,6 +77,7 @@ pub fn Cursor.new(
   take list: Frozen<SortedList>,
   edit bus: Bus,
   kind: ListKind = :unique,
+  span: Span = whole_list,
 ) -> Cursor {
   proved require kind is :repeating or list.kind is :unique
 
@@ -85,9 +89,10 @@ pub fn Cursor.new(
   claim every key: Int { result.rows(key) == (old list).rows(key) }
 
   proof values_are_filtered(list.entries, 0)
+  (at, end) = span.bounds(list.entries.size)
   var buffer = Buffer(list, bus.hardware)
-  head = probe(edit buffer, 0, edit bus)
-  Cursor { buffer, at: 0, head, repeats: kind is :repeating }
+  head = probe(edit buffer, at, end, edit bus)
+  Cursor { buffer, at, end, head, repeats: kind is :repeating }
 }
 
 // Returns the head's value, and moves to the next entry.
@@ -102,7 +107,7 @@ pub fn Cursor.pull(edit self, edit bus: Bus) -> Int {
   proof has_one_value(@buffer.list.entries, @at)
   value = @buffer.load(@at, edit bus).value
   @at += 1
-  @head = probe(edit @buffer, @at, edit bus)
+  @head = probe(edit @buffer, @at, @end, edit bus)
   value
 }
 
@@ -126,7 +131,7 @@ pub fn Cursor.step(edit self, edit bus: Bus) -> Bool {
   claim @is_on_list_of(old self) and @head == old @head
 
   proof has_values(@buffer.list.entries, @at + 1)
-  if not @repeats or probe(edit @buffer, @at + 1, edit bus) != @head { return false }
+  if not @repeats or probe(edit @buffer, @at + 1, @end, edit bus) != @head { return false }
   @at += 1
   true
 }
@@ -140,7 +145,7 @@ pub fn Cursor.go_back(edit self, index: Int, edit bus: Bus) {
 
   proof passes_others(@buffer.list.entries, min(index, @at), max(index, @at))
   if index == @at { return }
-  (@at, @head) = (index, probe(edit @buffer, index, edit bus))
+  (@at, @head) = (index, probe(edit @buffer, index, @end, edit bus))
 }
 
 // Drops the keys below the target. It gallops in doubling strides until it overshoots, and then
@@ -160,8 +165,8 @@ pub fn Cursor.skip(edit self, target: Int, edit bus: Bus) {
     invariant head_at(@buffer.list.entries, low) < target and stride >= 1
 
     low = high
-    high = min(low + stride, @buffer.size())
-    head = probe(edit @buffer, high, edit bus)
+    high = min(low + stride, @end)
+    head = probe(edit @buffer, high, @end, edit bus)
     stride *= 2
   }
 
@@ -171,7 +176,7 @@ pub fn Cursor.skip(edit self, target: Int, edit bus: Bus) {
     invariant head_at(@buffer.list.entries, low) < target <= head
 
     middle = (low + high) / 2
-    key = probe(edit @buffer, middle, edit bus)
+    key = probe(edit @buffer, middle, @end, edit bus)
     if key < target { low = middle } else { (high, head) = (middle, key) }
   }
 
@@ -179,10 +184,10 @@ pub fn Cursor.skip(edit self, target: Int, edit bus: Bus) {
   (@at, @head) = (high, head)
 }
 
-// Returns the key at an index. The index just after the last reads nothing, and gives `ended`.
-inline fn probe(edit buffer: Buffer, index: Int, edit bus: Bus) -> Int {
-  proved require 0 <= index <= buffer.size()
+// Returns the key at an index. At the end, it reads nothing and gives `ended`.
+inline fn probe(edit buffer: Buffer, index: Int, end: Int, edit bus: Bus) -> Int {
+  proved require 0 <= index <= end <= buffer.size()
 
   bus.spend_comparison()
-  if index == buffer.size() { ended } else { buffer.load(index, edit bus).key }
+  if index == end { ended } else { buffer.load(index, edit bus).key }
 }

@@ -37,3 +37,29 @@ test "a long skip fetches only a few lines" {
   expect cursor.head == 150_001
   expect bus.bytes_fetched <= 2 * 17 * 64
 }
+
+test "a part yields just its own entries that the list has, after any skip" {
+  numbers = [Int.min_value(), Int.max_value()] + List.filled_by(14, n => n - 3)
+  span = Span { position: each(numbers), count: each(numbers) }
+  for size in 0..9 {
+    for target in 0..2 * size + 2 {
+      var bus = Bus(Hardware {}), cursor = Cursor(odd_keys(size), edit bus, span: span)
+      cursor.skip(target, edit bus)
+      for index in target / 2..size {
+        if span.position <= index < i128(span.position) + span.count {
+          expect cursor.head == 2 * index + 1 and cursor.pull(edit bus) == index
+        }
+      }
+
+      expect cursor.head == ended
+    }
+  }
+}
+
+test "a part's last row doesn't step to the next, even if it has the same key" {
+  list = SortedList(List.filled_by(5, n => Entry { key: 7, value: i32(n) }), :repeating)
+  var bus = Bus(Hardware {})
+  var cursor = Cursor(Frozen.of(list), edit bus, :repeating, Span { position: 1, count: 2 })
+  expect cursor.read(edit bus) == 1 and cursor.step(edit bus)
+  expect cursor.read(edit bus) == 2 and not cursor.step(edit bus)
+}

@@ -28,6 +28,26 @@ pub spec fn SortedList.rows(self, key: Int) -> [Int?] {
   @entries.filter(entry => entry.key == key).map(entry => some(Int(entry.value)))
 }
 
+// A part of a list, which is `count` positions from `position` on. It only has the entries that the
+// list has there, so any two numbers will do.
+pub data Span { position: Int, count: Int }
+
+pub const whole_list = Span { position: 0, count: Int.max_value() }
+
+// Returns the index of its first entry in a list of this size, and the index after its last.
+pub fn Span.bounds(self, size: Size) -> (Int, Int) {
+  claim 0 <= result.0 <= result.1 <= size
+  claim every index in 0..size {
+    (result.0 <= index < result.1) == (@position <= index < @position + @count)
+  }
+
+  (first, count) = (@position.clamp(0, size), max(@count, 0))
+
+  // This is the lesser of position + count and size, worked out so that it can't overflow.
+  end = min(@position, size - count) + count
+  (first, max(first, end))
+}
+
 // The key at this index isn't greater than the one before it.
 pub data OutOfOrder { index: Int }
 

@@ -5,7 +5,7 @@
 
 import ./bus { Bus }
 import ./cursor { Cursor, ended }
-import ./memory { ListKind, SortedList }
+import ./memory { ListKind, SortedList, Span, whole_list }
 import ./stream { Stream, joined }
 import ./trap { Trap }
 import ./wiring { Connection, StreamRegister, Wiring, stream_count }
@@ -70,6 +70,7 @@ pub fn StreamUnit.open(
   take list: Frozen<SortedList>,
   edit bus: Bus,
   kind: ListKind = :unique,
+  span: Span = whole_list,
 ) fails Trap {
   // No list that may repeat is ever opened as one that can't.
   proved require kind is :repeating or list.kind is :unique
@@ -95,7 +96,7 @@ pub fn StreamUnit.open(
   claim never panics except [Bus.spend, Bus.fetch, Bus.wait_until, "deep recursion"]
 
   @wiring.open(register, kind)
-  @streams[register] = :list(Cursor(list, edit bus, kind))
+  @streams[register] = :list(Cursor(list, edit bus, kind, span))
 }
 
 pub fn StreamUnit.connect(
