@@ -4,8 +4,8 @@
 import ./buffer { Buffer }
 import ./bus { Bus }
 import ./hardware { Hardware }
-import ./memory { Entry, ListKind, Memory, SortedList }
-import ./program { Program }
+import ./memory { Entry, ListKind, Memory, SortedList, Span, whole_list }
+import ./program { Part, Program }
 import ./stream_unit { Row, StreamUnit }
 import ./trap { Trap }
 
@@ -106,8 +106,9 @@ fn Machine.execute(edit self, program: Program, memory: Memory) fails Trap {
         @answers.push(Row { key: values[key.number], value: values[value.number] })
       }
       :halt => return
-      :open(stream, list, kind) => {
-        streams.open(stream, find_list(memory, values[list.number], kind), edit @bus, kind)
+      :open(stream, list, kind, part) => {
+        found = find_list(memory, values[list.number], kind)
+        streams.open(stream, found, edit @bus, kind, span_of(part, values))
       }
       :connect(stream, connection) => streams.connect(stream, connection, edit @bus)
       :pull(key, value, stream, at_end) => {
@@ -149,6 +150,11 @@ fn find_list(memory: Memory, number: Int, kind: ListKind) -> Frozen<SortedList> 
   list = memory.list(number) else fail :no_such_list(number)
   if list.kind is :repeating and kind is :unique { fail :repeating_list(number) }
   list
+}
+
+fn span_of(part: Part?, values: [Int]) -> Span {
+  Part { position, count } = part else return whole_list
+  Span { position: values[position.number], count: values[count.number] }
 }
 
 inline fn load(edit attached: Buffer?, index: Int, edit bus: Bus) -> Entry fails Trap {

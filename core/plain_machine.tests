@@ -14,7 +14,8 @@ import ./wiring { StreamRegister, Wiring }
 
 const no_key = Int.max_value()
 
-// A list that a stream or a base is on. Only a stream has a position.
+// A list that a stream or a base is on. Only a stream has a position. A part's entries stop at its
+// end, but its buffer is on the whole list.
 type Reader { entries: List<Entry>, buffer: Int, at: Int = 0 }
 
 type PlainMachine {
@@ -101,11 +102,15 @@ fn PlainMachine.perform(edit self, instruction: Instruction) -> u32? fails Trap 
     :emit(key, value) => {
       @answers.push(Row { key: @values[key.number], value: @values[value.number] })
     }
-    :open(stream, list, kind) => {
-      reader = @new_reader(@values[list.number], kind)
+    :open(stream, list, kind, part) => {
+      var reader = @new_reader(@values[list.number], kind)
+      if part is some(wanted) {
+        reader.narrow(@values[wanted.position.number], @values[wanted.count.number])
+      }
+
       @wiring.open(stream, kind)
       @streams[stream] = reader
-      _ = @test_key(stream, 0)
+      _ = @test_key(stream, reader.at)
     }
     :connect(stream, connection) => {
       @wiring.connect(stream, connection)
@@ -150,6 +155,13 @@ fn PlainMachine.new_reader(edit self, list: Int, kind: ListKind) -> Reader fails
   entries = @lists.get(list) else fail :no_such_list(list)
   if kind is :unique and @repeating.has(list) { fail :repeating_list(list) }
   Reader { entries, buffer: @memory.add_buffer(entries.size) }
+}
+
+fn Reader.narrow(edit self, position: Int, count: Int) {
+  indexes = List.filled_by(@entries.size, n => n)
+  inside = indexes.filter(index => position <= index < i128(position) + count)
+  @at = inside.first() else 0
+  @entries.truncate(@at + inside.size)
 }
 
 fn Reader.key_at(self, index: Int) -> Int {

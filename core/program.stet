@@ -25,6 +25,9 @@ internal inline fn Condition.holds(self, left: Int, right: Int) -> Bool {
   }
 }
 
+// The registers that say which part of a list to open.
+internal data Part { position: Register, count: Register }
+
 // Each case has the operands of the Builder method with its name.
 internal type Instruction =
   | compute(Register, Operation, Register, Register)
@@ -36,8 +39,8 @@ internal type Instruction =
   | load_value(Register, Base, Register)
   | emit(Register, Register)
   | halt
-  // This is both open and open_repeating.
-  | open(StreamRegister, Register, ListKind)
+  // This is all four ways of opening. With no part, it opens the whole list.
+  | open(StreamRegister, Register, ListKind, Part?)
   // This is both intersect and merge.
   | connect(StreamRegister, Connection)
   | pull(Register, Register, StreamRegister, Label)
@@ -57,7 +60,10 @@ fn Instruction.fits(self, registers: Int, bases: Int, labels: Int) -> Bool {
       a.number < registers and b.number < registers and base.number < bases
     }
     :emit(a, b) => a.number < registers and b.number < registers
-    :open(_, a, _) | :skip(_, a) => a.number < registers
+    :open(_, a, _, some(Part { position, count })) => {
+      a.number < registers and position.number < registers and count.number < registers
+    }
+    :open(_, a, _, none) | :skip(_, a) => a.number < registers
     :jump(label) => label.number < labels
     :halt | :connect(..) | :close(_) | :trap(_) => true
   }
@@ -179,12 +185,36 @@ pub fn Builder.halt(edit self) { @append(:halt) }
 // `merge`, it closes whatever the register named before. It traps on a list that's stored as
 // repeating.
 pub fn Builder.open(edit self, stream: StreamRegister, list: Register) {
-  @append(:open(stream, list, :unique))
+  @append(:open(stream, list, :unique, none))
 }
 
 // The same for a list that may repeat keys. It takes either kind of list.
 pub fn Builder.open_repeating(edit self, stream: StreamRegister, list: Register) {
-  @append(:open(stream, list, :repeating))
+  @append(:open(stream, list, :repeating, none))
+}
+
+// Opens a list as `open` does, but only yields `count` entries from `position` on, counting from 0.
+// Both registers are read when it runs. Any of those positions that the list lacks are left out, so
+// a last batch may be short, and a count of 0 or less yields nothing.
+pub fn Builder.open_part(
+  edit self,
+  stream: StreamRegister,
+  list: Register,
+  position: Register,
+  count: Register,
+) {
+  @append(:open(stream, list, :unique, Part { position, count }))
+}
+
+// The same for a list that may repeat keys. The part may begin or end among a key's rows.
+pub fn Builder.open_repeating_part(
+  edit self,
+  stream: StreamRegister,
+  list: Register,
+  position: Register,
+  count: Register,
+) {
+  @append(:open(stream, list, :repeating, Part { position, count }))
 }
 
 // Makes a stream of each pair of remaining rows that share a key, with their two values combined.

@@ -12,7 +12,7 @@ part scalar_list_join, scalar_repeats
 import ./cursor { ended }
 import ./memory { ListKind }
 import ./operation { Operation }
-import ./program { Base, Builder, Label, Register }
+import ./program { Base, Builder, Label, Part, Register }
 import ./wiring { Connection, StreamRegister, Wiring, stream_count }
 
 // How scalar code looks for a key: one entry at a time, or with the probes that a stream makes.
@@ -21,7 +21,7 @@ pub type Search = linear | galloping
 // The registers that stand in for one stream register.
 type StreamState {
   head: Register,
-  // A list uses these three.
+  // A list uses these three. For a part of a list, `size` is the index at which the part ends.
   base: Base,
   index: Register,
   size: Register,
@@ -74,11 +74,23 @@ pub fn Writer.new(take code: Builder, search: Search) -> Writer {
   Writer { code, search, states, zero, one, ended: end, no_limit, no_key }
 }
 
-pub fn Writer.open(edit self, stream: StreamRegister, list: Register, kind: ListKind) {
+pub fn Writer.open(edit self, stream: StreamRegister, list: Register, kind: ListKind, part: Part?) {
   state = @states[stream]
   @code.append(:attach(state.base, list, state.size, kind))
-  @code.move(state.index, @zero)
+  if part is some(wanted) { @narrow(state, wanted) } else { @code.move(state.index, @zero) }
   @load_head(state)
+}
+
+// This is Span.bounds in scalar instructions, none of which can overflow. A part that starts past
+// the list's end is left there, since nothing is loaded from a list whose index is its size.
+fn Writer.narrow(edit self, list: StreamState, part: Part) {
+  count = @code.register()
+  @code.compute(count, :max, part.count, @zero)
+  @code.compute(list.size, :subtract, list.size, count)
+  @code.compute(list.size, :min, list.size, part.position)
+  @code.compute(list.size, :add, list.size, count)
+  @code.compute(list.index, :max, part.position, @zero)
+  @code.compute(list.size, :max, list.size, list.index)
 }
 
 pub fn Writer.connect(edit self, wiring: Wiring, stream: StreamRegister, inputs: Connection) {

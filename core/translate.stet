@@ -105,8 +105,9 @@ fn Translator.write(edit self, instruction: Instruction, edit wiring: Wiring) ->
       target = @destination(to, wiring)
       @writer.code.jump(target)
     }
-    :open(stream, list, kind) => {
-      @writer.open(stream, list, kind)  // This comes first, since a bad list is the first to trap.
+    :open(stream, list, kind, part) => {
+      // This comes first, since a bad list is the first to trap.
+      @writer.open(stream, list, kind, part)
       wiring.open(stream, kind)
     }
     :connect(stream, connection) => {

@@ -40,10 +40,12 @@ fn program_with(stray: Int?) -> Program {
   code.open(0, at[18].0)
   code.pull(at[19].0, at[20].0, 0, at[21].2)
   code.skip(0, at[22].0)
+  code.open_part(0, at[23].0, at[24].0, at[25].0)
+  code.open_repeating_part(0, at[26].0, at[27].0, at[28].0)
   code.finish()
 }
 
-const places = 23
+const places = 29
 
 test "no program can be built with an operand that its builder doesn't have" {
   expect program_with(none) succeeds

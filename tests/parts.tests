@@ -1,0 +1,183 @@
+// Worked examples of opening a part of a list. Each runs as a stream program and as both
+// translations.
+
+import streamcpu { Builder, Comparison, Entry, Memory, Search, StreamRegister, Trap, Trapped }
+
+// The lists' numbers.
+const customers = 0
+const orders = 1
+const payments = 2
+
+fn entries_of(rows: [(u32, i32)]) -> List<Entry> {
+  rows.map(((key, value)) => Entry { key, value })
+}
+
+fn shop() -> Memory {
+  var memory = Memory()
+  _ = memory.add(entries_of([(1, 2), (2, 7), (3, 3)]))
+  _ = memory.add_repeating(entries_of([(1, 10), (1, 20), (3, 30), (3, 40), (3, 40), (4, 50)]))
+  _ = memory.add_repeating(entries_of([(3, 1), (3, 2), (5, 9)]))
+  memory
+}
+
+// Starts a program by opening a part in stream 0, the old way.
+fn part_of(list: Int, position: Int, count: Int) -> Builder {
+  var code = Builder()
+  code.open_part(0, code.register(list), code.register(position), code.register(count))
+  code
+}
+
+// The same for a part of the orders, which is opened as repeating.
+fn some_orders(position: Int, count: Int) -> Builder {
+  var code = Builder()
+  code.open_repeating_part(0, code.register(orders), code.register(position), code.register(count))
+  code
+}
+
+fn emitting(take code: Builder, stream: StreamRegister, memory: Memory = shop()) -> Comparison {
+  code.emit_all(stream)
+  streamcpu.compare(code.finish(), memory)
+}
+
+// The answers, which all three runs have to agree on.
+fn rows_of(costs: Comparison) -> List<(Int, Int)> {
+  expect costs.scalar.answers == costs.streams.answers
+  expect costs.galloping.answers == costs.streams.answers
+  costs.streams.answers.map(row => (row.key, row.value))
+}
+
+fn all_rows(code: Builder, stream: StreamRegister) -> List<(Int, Int)> {
+  rows_of(emitting(code, stream))
+}
+
+fn bytes_of(costs: Comparison) -> [Int; 3] {
+  [costs.streams.bytes_fetched, costs.scalar.bytes_fetched, costs.galloping.bytes_fetched]
+}
+
+// The trap of the program, or of either of its translations.
+fn trap_of(code: Builder) -> Trap {
+  var program = code.finish()
+  if each(false, true) { program = streamcpu.to_scalar(program, each(Search.all)) }
+  _ = streamcpu.run(program, shop()) catch Trapped(trapped) { return trapped.cause }
+  panic("it didn't trap")
+}
+
+test "a part yields its count of entries from its position on" {
+  expect all_rows(part_of(customers, 1, 2), 0) == [(2, 7), (3, 3)]
+  expect all_rows(part_of(customers, 0, 3), 0) == [(1, 2), (2, 7), (3, 3)]
+}
+
+test "a count of 0 or less yields nothing, and fetches nothing" {
+  costs = emitting(part_of(customers, 1, each(0, -1, Int.min_value())), 0)
+  expect rows_of(costs) == [] and bytes_of(costs) == [0, 0, 0]
+
+  (instructions, end_test, last_pull) = (3, 1, 12)
+  expect costs.streams.cycles == instructions + end_test + last_pull
+}
+
+test "a part that reaches outside its list yields just the entries that are there" {
+  (least, most) = (Int.min_value(), Int.max_value())
+  expect all_rows(part_of(customers, 2, each(2, most)), 0) == [(3, 3)]
+  expect all_rows(part_of(customers, -2, 4), 0) == [(1, 2), (2, 7)]
+  expect all_rows(part_of(customers, -1, most), 0) == [(1, 2), (2, 7), (3, 3)]
+
+  (position, count) = each((3, 1), (4, 1), (-2, 2), (most, most), (least, most), (least, least))
+  costs = emitting(part_of(customers, position, count), 0)
+  expect rows_of(costs) == [] and bytes_of(costs) == [0, 0, 0]
+}
+
+test "a part that begins and ends among a key's rows joins just its own" {
+  var code = some_orders(1, 3)
+  code.open(1, code.register(customers))
+  if each(true, false) {
+    code.intersect(2, 0, 1, :multiply)
+    expect all_rows(code, 2) == [(1, 40), (3, 90), (3, 120)]
+  } else {
+    code.merge(2, 0, 1, :multiply)
+    expect all_rows(code, 2) == [(1, 40), (2, 7), (3, 90), (3, 120)]
+  }
+}
+
+fn payments_minus(take code: Builder) -> List<(Int, Int)> {
+  code.open_repeating(1, code.register(payments))
+  code.intersect(2, 1, 0, :subtract)
+  all_rows(code, 2)
+}
+
+test "going back over a key's rows stays inside the part" {
+  expect payments_minus(some_orders(2, 2)) == [(3, -29), (3, -39), (3, -28), (3, -38)]
+  expect payments_minus(some_orders(3, 3)) == [(3, -39), (3, -39), (3, -38), (3, -38)]
+}
+
+test "a loop opens one batch after another, and changing a register doesn't move an open one" {
+  var code = Builder()
+  (position, two) = (code.register(0), code.register(2))
+  again = code.here()
+  code.open_repeating_part(0, code.register(orders), position, two)
+  code.compute(position, :add, position, two)
+  code.open(1, code.register(customers))
+  code.intersect(2, 0, 1, :multiply)
+  code.emit_all(2)
+  code.close(2)
+  code.branch(position, :less, code.register(6), again)
+  expect rows_of(streamcpu.compare(code.finish(), shop()))
+    == [(1, 20), (1, 40), (3, 90), (3, 120), (3, 120)]
+}
+
+test "one register can be the list, the position and the count, and then be changed" {
+  var code = Builder()
+  two = code.register(2)
+  code.open_repeating_part(0, two, two, two)
+  code.move(two, code.register(0))
+  expect all_rows(code, 0) == [(5, 9)]
+}
+
+fn skipped_to(take code: Builder, target: Int) -> Builder {
+  code.skip(0, code.register(target))
+  code
+}
+
+test "a skip stays inside the part" {
+  expect all_rows(skipped_to(some_orders(0, 3), 2), 0) == [(3, 30)]
+  expect all_rows(skipped_to(some_orders(0, 3), 4), 0) == []
+  expect all_rows(skipped_to(some_orders(3, 3), 0), 0) == [(3, 40), (3, 40), (4, 50)]
+}
+
+test "a part of a repeating list can't be opened the old way, even if no key of it repeats" {
+  expect trap_of(part_of(orders, 5, each(1, 0))) == :repeating_list(orders)
+}
+
+test "a bad list traps before a register that's in use does, whatever the part" {
+  var code = part_of(customers, 0, 1)
+  code.open(1, code.register(customers))
+  code.merge(2, 0, 1, :add)
+  (list, cause) =
+    each((9, Trap.no_such_list(9)), (orders, :repeating_list(orders)), (customers, :in_use(0)))
+  numbers = [Int.min_value(), 0, 1, Int.max_value()]
+  (position, count) = (code.register(each(numbers)), code.register(each(numbers)))
+  code.open_part(0, code.register(list), position, count)
+  expect trap_of(code) == cause
+}
+
+fn long_list() -> Memory {
+  var memory = Memory()
+  _ = memory.add(List.filled_by(100_000, n => Entry { key: u32(n), value: 1 }))
+  memory
+}
+
+test "lines are counted from the list's start, and are read ahead past the part's end" {
+  costs = emitting(part_of(0, 500, 10), 0, long_list())
+  expect rows_of(costs) == List.filled_by(10, n => (500 + n, 1))
+
+  // The part is in lines 62 and 63, and moving to the second asks for three more.
+  expect bytes_of(costs) == [320, 320, 320]
+  expect costs.streams.cycles == 152
+  expect costs.scalar.cycles < 300 and costs.galloping.cycles < 300
+}
+
+test "a skip searches no further than the part's end" {
+  costs = emitting(skipped_to(part_of(0, 1000, 100), 50_000), 0, long_list())
+  expect rows_of(costs) == []
+  expect (costs.streams.cycles, costs.streams.bytes_fetched) == (291, 768)
+  expect costs.scalar.bytes_fetched < 1200 and costs.galloping.bytes_fetched < 1200
+}
