@@ -84,7 +84,7 @@ test "a missing list traps before a register that's in use does" {
 
 // Reads a stream of three lists, among scalar instructions and jumps in either direction. There are
 // only four registers, so operands are often the same one, or hold what another instruction wrote.
-fn mixed_program(seed: u64, repeats: Bool) -> Program {
+fn mixed_program(seed: u64, repeats: Bool, opens_parts: Bool) -> Program {
   var rng = random.new(seed), code = Builder()
   registers = List.filled_by(4, n => code.register(n))
   (base, root) = (code.base(), StreamRegister(31))
@@ -124,6 +124,7 @@ fn mixed_program(seed: u64, repeats: Bool) -> Program {
       16 => code.load_key(a, base, b)
       17 => code.load_value(a, base, b)
       18 => code.attach(base, a, b)
+      _ if opens_parts => code.open_part(root, a, b, c)
       else => code.open(root, a)
     }
 
@@ -159,11 +160,11 @@ fn outcome_of(program: Program, memory: Memory, instruction_limit: Size) -> Outc
 }
 
 test "random mixed programs and their translations give the same answers and traps" {
-  repeats = each(false, true)
+  (repeats, opens_parts) = (each(false, true), each(false, true))
   memory = mixed_memory(repeats)
   var finished = 0
   for seed in 0..1000 {
-    program = mixed_program(u64(seed), repeats)
+    program = mixed_program(u64(seed), repeats, opens_parts)
     expected = outcome_of(program, memory, 300)
     if expected.trap is none { finished += 1 }
     for search in Search.all {

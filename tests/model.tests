@@ -9,6 +9,7 @@ import streamcpu { Builder, Entry, Hardware, Memory, Operation, Program, Row, St
 type Step =
   | open(StreamRegister, Int)
   | open_repeating(StreamRegister, Int)
+  | open_part(StreamRegister, Part)
   | intersect(StreamRegister, StreamRegister, StreamRegister, Operation)
   | merge(StreamRegister, StreamRegister, StreamRegister, Operation)
   | pull(StreamRegister, Int)
@@ -16,6 +17,8 @@ type Step =
   | skip(StreamRegister, Int)
   | close(StreamRegister)
   | repeat(Int)
+
+type Part { list: Int, position: Int, count: Int, is_repeating: Bool }
 
 const repeats = 6
 
@@ -61,6 +64,19 @@ fn Model.close(edit self, stream: StreamRegister) fails Trap {
   for closed in @upstream(stream) { _ = @streams.swap_remove(closed) }
 }
 
+fn Model.entries_of(self, list: Int, may_repeat: Bool) -> List<Entry> fails Trap {
+  entries = @lists.get(list) else fail :no_such_list(list)
+  if not may_repeat and @repeating.has(list) { fail :repeating_list(list) }
+  entries
+}
+
+fn Model.open(edit self, stream: StreamRegister, entries: [Entry]) fails Trap {
+  var rows = Map<Int, List<Int?>>()
+  for entry in entries { rows.get_or_insert(entry.key, []).push(Int(entry.value)) }
+  @close(stream)
+  @streams[stream] = PlainStream { rows }
+}
+
 fn Model.pull(edit self, stream: StreamRegister) -> Bool fails Trap {
   rows = @readable(stream)
   key = rows.keys().min() else return false
@@ -90,13 +106,15 @@ fn combined(operation: Operation, left: Int?, right: Int?) -> Int? {
 // Returns the step to jump to, if any.
 fn Model.perform(edit self, step: Step) -> Int? fails Trap {
   match step {
-    :open(stream, list) | :open_repeating(stream, list) => {
-      entries = @lists.get(list) else fail :no_such_list(list)
-      if step is :open(_, _) and @repeating.has(list) { fail :repeating_list(list) }
-      var rows = Map<Int, List<Int?>>()
-      for entry in entries { rows.get_or_insert(entry.key, []).push(Int(entry.value)) }
-      @close(stream)
-      @streams[stream] = PlainStream { rows }
+    :open(stream, list) => @open(stream, @entries_of(list, false))
+    :open_repeating(stream, list) => @open(stream, @entries_of(list, true))
+    :open_part(stream, part) => {
+      var entries = List<Entry>()
+      for index, entry in @entries_of(part.list, part.is_repeating) {
+        if 0 <= i128(index) - part.position < part.count { entries.push(entry) }
+      }
+
+      @open(stream, entries)
     }
     :intersect(stream, left, right, operation) | :merge(stream, left, right, operation) => {
       if (@upstream(left) + @upstream(right)).has(stream) { fail :feeds_itself(stream) }
@@ -196,6 +214,15 @@ pub fn Scenario.program(self) -> Program {
     match step {
       :open(stream, list) => code.open(stream, code.register(list))
       :open_repeating(stream, list) => code.open_repeating(stream, code.register(list))
+      :open_part(stream, part) => {
+        list = code.register(part.list)
+        (position, count) = (code.register(part.position), code.register(part.count))
+        if part.is_repeating {
+          code.open_repeating_part(stream, list, position, count)
+        } else {
+          code.open_part(stream, list, position, count)
+        }
+      }
       :intersect(stream, left, right, operation) => code.intersect(stream, left, right, operation)
       :merge(stream, left, right, operation) => code.merge(stream, left, right, operation)
       :pull(stream, at_end) => {
@@ -235,6 +262,28 @@ pub fn Scenario.with_repeats(seed: u64) -> Scenario {
   })
 
   random_scenario(edit rng, lists, [0, 1, 2])
+}
+
+// One of the two kinds of program above, in which most opens are of a part.
+pub fn Scenario.with_parts(seed: u64) -> Scenario {
+  var scenario = if seed % 3 == 0 { Scenario(seed) } else { Scenario.with_repeats(seed) }
+  var rng = random.new(~seed)
+  for edit step in scenario.steps {
+    if step is :open(stream, list) | :open_repeating(stream, list) and rng.chance(0.7) {
+      size = scenario.lists.get(list)?.size else 0
+      position = random_or_extreme(edit rng, -1, size / 3)
+      count = random_or_extreme(edit rng, size / 3, size + 1)
+      is_repeating = step is :open_repeating(_, _)
+      step = :open_part(stream, Part { list, position, count, is_repeating })
+    }
+  }
+
+  scenario
+}
+
+fn random_or_extreme(edit rng: random.Rng, least: Int, most: Int) -> Int {
+  extreme = [Int.min_value(), -3, 0, 100, Int.max_value()][rng.below(5)]
+  if rng.chance(0.1) { extreme } else { rng.between(least, most) }
 }
 
 // Most random steps would trap, so nearly all of those are drawn again. The program ends by

@@ -1,7 +1,9 @@
 // Worked examples of opening a part of a list. Each runs as a stream program and as both
 // translations.
 
-import streamcpu { Builder, Comparison, Entry, Memory, Search, StreamRegister, Trap, Trapped }
+import streamcpu {
+  Builder, Comparison, Entry, Memory, Report, Search, StreamRegister, Trap, Trapped,
+}
 
 // The lists' numbers.
 const customers = 0
@@ -12,10 +14,14 @@ fn entries_of(rows: [(u32, i32)]) -> List<Entry> {
   rows.map(((key, value)) => Entry { key, value })
 }
 
+fn order_entries() -> List<Entry> {
+  entries_of([(1, 10), (1, 20), (3, 30), (3, 40), (3, 40), (4, 50)])
+}
+
 fn shop() -> Memory {
   var memory = Memory()
   _ = memory.add(entries_of([(1, 2), (2, 7), (3, 3)]))
-  _ = memory.add_repeating(entries_of([(1, 10), (1, 20), (3, 30), (3, 40), (3, 40), (4, 50)]))
+  _ = memory.add_repeating(order_entries())
   _ = memory.add_repeating(entries_of([(3, 1), (3, 2), (5, 9)]))
   memory
 }
@@ -180,4 +186,32 @@ test "a skip searches no further than the part's end" {
   expect rows_of(costs) == []
   expect (costs.streams.cycles, costs.streams.bytes_fetched) == (291, 768)
   expect costs.scalar.bytes_fetched < 1200 and costs.galloping.bytes_fetched < 1200
+}
+
+// Waits are left out, since a part's lines fall differently from those of a list of its own.
+fn work_of(report: Report) -> Int { report.cycles - report.stall_cycles }
+
+test "a part takes the work that a list of its own would, and five more scalar instructions" {
+  (first, end) = (each(0..=6), each(0..=6))
+  if first > end { return }
+  var memory = shop(), own = Builder()
+  own.open_repeating(0, own.register(memory.add_repeating(order_entries()[first..end])))
+  (left, is_merge, target) = (StreamRegister(each(0, 1)), each(true, false), each(0, 3, 4))
+  costs = [some_orders(first, end - first), own].map(start => {
+    var code = skipped_to(start, target)
+    code.open_repeating(1, code.register(payments))
+    if is_merge {
+      code.merge(2, left, 1 - left, :subtract)
+    } else {
+      code.intersect(2, left, 1 - left, :subtract)
+    }
+
+    emitting(code, 2, memory)
+  })
+
+  (part, stored) = (costs[0], costs[1])
+  expect rows_of(part) == rows_of(stored)
+  expect work_of(part.streams) == work_of(stored.streams)
+  expect work_of(part.scalar) == work_of(stored.scalar) + 5
+  expect work_of(part.galloping) == work_of(stored.galloping) + 5
 }

@@ -39,6 +39,23 @@ test "those often nest, finish and connect a junction in the middle of a key" {
   expect traps.any(trap => trap is :repeating_list(_)) and traps.has(:overflow)
 }
 
+test "a part gives the rows and traps of a list of just its entries, in all three runs" {
+  scenario = Scenario.with_parts(u64(each(0..3000)))
+  (program, expected) = (scenario.program(), scenario.expected())
+  expect outcome_of(program, scenario) == expected
+  for search in Search.all {
+    expect outcome_of(streamcpu.to_scalar(program, search), scenario) == expected
+  }
+}
+
+test "the programs with parts still nest, finish and connect in the middle of a key" {
+  scenarios = List.filled_by(500, seed => Scenario.with_parts(u64(seed)))
+  expect scenarios.count(scenario => scenario.largest_stream() >= 7) > 50
+  expect scenarios.count(scenario => scenario.connects_in_mid_key()) > 10
+  outcomes = scenarios.map(scenario => scenario.expected())
+  expect outcomes.count(outcome => outcome.trap is none and outcome.answers.size > 20) > 50
+}
+
 // A stream searches for an intersection's rows before they're needed, and so tests other keys.
 test "with no intersection, galloping scalar code fetches exactly as many bytes as the streams do" {
   scenario = Scenario(u64(each(0..500))).with_merges_only()

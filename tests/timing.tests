@@ -37,6 +37,16 @@ test "and their translations" {
   expect_plain_report(streamcpu.to_scalar(scenario.program(), each(Search.all)), scenario)
 }
 
+test "so do programs that open parts" {
+  scenario = Scenario.with_parts(u64(each(0..600)))
+  expect_plain_report(scenario.program(), scenario)
+}
+
+test "and the translations of those" {
+  scenario = Scenario.with_parts(u64(each(0..100)))
+  expect_plain_report(streamcpu.to_scalar(scenario.program(), each(Search.all)), scenario)
+}
+
 test "so do all three runs of a comparison, on the caller's hardware" {
   scenario = Scenario(u64(each(0..100)))
   if scenario.expected().trap is not none { return }
