@@ -1,8 +1,8 @@
 // Laws about several calls. This file is only here for its proofs, and users can't import it.
 
 import ./core/bus { Bus }
-import ./core/cursor { ended }
-import ./core/memory { SortedList }
+import ./core/cursor { Cursor, ended }
+import ./core/memory { ListKind, SortedList, Span }
 import ./core/operation { Operation }
 import ./core/pairs { all_pairs, combined }
 import ./core/stream { Kind, Stream, has_rows, joined }
@@ -118,6 +118,37 @@ pub fn values_of_join(
 
   proof has_rows(rest)
   values
+}
+
+// A part gives the same rows as a list that holds just its entries, in a join with any stream and
+// on either side. This returns the values that the two joins yield for a key.
+pub fn values_of_part_and_copy(
+  list: SortedList,
+  span: Span,
+  copied: SortedList,
+  opened_as: ListKind,
+  other: Stream,
+  is_on_left: Bool,
+  kind: Kind,
+  operation: Operation,
+  key: Int,
+  edit bus: Bus,
+) -> (List<Int?>, List<Int?>) {
+  proved require opened_as is :repeating or (list.kind is :unique and copied.kind is :unique)
+  proved require span.position >= 0 and 0 <= span.count <= list.entries.size - span.position
+  proved require copied.entries == list.entries[span.position..span.position + span.count]
+
+  claim result.0 == result.1
+
+  part = Stream.list(Cursor(Frozen.of(list), edit bus, opened_as, span))
+  whole = Stream.list(Cursor(Frozen.of(copied), edit bus, opened_as))
+  if is_on_left {
+    from_part = values_of_join(kind, part, other, operation, key, edit bus)
+    (from_part, values_of_join(kind, whole, other, operation, key, edit bus))
+  } else {
+    from_part = values_of_join(kind, other, part, operation, key, edit bus)
+    (from_part, values_of_join(kind, other, whole, operation, key, edit bus))
+  }
 }
 
 // No pair is lost or comes twice. There are just enough rows, and each pair has a place of its own.

@@ -20,16 +20,19 @@ pub type Cursor {
   // Whether the list was opened as repeating, whatever its keys are.
   pub readonly repeats: Bool,
 }
-  claim 0 <= @at <= @buffer.size() and @head == head_at(@buffer.list.entries, @at)
+  claim 0 <= @at <= @end <= @buffer.size() and @head == head_at(@buffer.list.entries[..@end], @at)
   claim @repeats or @buffer.list.kind is :unique
 
 spec fn head_at(entries: [Entry], index: Int) -> Int {
   if 0 <= index < entries.size { entries[index].key } else { ended }
 }
 
+// Its list, as far as its own end.
+spec fn Cursor.entries(self) -> [Entry] { @buffer.list.entries[..@end] }
+
 // Whether this key is still to come.
 pub spec fn Cursor.has(self, key: Int) -> Bool {
-  any index in 0..@buffer.size() { index >= @at and @buffer.list.entries[index].key == key }
+  any index in 0..@end { index >= @at and @buffer.list.entries[index].key == key }
 }
 
 // The values that are still to come with this key, in order.
@@ -37,7 +40,7 @@ pub spec fn Cursor.rows(self, key: Int) -> [Int?] { @rows_from(@at, key) }
 
 // The same, if it were at this index.
 pub spec fn Cursor.rows_from(self, index: Int, key: Int) -> [Int?] {
-  values_from(@buffer.list.entries, index, key)
+  values_from(@entries(), index, key)
 }
 
 spec fn values_from(entries: [Entry], index: Int, key: Int) -> [Int?] {
@@ -50,20 +53,20 @@ spec fn values_from(entries: [Entry], index: Int, key: Int) -> [Int?] {
 
 // Whether its head would be the same at this index.
 pub spec fn Cursor.fits(self, index: Int) -> Bool {
-  0 <= index <= @buffer.size() and head_at(@buffer.list.entries, index) == @head
+  0 <= index <= @end and head_at(@entries(), index) == @head
 }
 
-// Whether it's on the same list, opened in the same way.
+// Whether it's on the same list, with the same end, and opened in the same way.
 pub spec fn Cursor.is_on_list_of(self, before: Cursor) -> Bool {
-  identical(@buffer.list, before.buffer.list) and @repeats == before.repeats
+  identical(@buffer.list, before.buffer.list) and @end == before.end and @repeats == before.repeats
 }
 
 pub proof fn rows_match_keys(cursor: Cursor) {
   claim every key: Int { cursor.has(key) == (cursor.rows(key).size > 0) }
   claim every key: Int { cursor.repeats or cursor.rows(key).size <= 1 }
 
-  has_values(cursor.buffer.list.entries, cursor.at)
-  if not cursor.repeats { has_one_value(cursor.buffer.list.entries, cursor.at) }
+  has_values(cursor.entries(), cursor.at)
+  if not cursor.repeats { has_one_value(cursor.entries(), cursor.at) }
 }
 
 pub proof fn head_is_least(cursor: Cursor) {
@@ -83,13 +86,13 @@ pub fn Cursor.new(
 
   claim result.repeats == (kind is :repeating)
   claim every key: Int {
-    result.has(key) == any entry in (old list).entries { entry.key == key }
+    result.has(key) == any entry in (old list).entries_in(span) { entry.key == key }
   }
 
-  claim every key: Int { result.rows(key) == (old list).rows(key) }
+  claim every key: Int { result.rows(key) == (old list).rows_in(span, key) }
 
-  proof values_are_filtered(list.entries, 0)
   (at, end) = span.bounds(list.entries.size)
+  proof values_are_filtered(list.entries[..end], at)
   var buffer = Buffer(list, bus.hardware)
   head = probe(edit buffer, at, end, edit bus)
   Cursor { buffer, at, end, head, repeats: kind is :repeating }
@@ -104,7 +107,7 @@ pub fn Cursor.pull(edit self, edit bus: Bus) -> Int {
   claim every key: Int { key == old @head or @rows(key) == (old self).rows(key) }
   claim @is_on_list_of(old self)
 
-  proof has_one_value(@buffer.list.entries, @at)
+  proof has_one_value(@entries(), @at)
   value = @buffer.load(@at, edit bus).value
   @at += 1
   @head = probe(edit @buffer, @at, @end, edit bus)
@@ -130,7 +133,7 @@ pub fn Cursor.step(edit self, edit bus: Bus) -> Bool {
   claim every key: Int { key == @head or @rows(key) == (old self).rows(key) }
   claim @is_on_list_of(old self) and @head == old @head
 
-  proof has_values(@buffer.list.entries, @at + 1)
+  proof has_values(@entries(), @at + 1)
   if not @repeats or probe(edit @buffer, @at + 1, @end, edit bus) != @head { return false }
   @at += 1
   true
@@ -143,7 +146,7 @@ pub fn Cursor.go_back(edit self, index: Int, edit bus: Bus) {
   claim @is_on_list_of(old self) and @at == index and @head == old @head
   claim every key: Int { key == @head or @rows(key) == (old self).rows(key) }
 
-  proof passes_others(@buffer.list.entries, min(index, @at), max(index, @at))
+  proof passes_others(@entries(), min(index, @at), max(index, @at))
   if index == @at { return }
   (@at, @head) = (index, probe(edit @buffer, index, @end, edit bus))
 }
@@ -161,8 +164,8 @@ pub fn Cursor.skip(edit self, target: Int, edit bus: Bus) {
   var low = @at, high = @at, head = @head, stride = 1
   while head < target {
     // The key at `low` is too small, and `head` is the key at `high`.
-    invariant @at <= low <= high <= @buffer.size() and head == head_at(@buffer.list.entries, high)
-    invariant head_at(@buffer.list.entries, low) < target and stride >= 1
+    invariant @at <= low <= high <= @end and head == head_at(@entries(), high)
+    invariant head_at(@entries(), low) < target and stride >= 1
 
     low = high
     high = min(low + stride, @end)
@@ -172,15 +175,15 @@ pub fn Cursor.skip(edit self, target: Int, edit bus: Bus) {
 
   while low + 1 < high {
     // From here on, the key at `high` is large enough.
-    invariant @at <= low <= high <= @buffer.size() and head == head_at(@buffer.list.entries, high)
-    invariant head_at(@buffer.list.entries, low) < target <= head
+    invariant @at <= low <= high <= @end and head == head_at(@entries(), high)
+    invariant head_at(@entries(), low) < target <= head
 
     middle = (low + high) / 2
     key = probe(edit @buffer, middle, @end, edit bus)
     if key < target { low = middle } else { (high, head) = (middle, key) }
   }
 
-  proof passes_others(@buffer.list.entries, @at, high)
+  proof passes_others(@entries(), @at, high)
   (@at, @head) = (high, head)
 }
 

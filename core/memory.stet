@@ -34,6 +34,20 @@ pub data Span { position: Int, count: Int }
 
 pub const whole_list = Span { position: 0, count: Int.max_value() }
 
+// The entries that a list has in a part, as they're stored.
+pub spec fn SortedList.entries_in(self, span: Span) -> [Entry] {
+  claim if span == whole_list { result == @entries }
+
+  first = max(span.position, 0)
+  end = min(span.position + span.count, @entries.size)
+  if first < end { @entries[first..end] } else { [] }
+}
+
+// The values that a part has with a key, in order.
+pub spec fn SortedList.rows_in(self, span: Span, key: Int) -> [Int?] {
+  @entries_in(span).filter(entry => entry.key == key).map(entry => some(Int(entry.value)))
+}
+
 // Returns the index of its first entry in a list of this size, and the index after its last.
 pub fn Span.bounds(self, size: Size) -> (Int, Int) {
   claim 0 <= result.0 <= result.1 <= size

@@ -80,12 +80,12 @@ pub fn StreamUnit.open(
   claim if fails { identical(self, old self) and identical(bus, old bus) }
   claim if succeeds {
     every key: Int {
-      @has(register, key) == any entry in (old list).entries { entry.key == key }
+      @has(register, key) == any entry in (old list).entries_in(span) { entry.key == key }
     }
   }
 
   claim if succeeds {
-    every key: Int { @rows(register, key) == (old list).rows(key) }
+    every key: Int { @rows(register, key) == (old list).rows_in(span, key) }
   }
 
   claim if succeeds { @repeats(register) == (kind is :repeating) }
