@@ -190,7 +190,6 @@ pub fn look_up_difference(left: SortedList, right: SortedList, key: u32, edit bu
     edit bus,
   )
 
-  proof stream_unit.rows_match_keys(unit, 2)
   prove every each: Int {
     unit.rows(2, each) == joined(:intersection, :subtract, left.rows(each), right.rows(each))
   }
