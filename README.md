@@ -85,6 +85,36 @@ hardware, a run of 32 rows always fits. Joining 1,000 rows of a key with 3 fetch
 but 3 with 1,000 fetches over 22,000. If one side doesn't repeat, nothing goes back, so either order
 will do. Swapping the inputs also swaps the operands, and changes the order of a key's rows.
 
+## A join in batches
+`open_part` and `open_repeating_part` open just `count` entries of a list, from a `position` that
+counts from 0. Both are registers, which are read when the instruction runs. This joins the same
+lists, two orders at a time.
+
+```stet
+var code = Builder()
+(position, batch_size, order_count) = (code.register(0), code.register(2), code.register(3))
+next_batch = code.here()
+code.open_repeating_part(0, code.register(orders), position, batch_size)
+code.open(1, code.register(customers))
+code.intersect(2, 0, 1, :multiply)
+code.emit_all(2)
+code.close(2)
+code.compute(position, :add, position, batch_size)
+code.branch(position, :less, order_count, next_batch)  // It has the same answers, in 258 cycles.
+```
+
+A part gives the same rows as a list of just its entries would, even if it begins or ends among a
+key's rows. Positions that the list lacks are left out, so the last batch may be short. A count of 0
+or less yields nothing. Batch an intersection's left input to keep the order of its rows.
+
+A part's end stands in for the list's when a pull finds it or a skip searches. But lines are counted
+from the start of the whole list, and are read ahead even past the part's end. The scalar programs go
+straight to the first entry, in five more instructions than a whole list takes.
+
+**Compare batches with `galloping`.** This loop opens the customers afresh for each batch, and
+`scalar` scans them from the start each time. With 10,000 customers of four orders each, batches of
+1,000 take 115% of a single batch's cycles with streams and 108% in `galloping`, but 310% in `scalar`.
+
 ## Instructions
 Keys are u32s, and values are i32s. A list's keys strictly rise, or never fall if it's repeating.
 `code.register(value)` makes a 64-bit register that starts with a value, which is also how to write a
@@ -94,6 +124,8 @@ constant. Streams are numbered 0 to 31.
 |-|-|
 | `open(stream, list)` | Starts a stream on the list whose number is in the register `list`. |
 | `open_repeating(stream, list)` | The same, for a list that may repeat keys. It takes either kind. |
+| `open_part(stream, list, position, count)` | As `open`, but yields just `count` entries from `position` on. All three are registers. |
+| `open_repeating_part(stream, list, position, count)` | The same, for a list that may repeat keys. |
 | `intersect(stream, left, right, operation)` | Yields each pair of rows that share a key, with their values combined. |
 | `merge(stream, left, right, operation)` | Yields those pairs, and the rows of each key that's in just one input. |
 | `skip(stream, target)` | Drops the rows whose keys are below the register `target`. |
@@ -111,9 +143,10 @@ and `:pack`, which is left × 2³² + right. The conditions are `:equal`, `:not_
 
 A run fails with `Trapped`, which has the cause, the instruction and the report so far, if a stream
 would feed itself, if one is used while it's closed or feeding another, if a list or an index doesn't
-exist, if `open` is given a list that was stored as repeating, or if a result overflows. From `compare`,
-its `run` field and its text also say which run trapped: `streams`, `scalar` or `galloping`, and the
-first in that order if several would. The cause, the instruction and the report are that run's.
+exist, if `open` or `open_part` is given a list that was stored as repeating, or if a result overflows.
+From `compare`, its `run` field and its text also say which run trapped: `streams`, `scalar` or
+`galloping`, and the first in that order if several would. The cause, the instruction and the report
+are that run's.
 
 `compare` and `to_scalar` fail with `TooLarge` if a translation would grow by more than `max_added`
 instructions, which is a million by default. Each stream that's opened under a branch and left open
@@ -172,6 +205,8 @@ Proved of the stream registers, for any lists and nesting:
 - An opened list yields its entries as they're stored. A join yields every pair of its inputs'
   remaining rows that share a key exactly once, in the order above, even if it's connected in the
   middle of a key. A merge yields the rows of a key that's in one input as they are.
+- An opened part yields just the entries that its list has at its positions, for any position and
+  count. So it gives the same rows, in any join, as a list of just those entries would.
 - A pair's values are combined exactly. A pull traps as `overflow` exactly when a result for that row
   doesn't fit, or `:pack`'s right isn't a u32.
 - A pull takes just the first row, and a skip drops exactly the rows whose keys are below its target,
@@ -212,9 +247,11 @@ The proofs stop at the core's loop and at the code that the translator writes. T
   lists and scalar loads.
 - That translating ends, and that both translations give the same answers and traps as the program.
   They're compared with a plain model, and with the program itself, on random programs. That
-  includes every rule above about keys that repeat.
+  includes every rule above about keys that repeat, and about parts.
 - That rows which are needed again are fetched at the usual cost, that a skip doesn't work through the
   pairs that it drops, and that programs with no repeating list cost what they did before there were any.
+- That a part's registers are read when it's opened, that the scalar programs go straight to its first
+  entry, and that programs which open no part cost what they did before there were any.
 - That the translations search for no row that a pull doesn't need. Random programs have to cost
   exactly the same when the keys that they never reach are replaced.
 - That the translations are a fair baseline. Tests pin their cost against the textbook loops, and the

@@ -69,6 +69,51 @@ test "so does its foreign-key join" {
   expect costs.streams.cycles == 124
 }
 
+// README.md's join in batches, on any lists.
+fn join_in_batches(customer_rows: [Entry], order_rows: [Entry], batch: Int) -> Comparison {
+  var lists = Memory(), code = Builder()
+  (customers, orders) = (lists.add(customer_rows), lists.add_repeating(order_rows))
+  (position, batch_size) = (code.register(0), code.register(batch))
+  next_batch = code.here()
+  code.open_repeating_part(0, code.register(orders), position, batch_size)
+  code.open(1, code.register(customers))
+  code.intersect(2, 0, 1, :multiply)
+  code.emit_all(2)
+  code.close(2)
+  code.compute(position, :add, position, batch_size)
+  code.branch(position, :less, code.register(order_rows.size), next_batch)
+  compare(code.finish(), lists)
+}
+
+test "its join in batches gives the same rows, with a last batch that's short" {
+  customers = [Entry { key: 1, value: 2 }, Entry { key: 3, value: 3 }]
+  orders = [Entry { key: 1, value: 10 }, Entry { key: 1, value: 20 }, Entry { key: 3, value: 30 }]
+  costs = join_in_batches(customers, orders, 2)
+  for report in [costs.streams, costs.scalar, costs.galloping] {
+    expect report.answers.map(row => (row.key, row.value)) == [(1, 20), (1, 40), (3, 90)]
+  }
+
+  // Each batch opens and connects. The first steps an order, and the second leaps to customer 3.
+  tests = (3 + 2 + 3) + (3 + 2 + 3)
+  (instructions, stalls, wrong_guesses) = (2 * 7 + 3 * 3 + 1, 2 * ((3 + 40) + (2 + 40)), 4 * 12)
+  expect costs.streams.cycles == instructions + tests + stalls + wrong_guesses
+  expect costs.streams.cycles == 258
+}
+
+// README.md quotes these.
+test "batches cost the scalar run most, since it scans the other list from its start for each" {
+  customers = List.filled_by(10_000, n => Entry { key: u32(n), value: 1 })
+  orders = List.filled_by(40_000, n => Entry { key: u32(n / 4), value: i32(n) })
+  (whole, batched) =
+    (join_in_batches(customers, orders, 40_000), join_in_batches(customers, orders, 1000))
+  expect batched.streams.answers == whole.streams.answers
+  expect [
+    100 * batched.streams.cycles / whole.streams.cycles,
+    100 * batched.scalar.cycles / whole.scalar.cycles,
+    100 * batched.galloping.cycles / whole.galloping.cycles,
+  ] == [115, 310, 108]
+}
+
 fn trap_of_comparison(code: Program, lists: Memory, instruction_limit: Size) -> Trapped? {
   _ = compare(code, lists, Hardware { instruction_limit }) catch Trapped(trapped) { return trapped }
   none
