@@ -199,7 +199,10 @@ both sides have from 0 to 8 rows of a key, it takes **117%**. So **some gains ar
 To use your own baseline, write it with the scalar calls and `run` it, as tests/fairness.tests does.
 
 ## What's proved and what's tested
-Proved of the stream registers, for any lists and nesting:
+The proofs cover what each stream instruction does. They don't cover the loop that runs a program's
+instructions, the scalar programs' answers, or any report's cycles. Those are only tested.
+
+Proved of the stream instructions, for any lists and nesting:
 - An intersection yields exactly the keys in both inputs, and a merge exactly those in either. Keys
   never fall, and where no list repeats, each comes once.
 - An opened list yields its entries as they're stored. A join yields every pair of its inputs'
@@ -214,20 +217,23 @@ Proved of the stream registers, for any lists and nesting:
 - A connection is accepted exactly when it names three different registers, both inputs are open, and
   none of the three feeds another stream. It traps as `feeds_itself` exactly when it would make a
   loop, and no loop ever exists.
-- Each stream instruction traps as `in_use` or `not_open` exactly when it should, and names the right
-  register. Those traps and `feeds_itself` leave the streams, their buffers and the port as they were.
-- Closing or replacing a stream closes just what fed it. No instruction changes an unrelated stream
-  or its buffers.
+- Where no loop would be made, using a stream that feeds another traps as `in_use`, and so does giving
+  one stream as both inputs. Reading a closed one traps as `not_open`. Nothing else causes those traps,
+  and they name the right register. They and `feeds_itself` leave the streams, their buffers and the
+  port as they were.
+- Closing or replacing a stream closes just what fed it. No stream instruction changes an unrelated
+  stream or its buffers.
 - Each stream instruction ends, and doesn't panic. That leaves out running out of stack or memory,
   and panics in the code that counts cycles and bytes, whose 64-bit counts could overflow. All the
   other proofs are about calls that don't panic.
 
 Proved of the rest:
 - No stream or load reads or fetches outside a list, even on going back over a key's rows.
-- A list is accepted exactly when its keys strictly rise, or as repeating, exactly when they never
-  fall. It's stored as given, and changes no other. A repeating list's refusal names its first fall.
-- A list that's stored as repeating is never opened the old way: looking it up for that fails as
-  `repeating_list`, with its number. That the run then stops with nothing changed is only tested.
+- `add` accepts a list exactly when its keys strictly rise, and `add_repeating` exactly when they never
+  fall. It's stored as given, and changes no other. `add_repeating`'s refusal names the first key that
+  falls.
+- `open` and `open_part` refuse a list that was stored as repeating, as `repeating_list` with its
+  number. That the run then stops with nothing changed is only tested.
 - Each fetch is counted in full, and gets a turn on the port after all earlier ones that's long enough
   to carry it.
 - `compare`'s reports are those of running the program and its two translations, all on the caller's
@@ -235,23 +241,24 @@ Proved of the rest:
   the first run to trap, and its `run` field names that run. The trap's text is only tested.
 - A program only names registers, bases and labels that it has, which the builder checks on every
   call. It may still name the wrong one, if you mix up two builders.
-- No further instruction is translated once a translation has grown by more than `max_added`.
+- No further instruction is translated once a translation has grown by more than `max_added`. That a
+  smaller one is accepted is only tested.
 
-The proofs stop at the core's loop and at the code that the translator writes. These are only tested:
+Only tested:
 - **The cycles, and every other count in a report.** Random programs and their translations have to
   get exactly the report of a plain machine, whose memory ticks one cycle at a time, on random
   hardware. That includes waiting for each line to arrive. Each kind of cost is also worked by hand.
   NOTES.md has the rules of timing. They're this package's own, and aren't measured from a real chip.
-- That the builder writes the instruction that was asked for, that the core hands it its operands,
-  and that `instruction_limit` stops an endless program. The same goes for the traps about missing
-  lists and scalar loads.
+- That the builder writes the instruction that was asked for, that a run hands it the right
+  operands and reports the rows that were emitted, and that `instruction_limit` stops an endless
+  program. The same goes for the traps about missing lists and scalar loads.
 - That translating ends, and that both translations give the same answers and traps as the program.
   They're compared with a plain model, and with the program itself, on random programs. That
   includes every rule above about keys that repeat, and about parts.
 - That rows which are needed again are fetched at the usual cost, that a skip doesn't work through the
-  pairs that it drops, and that programs with no repeating list cost what they did before there were any.
+  pairs that it drops, and that a program pays nothing for repeating lists unless it opens one.
 - That a part's registers are read when it's opened, that the scalar programs go straight to its first
-  entry, and that programs which open no part cost what they did before there were any.
+  entry, and that a program pays nothing for parts unless it opens one.
 - That the translations search for no row that a pull doesn't need. Random programs have to cost
   exactly the same when the keys that they never reach are replaced.
 - That the translations are a fair baseline. Tests pin their cost against the textbook loops, and the
