@@ -1,7 +1,11 @@
 // However a loop is written, it mustn't cost the scalar runs more each time round, or the streams
 // would show a gain that isn't there.
 
-import streamcpu { Builder, Comparison, Entry, Memory, Program, Register, Row, Search }
+import random
+import streamcpu {
+  Builder, Comparison, Condition, Entry, Hardware, Memory, Operation, Program, Register, Report,
+  Row, Search, StreamRegister, Trap, Trapped,
+}
 
 const rounds = 100_000
 
@@ -83,4 +87,121 @@ fn batch_cycles(start: Start, closes: Bool) -> [Int; 3] {
 test "entering a loop over batches at its test only costs the first jump and branch" {
   expect batch_cycles(:at_body, closes: true) == [7_000_025, 8_100_037, 8_100_037]
   expect batch_cycles(:at_test, closes: true) == [7_000_027, 8_100_039, 8_100_039]
+}
+
+// Scalar instructions of every kind, with jumps in either direction. It may trap, or never end.
+fn program_without_streams(seed: u64) -> Program {
+  var rng = random.new(seed), code = Builder()
+  (registers, base) = (List.filled_by(4, n => code.register(n)), code.base())
+  labels = List.filled_by(Size(rng.between(1, 20)), _ => code.label())
+  if rng.chance(0.9) { code.attach(base, registers[0], code.register()) }
+  for label in labels {
+    code.place(label)
+    (a, b, c) = (registers[rng.below(4)], registers[rng.below(4)], registers[rng.below(4)])
+    to = labels[rng.below(labels.size)]
+    match rng.below(20) {
+      0..=3 => code.jump(to)
+      4..=8 => code.branch(a, Condition.all[rng.below(Condition.all.size)], b, to)
+      9..=13 => code.compute(a, Operation.all[rng.below(Operation.all.size)], b, c)
+      14 => code.load_key(a, base, b)
+      15 => code.load_value(a, base, b)
+      16 => code.halt()
+      17 => {}  // Two labels share an instruction.
+      else => code.emit(a, b)
+    }
+  }
+
+  code.finish()
+}
+
+fn short_list() -> Memory {
+  var memory = Memory()
+  _ = memory.add(List.filled_by(12, n => Entry { key: u32(n), value: 1 }))
+  memory
+}
+
+fn report_and_trap(program: Program) -> (Report, Trap?) {
+  hardware = Hardware { instruction_limit: 200 }
+  report = streamcpu.run(program, short_list(), hardware) catch Trapped(trapped) {
+    return (trapped.so_far, trapped.cause)
+  }
+
+  (report, none)
+}
+
+test "however it jumps, a program with no streams keeps its report, and needs no room to grow" {
+  program = program_without_streams(u64(each(0..3000)))
+  for search in Search.all {
+    expect report_and_trap(streamcpu.to_scalar(program, search)) == report_and_trap(program)
+    expect streamcpu.to_scalar(program, search, max_added: 0) succeeds
+  }
+}
+
+// Opens a list, a part or a junction in one of two registers, and reads some or all of it.
+fn write_job(edit code: Builder, edit rng: random.Rng, counter: Register) {
+  (stream, list) = (StreamRegister(3 * rng.below(2)), code.register(0))
+  match rng.below(3) {
+    0 => code.open(stream, list)
+    1 => code.open_repeating(stream, list)
+    else => code.open_part(stream, list, counter, code.register(2))
+  }
+
+  if rng.chance(0.5) {
+    (left, right) = (stream + 1, stream + 2)
+    code.open_part(left, list, counter, code.register(3))
+    if rng.chance(0.5) { code.open(right, list) } else { code.open_repeating(right, list) }
+    if rng.chance(0.5) {
+      code.intersect(stream, left, right, :add)
+    } else {
+      code.merge(stream, left, right, :add)
+    }
+  }
+
+  if rng.chance(0.5) {
+    code.emit_all(stream)
+  } else {
+    (key, value, done) = (code.register(), code.register(), code.label())
+    code.pull(key, value, stream, done)
+    code.emit(key, value)
+    code.place(done)
+  }
+
+  code.close(stream)
+}
+
+// Writes a loop of four rounds over some jobs and inner loops, of which some skip the first rounds.
+fn write_loop(edit code: Builder, edit rng: random.Rng, depth: Int, start: Start) {
+  counter = code.register()
+  code.move(counter, code.register(0))
+  count_up(edit code, counter, 4, start, body => {
+    for _ in 0..rng.between(1, 3) {
+      after = body.label()
+      if rng.chance(0.4) {
+        body.branch(counter, :less, body.register(rng.between(1, 3)), after)
+      }
+
+      if depth > 0 and rng.chance(0.3) {
+        write_loop(edit body, edit rng, depth - 1, start)
+      } else {
+        write_job(edit body, edit rng, counter)
+      }
+
+      body.place(after)
+    }
+  })
+}
+
+// A seed gives the same work, whichever way its loops are written.
+fn costs_of_loops(seed: u64, start: Start) -> Comparison {
+  var rng = random.new(seed), code = Builder()
+  for _ in 0..rng.between(1, 2) { write_loop(edit code, edit rng, 2, start) }
+  streamcpu.compare(code.finish(), short_list())
+}
+
+test "entering loops at their tests adds as many instructions to each run as to the others" {
+  seed = u64(each(0..500))
+  (plain, jumping) = (costs_of_loops(seed, :at_body), costs_of_loops(seed, :at_test))
+  added = jumping.streams.instructions - plain.streams.instructions
+  expect jumping.scalar.instructions - plain.scalar.instructions == added
+  expect jumping.galloping.instructions - plain.galloping.instructions == added
 }
