@@ -28,6 +28,8 @@
 11. A program pays nothing for repeating lists unless it opens one as repeating.
 12. A part gives the same rows, in any join, as a list that held just its entries would.
 13. A program pays nothing for parts unless it opens one.
+14. A program with no stream instruction gets the same report from all three runs, number for number,
+    however it jumps. Its translations need no room to grow.
 
 ## Other rules
 - A list that's stored as repeating is refused at the first key that's below the one before it. Any

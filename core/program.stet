@@ -69,6 +69,14 @@ fn Instruction.fits(self, registers: Int, bases: Int, labels: Int) -> Bool {
   }
 }
 
+// Where it may jump to.
+internal fn Instruction.target(self) -> Label? {
+  if self is :branch(_, _, _, to) | :jump(to) | :pull(_, _, _, to) { to } else { none }
+}
+
+// Whether the next instruction can follow it.
+internal fn Instruction.falls_through(self) -> Bool { self is not :jump(_) | :halt | :trap(_) }
+
 // A finished program. Its last instruction is a halt.
 pub type Program {
   internal readonly instructions: List<Instruction>,

@@ -29,7 +29,6 @@ type Translator {
   max_added: Size,
   label_addresses: List<Int>,
   versions: Map<Block, Version> = Map(),
-  pending: Heap<Block> = Heap(),
 }
 
 pub fn to_scalar(program: Program, search: Search, max_added: Size) -> Program fails TooLarge {
@@ -41,18 +40,59 @@ pub fn to_scalar(program: Program, search: Search, max_added: Size) -> Program f
   }
 
   jump_targets = Set.of(program.label_addresses)
-  _ = translator.label_for(Block { address: 0, wiring: Wiring() })
-  while translator.pending.pop(is_earlier) is some(block) {
-    if translator.versions[block].is_written { continue }
-    translator.write_from(block, program.instructions, jump_targets)
-    translator.check_size()
+  translator.find_blocks(program.instructions, jump_targets)
+
+  // Writing blocks in their original order keeps each fall-through free of a jump. They all have to
+  // be found first, since one may only be reached from the code that it falls into. The sort is
+  // stable, so the block that starts the program stays first.
+  var positions = List.filled_by(translator.versions.size, position => position)
+  positions.sort_by_int(position => translator.versions.key_at(position).address)
+  for position in positions {
+    if translator.versions.value_at(position).is_written { continue }
+    translator.write_from(translator.versions.key_at(position), program.instructions, jump_targets)
+    translator.check_size(translator.writer.code.size())
   }
 
   translator.writer.code.finish() catch _ { panic("every block is written exactly once") }
 }
 
-// Writing blocks in their original order keeps each fall-through free of a jump.
-fn is_earlier(a: Block, b: Block) -> Bool { a.address < b.address }
+// Gives a label to every block that can be reached, and writes no code.
+fn Translator.find_blocks(edit self, instructions: [Instruction], jump_targets: Set<Int>)
+    fails TooLarge {
+  _ = @label_for(Block { address: 0, wiring: Wiring() })
+  var followed = 0, least_size = 0
+  while followed < @versions.size {
+    var block = copy @versions.key_at(followed)
+    followed += 1
+    loop {
+      instruction = instructions[block.address]
+
+      // Any other instruction needs code, so a search that's too large can stop early.
+      if instruction is not :connect(..) | :close(_) { least_size += 1 }
+      @check_size(least_size)
+
+      rewire(edit block.wiring, instruction) catch _ { break }
+      if instruction.target() is some(to) { _ = @destination(to, block.wiring) }
+      if not instruction.falls_through() { break }
+      block.address += 1
+      if jump_targets.has(block.address) {
+        _ = @label_for(block)
+        break
+      }
+    }
+  }
+}
+
+// Does what an instruction does to the wiring. It fails if the instruction is sure to trap.
+fn rewire(edit wiring: Wiring, instruction: Instruction) fails Trap {
+  match instruction {
+    :open(stream, _, kind, _) => wiring.open(stream, kind)
+    :connect(stream, connection) => wiring.connect(stream, connection)
+    :pull(_, _, stream, _) | :skip(stream, _) => wiring.check_readable(stream)
+    :close(stream) => wiring.close(stream)
+    else => {}
+  }
+}
 
 // Writes straight-line code until it jumps, stops or joins code that's already written.
 fn Translator.write_from(
@@ -63,7 +103,7 @@ fn Translator.write_from(
 ) fails TooLarge {
   var block = start, falls_through = @enter(start)
   while falls_through {
-    @check_size()
+    @check_size(@writer.code.size())
     falls_through = @write(instructions[block.address], edit block.wiring) catch cause {
       @writer.code.append(:trap(cause))
       false
@@ -76,8 +116,8 @@ fn Translator.write_from(
   @writer.write_list_ends()
 }
 
-fn Translator.check_size(self) fails TooLarge {
-  if @writer.code.size() - @original_size > @max_added { fail TooLarge { max_added: @max_added } }
+fn Translator.check_size(self, size: Int) fails TooLarge {
+  if size - @original_size > @max_added { fail TooLarge { max_added: @max_added } }
 }
 
 // Starts a block here and returns true, or else jumps to where it's already written.
@@ -93,6 +133,10 @@ fn Translator.write(edit self, instruction: Instruction, edit wiring: Wiring) ->
   // Every instruction is translated here, so the work stops once the limit has been passed.
   proved require @writer.code.size() <= @original_size + @max_added
 
+  // This comes first, since a bad list is the first to trap.
+  if instruction is :open(stream, list, kind, part) { @writer.open(stream, list, kind, part) }
+  rewire(edit wiring, instruction)
+
   match instruction {
     :compute(..) | :attach(..) | :load_key(..) | :load_value(..) | :emit(..) | :halt | :trap(_) => {
       @writer.code.append(instruction)
@@ -105,28 +149,16 @@ fn Translator.write(edit self, instruction: Instruction, edit wiring: Wiring) ->
       target = @destination(to, wiring)
       @writer.code.jump(target)
     }
-    :open(stream, list, kind, part) => {
-      // This comes first, since a bad list is the first to trap.
-      @writer.open(stream, list, kind, part)
-      wiring.open(stream, kind)
-    }
-    :connect(stream, connection) => {
-      wiring.connect(stream, connection)
-      @writer.connect(wiring, stream, connection)
-    }
+    :connect(stream, connection) => @writer.connect(wiring, stream, connection)
     :pull(key, value, stream, at_end) => {
-      wiring.check_readable(stream)
       target = @destination(at_end, wiring)
       @writer.pull(wiring, key, value, stream, target)
     }
-    :skip(stream, target) => {
-      wiring.check_readable(stream)
-      @writer.skip(wiring, stream, target)
-    }
-    :close(stream) => wiring.close(stream)
+    :skip(stream, target) => @writer.skip(wiring, stream, target)
+    :open(..) | :close(_) => {}
   }
 
-  not (instruction is :jump(_) | :halt | :trap(_))
+  instruction.falls_through()
 }
 
 fn Translator.destination(edit self, original: Label, wiring: Wiring) -> Label {
@@ -137,6 +169,5 @@ fn Translator.label_for(edit self, block: Block) -> Label {
   if @versions.get(block) is some(version) { return version.label }
   label = @writer.code.label()
   @versions[block] = Version { label }
-  @pending.push(block, is_earlier)
   label
 }
