@@ -89,6 +89,11 @@ test "entering a loop over batches at its test only costs the first jump and bra
   expect batch_cycles(:at_test, closes: true) == [7_000_027, 8_100_039, 8_100_039]
 }
 
+test "leaving out a close that the next open makes needless costs the scalar runs nothing" {
+  expect batch_cycles(:at_body, closes: false) == [6_900_025, 8_100_037, 8_100_037]
+  expect batch_cycles(:at_test, closes: false) == [6_900_027, 8_100_039, 8_100_039]
+}
+
 // Scalar instructions of every kind, with jumps in either direction. It may trap, or never end.
 fn program_without_streams(seed: u64) -> Program {
   var rng = random.new(seed), code = Builder()
