@@ -142,8 +142,9 @@ test "however it jumps, a program with no streams keeps its report, and needs no
   }
 }
 
-// Opens a list, a part or a junction in one of two registers, and reads some or all of it.
-fn write_job(edit code: Builder, edit rng: random.Rng, counter: Register) {
+// Opens a list, a part or a junction in one of two registers, and reads some or all of it. It
+// starts by opening that register, so no job needs an earlier one to have closed it.
+fn write_job(edit code: Builder, edit rng: random.Rng, counter: Register, closes: Bool) {
   (stream, list) = (StreamRegister(3 * rng.below(2)), code.register(0))
   match rng.below(3) {
     0 => code.open(stream, list)
@@ -171,11 +172,11 @@ fn write_job(edit code: Builder, edit rng: random.Rng, counter: Register) {
     code.place(done)
   }
 
-  code.close(stream)
+  if closes { code.close(stream) }
 }
 
 // Writes a loop of four rounds over some jobs and inner loops, of which some skip the first rounds.
-fn write_loop(edit code: Builder, edit rng: random.Rng, depth: Int, start: Start) {
+fn write_loop(edit code: Builder, edit rng: random.Rng, depth: Int, start: Start, closes: Bool) {
   counter = code.register()
   code.move(counter, code.register(0))
   count_up(edit code, counter, 4, start, body => {
@@ -186,9 +187,9 @@ fn write_loop(edit code: Builder, edit rng: random.Rng, depth: Int, start: Start
       }
 
       if depth > 0 and rng.chance(0.3) {
-        write_loop(edit body, edit rng, depth - 1, start)
+        write_loop(edit body, edit rng, depth - 1, start, closes)
       } else {
-        write_job(edit body, edit rng, counter)
+        write_job(edit body, edit rng, counter, closes)
       }
 
       body.place(after)
@@ -197,16 +198,24 @@ fn write_loop(edit code: Builder, edit rng: random.Rng, depth: Int, start: Start
 }
 
 // A seed gives the same work, whichever way its loops are written.
-fn costs_of_loops(seed: u64, start: Start) -> Comparison {
+fn costs_of_loops(seed: u64, start: Start, closes: Bool) -> Comparison {
   var rng = random.new(seed), code = Builder()
-  for _ in 0..rng.between(1, 2) { write_loop(edit code, edit rng, 2, start) }
+  for _ in 0..rng.between(1, 2) { write_loop(edit code, edit rng, 2, start, closes) }
   streamcpu.compare(code.finish(), short_list())
 }
 
 test "entering loops at their tests adds as many instructions to each run as to the others" {
-  seed = u64(each(0..500))
-  (plain, jumping) = (costs_of_loops(seed, :at_body), costs_of_loops(seed, :at_test))
+  (seed, closes) = (u64(each(0..500)), each(true, false))
+  (plain, jumping) =
+    (costs_of_loops(seed, :at_body, closes), costs_of_loops(seed, :at_test, closes))
   added = jumping.streams.instructions - plain.streams.instructions
   expect jumping.scalar.instructions - plain.scalar.instructions == added
   expect jumping.galloping.instructions - plain.galloping.instructions == added
+}
+
+test "leaving out their closes changes nothing in the scalar runs' reports" {
+  (seed, start) = (u64(each(0..500)), each(Start.all))
+  (closing, not_closing) = (costs_of_loops(seed, start, true), costs_of_loops(seed, start, false))
+  expect not_closing.scalar == closing.scalar
+  expect not_closing.galloping == closing.galloping
 }
