@@ -30,6 +30,9 @@
 13. A program pays nothing for parts unless it opens one.
 14. A program with no stream instruction gets the same report from all three runs, number for number,
     however it jumps. Its translations need no room to grow.
+15. A loop costs the scalar runs no more each time round for being entered by a jump to its test, or
+    for leaving out a close that the next open makes needless. An extra cycle may only remain where
+    two paths leave different streams still to be read, or to cause a trap.
 
 ## Other rules
 - A list that's stored as repeating is refused at the first key that's below the one before it. Any
@@ -82,7 +85,8 @@
   instructions. A trap in a translation has an address in the translation.
 - A translation repeats code for each wiring that can reach it, and fails with `TooLarge` if that
   adds more than `max_added` instructions. That's a million unless the caller says otherwise.
-  A stream that's left open counts as part of the wiring, even if it's never read again.
+  A stream that's left open counts as part of the wiring, even if it's never read again. It only stops
+  counting where some path goes on to replace or close it, and none uses it or its inputs first.
 - Builders aren't told apart. Using one's register, base or label in another names that builder's of
   the same number. If there's none yet, the builder's call panics.
 

@@ -49,7 +49,7 @@ programs.
 | Join, 1 to 1000 | 2,011,414 | 5.5x | 7.3x |
 | Merge | 15,101,773 | 1.0x | 3.8x |
 | (a or b) and c | 2,519,615 | 1.1x | 3.9x |
-| Count triangles | 66,078,082 | 0.8x | 2.5x |
+| Count triangles | 66,068,083 | 0.8x | 2.5x |
 | Join, foreign key | 7,158,959 | 1.0x | 2.5x |
 | Join, both repeat | 7,342,439 | 1.0x | 2.6x |
 
@@ -195,6 +195,11 @@ both sides have from 0 to 8 rows of a key, it takes **117%**. So **some gains ar
 - That of an intersection inside another stream, if it's read to the end. The scalar code keeps
   stopping its search to see whether it's still needed. In one measurement of 48 such programs,
   `scalar` took 90% to 158% of the cycles of code that searched ahead, and `galloping` 86% to 207%.
+- That of a program in which two paths leave different streams still to be read, or to cause a trap.
+  Each path gets its own scalar code, and one may pay **an extra cycle** to jump to where they meet.
+  It can pay that each time round a loop, even if only the first round's streams are different.
+  Entering a loop by a jump to its test costs nothing of the kind, and nor does leaving out a close
+  that the next open makes needless.
 
 To use your own baseline, write it with the scalar calls and `run` it, as tests/fairness.tests does.
 
@@ -261,6 +266,9 @@ Only tested:
   entry, and that a program pays nothing for parts unless it opens one.
 - That the translations search for no row that a pull doesn't need. Random programs have to cost
   exactly the same when the keys that they never reach are replaced.
+- That a program with no stream instruction gets the same report from all three runs, however it
+  jumps, and needs no room to grow. Random loops also have to cost the scalar runs no more for being
+  entered at their tests, or for leaving out needless closes.
 - That the translations are a fair baseline. Tests pin their cost against the textbook loops, and the
   cycles and bytes that the example and the demo print.
 

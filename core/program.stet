@@ -89,6 +89,13 @@ pub type Program {
     instruction.fits(@initial_values.size, @base_count, @label_addresses.size)
   }
 
+// One label for each address that has any.
+internal fn Program.labels_by_address(self) -> Map<Int, Label> {
+  var labels = Map<Int, Label>()
+  for number, address in @label_addresses { labels[address] = Label { number: u32(number) } }
+  labels
+}
+
 // Registers, bases and labels belong to the builder that made them, and mean nothing to another.
 pub type Builder {
   instructions: List<Instruction> = [],

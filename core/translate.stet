@@ -4,6 +4,7 @@
 // every path, and writes a block again for each wiring that can reach it. Most blocks have only
 // one.
 
+import ./outlook { Outlook }
 import ./program { Builder, Instruction, Label, Program }
 import ./scalar_loops { Search, Writer }
 import ./trap { Trap }
@@ -28,6 +29,7 @@ type Translator {
   original_size: Size,
   max_added: Size,
   label_addresses: List<Int>,
+  outlook: Outlook,
   versions: Map<Block, Version> = Map(),
 }
 
@@ -37,9 +39,10 @@ pub fn to_scalar(program: Program, search: Search, max_added: Size) -> Program f
     original_size: program.instructions.size,
     max_added,
     label_addresses: program.label_addresses,
+    outlook: Outlook(program),
   }
 
-  jump_targets = Set.of(program.label_addresses)
+  jump_targets = program.labels_by_address()
   translator.find_blocks(program.instructions, jump_targets)
 
   // Writing blocks in their original order keeps each fall-through free of a jump. They all have to
@@ -57,7 +60,7 @@ pub fn to_scalar(program: Program, search: Search, max_added: Size) -> Program f
 }
 
 // Gives a label to every block that can be reached, and writes no code.
-fn Translator.find_blocks(edit self, instructions: [Instruction], jump_targets: Set<Int>)
+fn Translator.find_blocks(edit self, instructions: [Instruction], jump_targets: Map<Int, Label>)
     fails TooLarge {
   _ = @label_for(Block { address: 0, wiring: Wiring() })
   var followed = 0, least_size = 0
@@ -75,8 +78,8 @@ fn Translator.find_blocks(edit self, instructions: [Instruction], jump_targets: 
       if instruction.target() is some(to) { _ = @destination(to, block.wiring) }
       if not instruction.falls_through() { break }
       block.address += 1
-      if jump_targets.has(block.address) {
-        _ = @label_for(block)
+      if jump_targets.get(block.address) is some(next) {
+        _ = @destination(next, block.wiring)
         break
       }
     }
@@ -99,7 +102,7 @@ fn Translator.write_from(
   edit self,
   start: Block,
   instructions: [Instruction],
-  jump_targets: Set<Int>,
+  jump_targets: Map<Int, Label>,
 ) fails TooLarge {
   var block = start, falls_through = @enter(start)
   while falls_through {
@@ -110,7 +113,10 @@ fn Translator.write_from(
     }
 
     block.address += 1
-    if falls_through and jump_targets.has(block.address) { falls_through = @enter(block) }
+    if falls_through and jump_targets.get(block.address) is some(next) {
+      block = @block_at(next, block.wiring)
+      falls_through = @enter(block)
+    }
   }
 
   @writer.write_list_ends()
@@ -162,7 +168,13 @@ fn Translator.write(edit self, instruction: Instruction, edit wiring: Wiring) ->
 }
 
 fn Translator.destination(edit self, original: Label, wiring: Wiring) -> Label {
-  @label_for(Block { address: @label_addresses[original.number], wiring })
+  @label_for(@block_at(original, wiring))
+}
+
+// Paths that only differ in streams that they've finished with share a block.
+fn Translator.block_at(self, original: Label, take wiring: Wiring) -> Block {
+  @outlook.close_finished(original, edit wiring)
+  Block { address: @label_addresses[original.number], wiring }
 }
 
 fn Translator.label_for(edit self, block: Block) -> Label {

@@ -11,8 +11,8 @@ merge              scalar     750,085   7,999,224  15,101,773   1.0x
 (a or b) and c     scalar       4,359   4,160,848   2,519,615   1.0x
                    galloping    4,359   2,063,696   2,246,770   1.1x
                    streams      4,359   2,064,080     642,572   3.9x
-count triangles    scalar      10,000  42,763,816  66,078,082   1.0x
-                   galloping   10,000  42,763,816  84,019,490   0.8x
+count triangles    scalar      10,000  42,763,816  66,068,083   1.0x
+                   galloping   10,000  42,763,816  84,009,491   0.8x
                    streams     10,000  42,763,816  26,613,334   2.5x
 join, foreign key  scalar     500,548   5,004,384   7,158,959   1.0x
                    galloping  500,548   5,004,384   7,254,883   1.0x

@@ -94,6 +94,27 @@ test "leaving out a close that the next open makes needless costs the scalar run
   expect batch_cycles(:at_test, closes: false) == [6_900_027, 8_100_039, 8_100_039]
 }
 
+// Each round reads a row and then opens the next one, but the first may read another kind of
+// stream.
+fn scalar_instructions(starts_repeating: Bool) -> Int {
+  var code = Builder()
+  (list, position) = (code.register(0), code.register(0))
+  if starts_repeating { code.open_repeating(0, list) } else { code.open(0, list) }
+  count_up(edit code, position, 10, :at_body, body => {
+    done = body.label()
+    body.pull(body.register(), body.register(), 0, done)
+    body.place(done)
+    body.open_part(0, list, position, body.register(1))
+  })
+
+  streamcpu.compare(code.finish(), short_list()).scalar.instructions
+}
+
+// README.md lists this among the overstated gains.
+test "where two paths leave different streams to be read, one still pays a jump as they meet" {
+  expect scalar_instructions(true) == scalar_instructions(false) + 9
+}
+
 // Scalar instructions of every kind, with jumps in either direction. It may trap, or never end.
 fn program_without_streams(seed: u64) -> Program {
   var rng = random.new(seed), code = Builder()
@@ -125,8 +146,8 @@ fn short_list() -> Memory {
   memory
 }
 
-fn report_and_trap(program: Program) -> (Report, Trap?) {
-  hardware = Hardware { instruction_limit: 200 }
+fn report_and_trap(program: Program, instruction_limit: Size = 200) -> (Report, Trap?) {
+  hardware = Hardware { instruction_limit }
   report = streamcpu.run(program, short_list(), hardware) catch Trapped(trapped) {
     return (trapped.so_far, trapped.cause)
   }
@@ -218,4 +239,50 @@ test "leaving out their closes changes nothing in the scalar runs' reports" {
   (closing, not_closing) = (costs_of_loops(seed, start, true), costs_of_loops(seed, start, false))
   expect not_closing.scalar == closing.scalar
   expect not_closing.galloping == closing.galloping
+}
+
+// Rewires five stream registers among jumps in either direction, so that it often leaves a stream
+// open on one path, and needs it or traps on it on another.
+fn rewiring_program(seed: u64) -> Program {
+  var rng = random.new(seed), code = Builder()
+  (list, key, value) = (code.register(0), code.register(), code.register())
+  var streams: List<StreamRegister> = [0, 1, 2, 3, 31]
+  for stream in streams { code.open(stream, list) }
+  labels = List.filled_by(Size(rng.between(2, 10)), _ => code.label())
+  for label in labels {
+    code.place(label)
+    rng.shuffle(edit streams)
+    to = labels[rng.below(labels.size)]
+    match rng.below(12) {
+      0..=2 => code.open_part(streams[0], list, key, code.register(3))
+      3..=4 => code.merge(streams[0], streams[1], streams[2], :add)
+      5..=6 => code.pull(key, value, streams[0], to)
+      7 => code.skip(streams[0], value)
+      8 => code.close(streams[0])
+      9..=10 => code.branch(key, :less, code.register(rng.below(3)), to)
+      else => code.jump(to)
+    }
+
+    code.emit(key, value)
+  }
+
+  code.finish()
+}
+
+test "a stream that's left open still gives its rows and causes its traps, on every path" {
+  var traps = Set<Trap>()
+  for seed in 0..5000 {
+    program = rewiring_program(u64(seed))
+    (expected, expected_trap) = report_and_trap(program)
+    (actual, trap) = report_and_trap(streamcpu.to_scalar(program, :linear), 10_000)
+    if expected_trap == :instruction_limit {
+      expect actual.answers.first_items(expected.answers.size) == expected.answers
+    } else {
+      expect actual.answers == expected.answers and trap == expected_trap
+    }
+
+    if expected_trap is some(cause) { traps.add(cause) }
+  }
+
+  expect [Trap.in_use(31), :not_open(31), :feeds_itself(31)].all(cause => traps.has(cause))
 }

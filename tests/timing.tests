@@ -112,13 +112,13 @@ fn total_counts(scenario_for: fn(u64) -> Scenario) -> [Int; 3] {
   totals
 }
 
-// The stream runs' total was taken before lists could repeat. The other two also depend on the
-// order in which a translation's blocks are written.
+// The stream runs' total was taken before lists could repeat. The other two also depend on how a
+// translation's blocks are shared and ordered.
 test "programs that open no list as repeating cost what they always have" {
-  expect total_counts(seed => Scenario(seed)) == [1_662_410, 2_275_243, 2_373_258]
+  expect total_counts(seed => Scenario(seed)) == [1_662_410, 2_268_616, 2_363_747]
 }
 
 // Here it was taken before a part of a list could be opened.
 test "so do programs that repeat, and open no part" {
-  expect total_counts(seed => Scenario.with_repeats(seed)) == [1_932_065, 3_381_834, 3_576_786]
+  expect total_counts(seed => Scenario.with_repeats(seed)) == [1_932_065, 3_381_384, 3_576_309]
 }
