@@ -30,3 +30,25 @@ test "a repeating list is refused at its first key that falls, and takes no numb
   expect memory.add(entries_of([1, 1, 3, 3, 3, 4])) fails OutOfOrder { index: 1 }
   expect memory.add_repeating(entries_of([1])) == 0
 }
+
+// The index and the words of a refusal.
+fn refusal_of(keys: [u32], kind: ListKind) -> (Int, Text)? {
+  var memory = Memory.new()
+  entries = entries_of(keys)
+  _ = (if kind is :unique {
+    memory.add(entries)
+  } else {
+    memory.add_repeating(entries)
+  }) catch refusal {
+    return (refusal.index, refusal.text())
+  }
+
+  none
+}
+
+test "a refusal states the rule for its kind of list" {
+  expect refusal_of([1, 3, 3, 2], :unique)
+    == (2, "the key of entry 2 isn't greater than the one before it")
+  expect refusal_of([1, 3, 3, 2], :repeating)
+    == (3, "the key of entry 3 is less than the one before it")
+}
