@@ -52,3 +52,19 @@ test "a refusal states the rule for its kind of list" {
   expect refusal_of([1, 3, 3, 2], :repeating)
     == (3, "the key of entry 3 is less than the one before it")
 }
+
+// A user who mends every entry that the words are true of should mend just those that are wrong.
+test "a refusal's words are true of the entry that it names, and of no earlier one" {
+  keys = List.filled_by(Size(each(0..=5)), _ => u32(each(0..3)))
+  (index, text) = refusal_of(keys, each(ListKind.all)) else return
+  words = text.strip_prefix("the key of entry {index} ") else panic("it names another entry")
+  for at in 1..=index {
+    is_true = match words {
+      "is less than the one before it" => keys[at] < keys[at - 1]
+      "isn't greater than the one before it" => keys[at] <= keys[at - 1]
+      else => panic("it states no rule")
+    }
+
+    expect is_true == (at == index)
+  }
+}
