@@ -36,7 +36,8 @@
 
 ## Other rules
 - A list that's stored as repeating is refused at the first key that's below the one before it. Any
-  other list is refused if it repeats a key, too.
+  other list is refused if it repeats a key, too. The refusal has the list's `kind`, and says that the
+  key "is less than the one before it" if that's repeating, or else that it "isn't greater than" it.
 - `open` traps as `repeating_list` on a list that was stored as repeating, even if no key repeats.
   Like a missing list, that comes before a register that's in use.
 - Where customers have up to eight orders each, the scalar run of their join takes at most 130% of a

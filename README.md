@@ -236,7 +236,7 @@ Proved of the rest:
 - No stream or load reads or fetches outside a list, even on going back over a key's rows.
 - `add` accepts a list exactly when its keys strictly rise, and `add_repeating` exactly when they never
   fall. It's stored as given, and changes no other. `add_repeating`'s refusal names the first key that
-  falls.
+  falls. A refusal's text is only tested.
 - `open` and `open_part` refuse a list that was stored as repeating, as `repeating_list` with its
   number. That the run then stops with nothing changed is only tested.
 - Each fetch is counted in full, and gets a turn on the port after all earlier ones that's long enough

@@ -16,6 +16,7 @@ import ./core/wiring
 
 pub type Entry = memory.Entry
 pub type Memory = memory.Memory
+pub type ListKind = memory.ListKind
 pub type OutOfOrder = memory.OutOfOrder
 
 pub type Builder = program.Builder

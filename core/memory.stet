@@ -62,12 +62,15 @@ pub fn Span.bounds(self, size: Size) -> (Int, Int) {
   (first, max(first, end))
 }
 
-// The key at this index isn't greater than the one before it.
-pub data OutOfOrder { index: Int }
+// The key at this index can't follow the one before it, in this kind of list.
+pub data OutOfOrder { index: Int, kind: ListKind }
 
 pub OutOfOrder is Shown {
   fn text(self) -> Text {
-    "the key of entry {@index} isn't greater than the one before it"
+    match @kind {
+      :unique => "the key of entry {@index} isn't greater than the one before it"
+      :repeating => "the key of entry {@index} is less than the one before it"
+    }
   }
 }
 
@@ -80,7 +83,7 @@ pub fn SortedList.new(take entries: List<Entry>, kind: ListKind = :unique) -> So
 
   for index in 1..entries.size {
     (before, key) = (entries[index - 1].key, entries[index].key)
-    if key < before or (key == before and kind is :unique) { fail OutOfOrder { index } }
+    if key < before or (key == before and kind is :unique) { fail OutOfOrder { index, kind } }
   }
 
   SortedList { entries, kind }

@@ -10,8 +10,8 @@ test "lists are numbered in the order that they're added" {
 
 test "a list with a falling or repeated key is refused, and takes no number" {
   var memory = Memory.new()
-  expect memory.add(entries_of([2, 1])) fails OutOfOrder { index: 1 }
-  expect memory.add(entries_of([1, 2, 2])) fails OutOfOrder { index: 2 }
+  expect memory.add(entries_of([2, 1])) fails OutOfOrder { index: 1, kind: :unique }
+  expect memory.add(entries_of([1, 2, 2])) fails OutOfOrder { index: 2, kind: :unique }
   expect memory.add(entries_of([1])) == 0
 }
 
@@ -25,9 +25,13 @@ test "a repeating list keeps all of its entries in order, even identical ones" {
 
 test "a repeating list is refused at its first key that falls, and takes no number" {
   var memory = Memory.new()
-  expect memory.add_repeating(entries_of([1, 3, 3, 2])) fails OutOfOrder { index: 3 }
-  expect memory.add_repeating(entries_of([2, 1, 0])) fails OutOfOrder { index: 1 }
-  expect memory.add(entries_of([1, 1, 3, 3, 3, 4])) fails OutOfOrder { index: 1 }
+  expect memory.add_repeating(entries_of([1, 3, 3, 2])) fails OutOfOrder {
+    index: 3,
+    kind: :repeating,
+  }
+
+  expect memory.add_repeating(entries_of([2, 1, 0])) fails OutOfOrder { index: 1, kind: :repeating }
+  expect memory.add(entries_of([1, 1, 3, 3, 3, 4])) fails OutOfOrder { index: 1, kind: :unique }
   expect memory.add_repeating(entries_of([1])) == 0
 }
 
