@@ -33,6 +33,9 @@
 15. A loop costs the scalar runs no more each time round for being entered by a jump to its test, or
     for leaving out a close that the next open makes needless. An extra cycle may only remain where
     two paths leave different streams still to be read, or to cause a trap.
+16. On the default hardware with wrong guesses made free, the scalar run of a join of customers with
+    up to eight orders each takes at most 130% of the textbook loop's cycles plus 60, whatever its
+    size or pattern. Where wrong guesses have their cost, no bound is promised.
 
 ## Other rules
 - A list that's stored as repeating is refused at the first key that's below the one before it. Any
@@ -40,9 +43,6 @@
   key "is less than the one before it" if that's repeating, or else that it "isn't greater than" it.
 - `open` traps as `repeating_list` on a list that was stored as repeating, even if no key repeats.
   Like a missing list, that comes before a register that's in use.
-- Where customers have up to eight orders each, the scalar run of their join takes at most 130% of a
-  textbook loop's cycles, with the orders on either side. That doesn't cover a join of a few rows, or
-  a predictor that happens to be locked out of step.
 - Opening a part has the traps of opening its whole list, in the same order, even if it's empty. No
   position or count overflows.
 - In the scalar programs, a nested intersection that's read to its end may pay for being lazy.

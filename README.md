@@ -184,12 +184,7 @@ both sides have from 0 to 8 rows of a key, it takes **117%**. So **some gains ar
 - A merge's, by 11% to 28% on those shapes, and by 50% on a long list and an empty one.
 - A dense intersection's, by up to 15% on those shapes.
 - That of a join of two lists that repeat, by about those figures, and by 22% if every customer has
-  eight orders. With up to eight each, the limit is 130% of the textbook loop's cycles. The shapes
-  that are tested keep to it, but for two that it doesn't cover:
-  - A join of a few rows can pass it by up to **60 cycles**, which go on starting and ending.
-  - A predictor can be locked out of step. If every customer has two orders, a branch goes each way
-    in turn, and is guessed wrong either half the time or always. The scalar run then takes **84%**
-    of the textbook loop's cycles, but **151%** if just the first customer has three.
+  eight orders.
 - That of any other junction that repeats, which is a merge, a nested join or a join of joins. Those
   use more general code, which in one measurement took 152% and 168% on the two joins above.
 - That of an intersection inside another stream, if it's read to the end. The scalar code keeps
@@ -200,6 +195,19 @@ both sides have from 0 to 8 rows of a key, it takes **117%**. So **some gains ar
   It can pay that each time round a loop, even if only the first round's streams are different.
   Entering a loop by a jump to its test costs nothing of the kind, and nor does leaving out a close
   that the next open makes needless.
+
+**One limit holds for customers and their orders.** On the default hardware with wrong guesses made
+free, a join of customers with up to eight orders each takes **at most 130% of the textbook loop's
+cycles plus 60**, whatever its size or pattern. That's the `scalar` run of emitting the intersection
+of customers from `open` with orders from `open_repeating`, on either side.
+
+Where wrong guesses have their cost, no bound is promised, and these are only measurements:
+- The tested mixes of 2,000 keys took under 130%. So did 300 customers whose orders follow a pattern
+  that's two or three keys long.
+- Joins of up to three customers with their own orders passed 130% by under 60 cycles. No customers
+  with eight orders passed it by 91, taking 111 cycles against 16.
+- If every customer has two orders, a branch goes each way in turn, and is guessed wrong either half
+  the time or always. That took 84%, but 151% if just the first customer has three.
 
 To use your own baseline, write it with the scalar calls and `run` it, as tests/fairness.tests does.
 
@@ -269,6 +277,8 @@ Only tested:
 - That a program with no stream instruction gets the same report from all three runs, however it
   jumps, and needs no room to grow. Random loops also have to cost the scalar runs no more for being
   entered at their tests, or for leaving out needless closes.
+- The limit of 130% plus 60 cycles. It's tried on every join of up to three keys, and on long
+  patterns.
 - That the translations are a fair baseline. Tests pin their cost against the textbook loops, and the
   cycles and bytes that the example and the demo print.
 

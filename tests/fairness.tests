@@ -1,7 +1,9 @@
 // A clumsy translation would flatter the streams, so it's held against loops written by hand.
 
 import random
-import streamcpu { Builder, Entry, Memory, Program }
+import streamcpu { Builder, Entry, Hardware, Memory, Program }
+
+const free_guesses = Hardware { mispredict_cycles: 0 }
 
 // The textbook loop over lists 0 and 1, which adds the values of equal keys. It keeps both keys in
 // registers, and only reloads the one that moved.
@@ -170,7 +172,12 @@ fn textbook_join(outer: Int, both_repeat: Bool) -> Program {
 
 // The cycles of the translation and of that loop, where list n has the key k counts[n][k] times.
 // The outer list is opened the old way, unless both repeat.
-fn join_cycles(counts: [List<Int>], outer: Int, both_repeat: Bool) -> (Int, Int) {
+fn join_cycles(
+  counts: [List<Int>],
+  outer: Int,
+  both_repeat: Bool,
+  hardware: Hardware = Hardware {},
+) -> (Int, Int) {
   var rng = random.new(1), memory = Memory(), code = Builder()
   for side in 0..2 {
     var entries = List<Entry>()
@@ -189,8 +196,8 @@ fn join_cycles(counts: [List<Int>], outer: Int, both_repeat: Bool) -> (Int, Int)
 
   code.intersect(2, 0, 1, :subtract)
   code.emit_all(2)
-  translated = streamcpu.run(streamcpu.to_scalar(code.finish(), :linear), memory)
-  by_hand = streamcpu.run(textbook_join(outer, both_repeat), memory)
+  translated = streamcpu.run(streamcpu.to_scalar(code.finish(), :linear), memory, hardware)
+  by_hand = streamcpu.run(textbook_join(outer, both_repeat), memory, hardware)
   expect translated.answers == by_hand.answers
   (translated.cycles, by_hand.cycles)
 }
@@ -222,7 +229,9 @@ test "the cost of a join that repeats is known against the textbook loops" {
   expect join_percent([random_counts(1, 0, 8), random_counts(2, 0, 8)], 0, true) == 117
 }
 
-test "with up to eight orders each, a foreign-key join costs at most 130% of the textbook loop" {
+// This test and the next three measure joins whose wrong guesses have their cost. README.md
+// promises no bound for those.
+test "with up to eight orders each, these foreign-key joins cost under 130% of the textbook loop" {
   (least, most) = (each(0..=8), each(1..=8))
   if least > most { return }
 
@@ -233,7 +242,7 @@ test "with up to eight orders each, a foreign-key join costs at most 130% of the
 }
 
 // A branch that goes each way in turn can be mispredicted every time.
-test "so it does when the counts of orders follow a pattern" {
+test "so do these, whose counts of orders follow a pattern" {
   pattern = [each(0..=8), each(0..=8), each(0..=8)].first_items(each(2, 3))
   if pattern.sum() == 0 { return }  // The next test has the joins that are over at once.
   orders = List.filled_by(300, key => pattern[key % pattern.size])
@@ -241,9 +250,8 @@ test "so it does when the counts of orders follow a pattern" {
 }
 
 // Opening a list loads its first key, even if the other is empty, and a pull takes a few more wrong
-// guesses than the textbook loop to see the end. The limit doesn't cover this test or the next, and
-// README.md quotes both.
-test "a tiny join may pass that limit, by under 60 cycles" {
+// guesses than the textbook loop to see the end.
+test "with up to three customers and no other orders, a join passes 130% by under 60 cycles" {
   orders = [each(0..=8), each(0..=8), each(0..=8)].first_items(each(0..=3))
   customers = List.filled(orders.size, 1)
   outer = each(0, 1)
@@ -256,4 +264,58 @@ test "on pairs of orders, one customer can decide which loop's predictor is alwa
   customers = List.filled(2000, 1)
   expect foreign_key_percents(customers, [2] + List.filled(1999, 2)) == [84, 84]
   expect foreign_key_percents(customers, [3] + List.filled(1999, 2)) == [151, 151]
+}
+
+// The cycles of the translation and of the textbook loop, by default and then with free guesses.
+fn both_ways(customers: [Int], orders: [Int]) -> List<(Int, Int)> {
+  [Hardware {}, free_guesses].map(hardware => join_cycles([customers, orders], 0, false, hardware))
+}
+
+// README.md quotes the first and the last.
+test "wrong guesses can take a small join or a regular one well past 130%" {
+  expect both_ways([], [8]) == [(111, 16), (63, 4)]
+  expect both_ways([1, 1, 1, 1, 1], [3, 2, 2, 2, 4]) == [(445, 292), (265, 220)]
+
+  customers = List.filled_by(1200, key => [1, 0, 1][key % 3])
+  orders = List.filled_by(1200, key => [0, 2, 1][key % 3])
+  expect both_ways(customers, orders) == [(38_159, 22_133), (14_111, 12_497)]
+}
+
+// Whether a key has a customer, and how many orders.
+type KeyRows { has_customer: Bool, orders: OrderCount }
+type OrderCount = Int where 0 <= it <= 8
+
+// README.md's rule, with the orders on either side.
+fn expect_within_limit(keys: [KeyRows]) {
+  customers = keys.map(key => if key.has_customer { 1 } else { 0 })
+  orders = keys.map(key => Int(key.orders))
+  for outer, counts in [[customers, orders], [orders, customers]] {
+    (translated, by_hand) = join_cycles(counts, outer, false, free_guesses)
+    expect 100 * (translated - 60) <= 130 * by_hand
+  }
+}
+
+fn each_key() -> KeyRows {
+  KeyRows { has_customer: each(true, false), orders: each(0..=8) }
+}
+
+test "with free guesses, every join of three keys takes at most 130% of the textbook loop plus 60" {
+  expect_within_limit([each_key(), each_key(), each_key()])
+}
+
+test "so does every long run of two keys' rows in turn" {
+  pattern = [each_key(), each_key()]
+  expect_within_limit(List.filled_by(1000, key => pattern[key % 2]))
+}
+
+test "so do patterns that follow one another, for any lengths" (
+  stretches: List<(List<KeyRows>, u8)>,
+) {
+  var keys = List<KeyRows>()
+  for (pattern, length) in stretches {
+    if pattern.is_empty() { continue }
+    keys.extend(List.filled_by(length, key => pattern[key % pattern.size]))
+  }
+
+  expect_within_limit(keys)
 }
