@@ -177,10 +177,11 @@ The scalar programs only look for an intersection's row when a pull needs it, ho
 nested. So a program that stops early, as an EXISTS or a LIMIT does, can show the streams at a loss.
 
 The scalar core issues one instruction at a time, has no vector instructions, and never spills a
-register. Its generated loops aren't hand-tuned. On six shapes of input, they take 69% to 115% of a
-textbook intersection's cycles, and 111% to 128% of a textbook merge's. Where customers have from 0 to
-8 orders, their join takes **118%** of a textbook loop's cycles, with the orders on either side. Where
-both sides have from 0 to 8 rows of a key, it takes **117%**. So **some gains are overstated:**
+register. Its generated loops aren't hand-tuned. On six shapes of input, in which a list has from 1%
+to all of the keys, they take 69% to 115% of a textbook intersection's cycles, and 111% to 128% of a
+textbook merge's. Where customers have from 0 to 8 orders, their join takes **118%** of a textbook
+loop's cycles, with the orders on either side. Where both sides have from 0 to 8 rows of a key, it
+takes **117%**. So **some gains are overstated:**
 - A merge's, by 11% to 28% on those shapes, and by 50% on a long list and an empty one.
 - A dense intersection's, by up to 15% on those shapes.
 - That of a join of two lists that repeat, by about those figures, and by 22% if every customer has
@@ -208,6 +209,18 @@ Where wrong guesses have their cost, no bound is promised, and these are only me
   with eight orders passed it by 91, taking 111 cycles against 16.
 - If every customer has two orders, a branch goes each way in turn, and is guessed wrong either half
   the time or always. That took 84%, but 151% if just the first customer has three.
+
+**Regular keys can move these figures far either way.** For every kind of join, the figures in this
+file are from keys drawn at random, unless it says otherwise. A pattern can cause far more wrong
+guesses in one loop than in another. So check a gain on such keys by running again with free wrong
+guesses, as `Hardware { mispredict_cycles: 0 }` gives. This is what `scalar` took, as a share of the
+textbook loop's cycles:
+
+| Intersection | Default | Free wrong guesses |
+|-|-:|-:|
+| The multiples of 5 with the multiples of 2, below 20,000 | **153%** | 97% |
+| The even keys with the odd ones, below 20,000 | **34%** | 109% |
+| 1,200 keys in threes: a customer with no orders, two orders with no customer, and a customer with one order | **172%** | 112% |
 
 To use your own baseline, write it with the scalar calls and `run` it, as tests/fairness.tests does.
 

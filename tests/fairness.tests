@@ -66,19 +66,25 @@ fn textbook(is_merge: Bool) -> Program {
 
 // The translation's cycles, as a percentage of the textbook loop's.
 fn cost_percent(is_merge: Bool, densities: [F64; 2]) -> Int {
-  var rng = random.new(1), memory = Memory(), code = Builder()
+  var rng = random.new(1), memory = Memory()
   for density in densities {
     keys = List.filled_by(5000, n => u32(n)).filter(_ => rng.chance(density))
     _ = memory.add(keys.map(key => Entry { key, value: i32(rng.below(100)) }))
   }
 
+  cost_percent_on(memory, is_merge, Hardware {})
+}
+
+// The same on any two lists, and any hardware.
+fn cost_percent_on(memory: Memory, is_merge: Bool, hardware: Hardware) -> Int {
+  var code = Builder()
   code.open(0, code.register(0))
   code.open(1, code.register(1))
   if is_merge { code.merge(2, 0, 1, :add) } else { code.intersect(2, 0, 1, :add) }
   code.emit_all(2)
 
-  translated = streamcpu.compare(code.finish(), memory).scalar
-  by_hand = streamcpu.run(textbook(is_merge), memory)
+  translated = streamcpu.compare(code.finish(), memory, hardware).scalar
+  by_hand = streamcpu.run(textbook(is_merge), memory, hardware)
   expect translated.answers == by_hand.answers
   expect translated.bytes_fetched == by_hand.bytes_fetched
   100 * translated.cycles / by_hand.cycles
@@ -94,6 +100,24 @@ test "the translation's cost is known against the textbook loops" {
 
   // The textbook has a shorter loop for when one list has ended.
   expect cost_percent(true, each([0.9, 0.0], [0.0, 0.9])) == 150
+}
+
+// Intersects two lists of keys below 20,000, each given by its first key and its gap. It returns
+// the percentages by default and then with free guesses.
+fn regular_percents(lists: [(Int, Int)]) -> List<Int> {
+  var memory = Memory()
+  for (first, gap) in lists {
+    keys = List.filled_by(20_000, n => n).filter(key => key % gap == first)
+    _ = memory.add(keys.map(key => Entry { key: u32(key), value: 1 }))
+  }
+
+  [Hardware {}, free_guesses].map(hardware => cost_percent_on(memory, false, hardware))
+}
+
+// README.md quotes these.
+test "on regular keys, wrong guesses can move an intersection's cost far either way" {
+  expect regular_percents([(0, 5), (0, 2)]) == [153, 97]
+  expect regular_percents([(0, 2), (1, 2)]) == [34, 109]
 }
 
 // Each percentage is rounded down, so it has to be below its limit.
