@@ -79,11 +79,24 @@ For a key that's in both inputs, an intersection or a merge yields every pair of
 The first left row goes with each right row in turn, and then the second does. Either input may repeat,
 at any depth, and a stream that's partly read brings just its remaining rows to a connection.
 
-**Put long runs of a key on the left.** The left is gone through once, but the right's rows are read
-again for each left row, and fetched again unless they're still in the buffer. With the default
-hardware, a run of 32 rows always fits. Joining 1,000 rows of a key with 3 fetches under 9,000 bytes,
-but 3 with 1,000 fetches over 22,000. If one side doesn't repeat, nothing goes back, so either order
-will do. Swapping the inputs also swaps the operands, and changes the order of a key's rows.
+**A long run of a key on the left can save bytes, but often costs cycles.** The left is gone through
+once, but the right's rows are read again for each left row, and fetched again unless they're still in
+the buffer. So the left saves bytes when the longer run doesn't fit in a buffer and the shorter one
+does. With the default hardware, a run of 32 rows always fits. But each left row also pays to go back,
+so fewer rows on the left usually take fewer cycles, unless fetching again makes the processor wait.
+Try both orders. These intersections have consecutive keys, with the same rows for each:
+
+| Input | Left rows × right | Streams' cycles | Scalar cycles | Bytes, in each run |
+|-|-|-:|-:|-:|
+| 2,500 keys | 8 × 2 | 245,114 | 777,775 | 200,000 |
+| | 2 × 8 | 215,114 | 522,709 | 200,000 |
+| One key | 1,000 × 3 | 17,111 | 59,217 | 8,024 |
+| | 3 × 1,000 | 15,309 | 27,493 | 24,024 |
+| One key, and a port of 1 byte a cycle | 1,000 × 3 | 17,338 | 59,442 | 8,024 |
+| | 3 × 1,000 | 24,491 | 27,794 | 24,024 |
+
+If one side isn't opened as repeating, nothing goes back, so either order will do. Swapping the inputs
+also swaps the operands, and changes the order of a key's rows.
 
 ## A join in batches
 `open_part` and `open_repeating_part` open just `count` entries of a list, from a `position` that

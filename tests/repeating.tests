@@ -1,7 +1,9 @@
 // Worked examples of lists that repeat keys. Each runs as a stream program and as both
 // translations.
 
-import streamcpu { Builder, Entry, Memory, Operation, Report, Search, StreamRegister, Trapped }
+import streamcpu {
+  Builder, Entry, Hardware, Memory, Operation, Report, Search, StreamRegister, Trapped,
+}
 
 type Rows = List<(u32, i32)>
 
@@ -190,6 +192,40 @@ test "right rows that don't fit in a buffer are fetched again for each left row"
   report = job.run()
   expect report.answers.size == 3000
   expect if is_long_on_right { report.bytes_fetched >= 22_000 } else { report.bytes_fetched < 9000 }
+}
+
+// The stream run's cycles, the scalar run's, and the bytes that each fetches, when every key has
+// these counts of rows on the left and on the right.
+fn costs_of_runs(
+  key_count: Int,
+  left: Int,
+  right: Int,
+  hardware: Hardware = Hardware {},
+) -> [Int; 3] {
+  sides =
+    [left, right].map(run => List.filled_by(Size(key_count * run), n => (u32(n / run), i32(1))))
+  var job = join(sides[0], sides[1], :add)
+  job.code.emit_all(2)
+  costs = streamcpu.compare(job.code.finish(), job.memory, hardware)
+  expect costs.scalar.bytes_fetched == costs.streams.bytes_fetched
+  [costs.streams.cycles, costs.scalar.cycles, costs.streams.bytes_fetched]
+}
+
+// README.md quotes these three tests.
+test "when both runs fit in a buffer, the longer on the left saves no bytes and costs cycles" {
+  expect costs_of_runs(2500, 8, 2) == [245_114, 777_775, 200_000]
+  expect costs_of_runs(2500, 2, 8) == [215_114, 522_709, 200_000]
+}
+
+test "a run that doesn't fit saves bytes on the left, but may still cost cycles" {
+  expect costs_of_runs(1, 1000, 3) == [17_111, 59_217, 8024]
+  expect costs_of_runs(1, 3, 1000) == [15_309, 27_493, 24_024]
+}
+
+test "it saves the streams cycles too when the port is slow" {
+  slow_port = Hardware { port_bytes_per_cycle: 1 }
+  expect costs_of_runs(1, 1000, 3, slow_port) == [17_338, 59_442, 8024]
+  expect costs_of_runs(1, 3, 1000, slow_port) == [24_491, 27_794, 24_024]
 }
 
 fn ten_billion_pairs() -> Job {
