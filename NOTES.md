@@ -1,11 +1,7 @@
 # Notes
 
 ## Open questions
-- **What should a part that reaches outside its list do?** The ticket has it yield `count` entries,
-  with no new trap, but rule 3 forbids reading the ones that aren't there. So it yields just those of
-  its positions that the list has. A last batch may be short, a part that starts past the end is
-  empty, and five entries from position -2 are the first three. The other choice is to trap, which
-  would catch a wrong position, but every loop would have to work out its last batch's size.
+None.
 
 ## Rules that must always hold
 1. An intersection yields exactly the keys that are in both inputs, in order. A merge yields exactly
@@ -43,6 +39,8 @@
   key "is less than the one before it" if that's repeating, or else that it "isn't greater than" it.
 - `open` traps as `repeating_list` on a list that was stored as repeating, even if no key repeats.
   Like a missing list, that comes before a register that's in use.
+- A part that reaches outside its list yields the positions that the list has, and doesn't trap. So
+  five entries from position -2 are the first three.
 - Opening a part has the traps of opening its whole list, in the same order, even if it's empty. No
   position or count overflows.
 - In the scalar programs, a nested intersection that's read to its end may pay for being lazy.
