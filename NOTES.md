@@ -1,7 +1,9 @@
 # Notes
 
 ## Open questions
-None.
+- **Does "the demo's scalar cycles may not rise" cover its tiniest sizes?** It's taken to mean the
+  figures that README.md quotes. A loop's rounds share their predictors under rule 15, which can add a
+  wrong guess. So `demo 400`, which counts the triangles of four nodes, rose by 9 cycles.
 
 ## Rules that must always hold
 1. An intersection yields exactly the keys that are in both inputs, in order. A merge yields exactly
