@@ -1,3 +1,5 @@
+import ./tests/runs { agreed_rows }
+
 // A program that skips to the last of 1000 keys, and its memory.
 fn long_skip() -> (Program, Memory) {
   var memory = Memory(), code = Builder()
@@ -60,7 +62,7 @@ test "so does its foreign-key join" {
   code.intersect(2, 0, 1, :multiply)
   code.emit_all(2)
   costs = compare(code.finish(), lists)
-  expect costs.streams.answers.map(row => (row.key, row.value)) == [(1, 20), (1, 40), (3, 90)]
+  expect agreed_rows(costs) == [(1, 20), (1, 40), (3, 90)]
 
   // It opens and connects, steps an order, and then leaves each of the two keys.
   tests = (2 + 1) + (1 + 1) + (1 + 2 + 2) + (1 + 2)
@@ -89,9 +91,7 @@ test "its join in batches gives the same rows, with a last batch that's short" {
   customers = [Entry { key: 1, value: 2 }, Entry { key: 3, value: 3 }]
   orders = [Entry { key: 1, value: 10 }, Entry { key: 1, value: 20 }, Entry { key: 3, value: 30 }]
   costs = join_in_batches(customers, orders, 2)
-  for report in [costs.streams, costs.scalar, costs.galloping] {
-    expect report.answers.map(row => (row.key, row.value)) == [(1, 20), (1, 40), (3, 90)]
-  }
+  expect agreed_rows(costs) == [(1, 20), (1, 40), (3, 90)]
 
   // Each batch opens and connects. The first steps an order, and the second leaps to customer 3.
   tests = (3 + 2 + 3) + (3 + 2 + 3)

@@ -2,6 +2,7 @@
 
 import random
 import streamcpu { Builder, Comparison, Entry, Memory, Program, Report, Search, StreamRegister }
+import ./runs { agreed_rows }
 
 type Rows = List<(u32, i32)>
 
@@ -32,12 +33,6 @@ fn emit_next(edit code: Builder, stream: StreamRegister) {
   code.place(done)
 }
 
-fn expect_answers(costs: Comparison, rows: [(Int, Int)]) {
-  for report in [costs.streams, costs.scalar, costs.galloping] {
-    expect report.answers.map(row => (row.key, row.value)) == rows
-  }
-}
-
 fn expect_cheap(costs: Comparison) {
   for report in [costs.scalar, costs.galloping] {
     expect report.cycles < 1000 and report.bytes_fetched < 1000
@@ -46,14 +41,14 @@ fn expect_cheap(costs: Comparison) {
 
 test "taking a join's first row doesn't pay for its second" {
   costs = compare_join([prices(), orders()], code => emit_next(edit code, 8))
-  expect_answers(costs, [(7, 10)])
+  expect agreed_rows(costs) == [(7, 10)]
   expect (costs.streams.cycles, costs.streams.bytes_fetched) == (1286, 2064)
   expect_cheap(costs)
 }
 
 test "a skip looks for no row" {
   costs = compare_join([prices(), orders()], code => code.skip(8, code.register(8)))
-  expect_answers(costs, [])
+  expect agreed_rows(costs) == []
   expect_cheap(costs)
 }
 
@@ -63,12 +58,12 @@ test "the rows after a skip are still found" {
     code.emit_all(8)
   })
 
-  expect_answers(costs, [(90_000, 15)])
+  expect agreed_rows(costs) == [(90_000, 15)]
 }
 
 test "a connection looks for no row" {
   costs = compare_join([every_other_key(0), every_other_key(1)], _ => {})
-  expect_answers(costs, [])
+  expect agreed_rows(costs) == []
   expect costs.streams.cycles == 400_101
   expect_cheap(costs)
 }
@@ -79,7 +74,7 @@ test "a join inside a merge doesn't look for its next row" {
     for _ in 0..2 { emit_next(edit code, 9) }
   })
 
-  expect_answers(costs, [(3, 1), (7, 10)])
+  expect agreed_rows(costs) == [(3, 1), (7, 10)]
   expect_cheap(costs)
 }
 
@@ -89,7 +84,7 @@ test "nor does a join inside an intersection" {
     emit_next(edit code, 9)
   })
 
-  expect_answers(costs, [(7, 11)])
+  expect agreed_rows(costs) == [(7, 11)]
   expect_cheap(costs)
 }
 
@@ -102,7 +97,7 @@ test "a join that has been pulled brings only its remaining rows to a merge" {
     code.emit_all(9)
   })
 
-  expect_answers(costs, [(7, 1), (90_000, 16)])
+  expect agreed_rows(costs) == [(7, 1), (90_000, 16)]
 }
 
 // A merge's inputs take turns, and each turn is so short that a long list alone can use it up.
@@ -118,7 +113,7 @@ test "merged joins see that their short lists have ended, however their long one
     code.emit_all(12)
   })
 
-  expect_answers(costs, [])
+  expect agreed_rows(costs) == []
   for report in [costs.scalar, costs.galloping] { expect report.instructions < 1000 }
 }
 

@@ -3,9 +3,10 @@
 
 import random
 import streamcpu {
-  Builder, Comparison, Condition, Entry, Hardware, Memory, Operation, Program, Register, Report,
-  Row, Search, StreamRegister, Trap, Trapped,
+  Builder, Comparison, Condition, Entry, Hardware, Memory, Operation, Program, Register, Row,
+  Search, StreamRegister, Trap,
 }
+import ./runs { Ending, expect_same_outcome, reports_of, run_to_end }
 
 const rounds = 100_000
 
@@ -41,7 +42,7 @@ test "counting costs all three runs the same, in a loop that's entered at its te
   count_up(edit code, counter, rounds, :at_test, _ => {})
   code.emit(counter, counter)
   costs = streamcpu.compare(code.finish(), Memory())
-  for report in [costs.streams, costs.scalar, costs.galloping] {
+  for report in reports_of(costs) {
     expect report.answers == [Row { key: 100_000, value: 100_000 }]
     expect (report.cycles, report.instructions, report.mispredictions) == (200_028, 200_004, 2)
   }
@@ -60,7 +61,7 @@ test "so does summing a list" {
 
   code.emit(counter, total)
   costs = streamcpu.compare(code.finish(), long_list())
-  for report in [costs.streams, costs.scalar, costs.galloping] {
+  for report in reports_of(costs) {
     expect report.answers == [Row { key: 100_000, value: 100_000 }]
     expect (report.cycles, report.bytes_fetched) == (400_077, 800_000)
   }
@@ -77,7 +78,7 @@ fn batch_cycles(start: Start, closes: Bool) -> [Int; 3] {
   })
 
   costs = streamcpu.compare(code.finish(), long_list())
-  for report in [costs.streams, costs.scalar, costs.galloping] {
+  for report in reports_of(costs) {
     expect report.answers == List.filled_by(rounds, key => Row { key, value: 1 })
   }
 
@@ -146,19 +147,16 @@ fn short_list() -> Memory {
   memory
 }
 
-fn report_and_trap(program: Program, instruction_limit: Size = 200) -> (Report, Trap?) {
-  hardware = Hardware { instruction_limit }
-  report = streamcpu.run(program, short_list(), hardware) catch Trapped(trapped) {
-    return (trapped.so_far, trapped.cause)
-  }
-
-  (report, none)
+fn run_on_short_list(program: Program, instruction_limit: Size = 200) -> Ending {
+  run_to_end(program, short_list(), Hardware { instruction_limit })
 }
 
 test "however it jumps, a program with no streams keeps its report, and needs no room to grow" {
   program = program_without_streams(u64(each(0..3000)))
+  original = run_on_short_list(program)
   for search in Search.all {
-    expect report_and_trap(streamcpu.to_scalar(program, search)) == report_and_trap(program)
+    translated = run_on_short_list(streamcpu.to_scalar(program, search))
+    expect translated.report == original.report and translated.trap() == original.trap()
     expect streamcpu.to_scalar(program, search, max_added: 0) succeeds
   }
 }
@@ -273,15 +271,10 @@ test "a stream that's left open still gives its rows and causes its traps, on ev
   var traps = Set<Trap>()
   for seed in 0..5000 {
     program = rewiring_program(u64(seed))
-    (expected, expected_trap) = report_and_trap(program)
-    (actual, trap) = report_and_trap(streamcpu.to_scalar(program, :linear), 10_000)
-    if expected_trap == :instruction_limit {
-      expect actual.answers.first_items(expected.answers.size) == expected.answers
-    } else {
-      expect actual.answers == expected.answers and trap == expected_trap
-    }
-
-    if expected_trap is some(cause) { traps.add(cause) }
+    expected = run_on_short_list(program).outcome()
+    actual = run_on_short_list(streamcpu.to_scalar(program, :linear), 10_000).outcome()
+    expect_same_outcome(actual, expected)
+    if expected.trap is some(cause) { traps.add(cause) }
   }
 
   expect [Trap.in_use(31), :not_open(31), :feeds_itself(31)].all(cause => traps.has(cause))

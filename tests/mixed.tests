@@ -4,7 +4,7 @@ import random
 import streamcpu {
   Builder, Condition, Entry, Hardware, Memory, Operation, Program, Search, StreamRegister, Trapped,
 }
-import ./model { Outcome }
+import ./runs { each_version, expect_same_outcome, rows_of, run_to_end }
 
 // Each value is ten times its key.
 fn memory_of(lists: [List<u32>]) -> Memory {
@@ -16,11 +16,8 @@ fn memory_of(lists: [List<u32>]) -> Memory {
   memory
 }
 
-// Runs the program, or either of its translations.
 fn answers(code: Builder, memory: Memory) -> List<(Int, Int)> {
-  var program = code.finish()
-  if each(false, true) { program = streamcpu.to_scalar(program, each(Search.all)) }
-  streamcpu.run(program, memory).answers.map(row => (row.key, row.value))
+  rows_of(streamcpu.run(each_version(code.finish()), memory))
 }
 
 test "keys that are loaded by scalar code can steer a stream" {
@@ -151,30 +148,19 @@ fn mixed_memory(repeats: Bool) -> Memory {
   memory
 }
 
-fn outcome_of(program: Program, memory: Memory, instruction_limit: Size) -> Outcome {
-  report = streamcpu.run(program, memory, Hardware { instruction_limit }) catch Trapped(trapped) {
-    return Outcome { answers: trapped.so_far.answers, trap: trapped.cause }
-  }
-
-  Outcome { answers: report.answers, trap: none }
-}
-
 test "random mixed programs and their translations give the same answers and traps" {
   (repeats, opens_parts) = (each(false, true), each(false, true))
   memory = mixed_memory(repeats)
   var finished = 0
   for seed in 0..1000 {
     program = mixed_program(u64(seed), repeats, opens_parts)
-    expected = outcome_of(program, memory, 300)
+    expected = run_to_end(program, memory, Hardware { instruction_limit: 300 }).outcome()
     if expected.trap is none { finished += 1 }
     for search in Search.all {
-      actual = outcome_of(streamcpu.to_scalar(program, search), memory, 60_000)
-      if expected.trap == :instruction_limit {
-        // The translation gets further, since its limit leaves room for it to scan whole lists.
-        expect actual.answers.first_items(expected.answers.size) == expected.answers
-      } else {
-        expect actual == expected
-      }
+      // This limit leaves room for the translation to scan whole lists.
+      hardware = Hardware { instruction_limit: 60_000 }
+      actual = run_to_end(streamcpu.to_scalar(program, search), memory, hardware).outcome()
+      expect_same_outcome(actual, expected)
     }
   }
 

@@ -3,6 +3,7 @@
 
 import random
 import streamcpu { Builder, Entry, Hardware, Memory, Operation, Program, Row, StreamRegister, Trap }
+import ./runs { Ending, Outcome, run_to_end }
 
 // The Int in `pull` and `repeat` is a step to jump to. A pull emits what it gets, and only jumps
 // forward. A repeat jumps until the program's few repeats are used up.
@@ -21,8 +22,6 @@ type Step =
 type Part { list: Int, position: Int, count: Int, is_repeating: Bool }
 
 const repeats = 6
-
-pub data Outcome { answers: List<Row>, trap: Trap? }
 
 pub type Scenario {
   pub lists: List<List<Entry>>,
@@ -204,6 +203,9 @@ pub fn Scenario.memory(self) -> Memory {
 
   memory
 }
+
+// Runs its program, or a translation of that, on its memory and hardware.
+pub fn Scenario.run(self, version: Program) -> Ending { run_to_end(version, @memory(), @hardware) }
 
 pub fn Scenario.program(self) -> Program {
   var code = Builder()

@@ -1,9 +1,8 @@
 // Worked examples of opening a part of a list. Each runs as a stream program and as both
 // translations.
 
-import streamcpu {
-  Builder, Comparison, Entry, Memory, Report, Search, StreamRegister, Trap, Trapped,
-}
+import streamcpu { Builder, Comparison, Entry, Memory, Report, StreamRegister, Trap }
+import ./runs { agreed_rows, each_version, run_to_end }
 
 // The lists' numbers.
 const customers = 0
@@ -45,28 +44,15 @@ fn emitting(take code: Builder, stream: StreamRegister, memory: Memory = shop())
   streamcpu.compare(code.finish(), memory)
 }
 
-// The answers, which all three runs have to agree on.
-fn rows_of(costs: Comparison) -> List<(Int, Int)> {
-  expect costs.scalar.answers == costs.streams.answers
-  expect costs.galloping.answers == costs.streams.answers
-  costs.streams.answers.map(row => (row.key, row.value))
-}
-
 fn all_rows(code: Builder, stream: StreamRegister) -> List<(Int, Int)> {
-  rows_of(emitting(code, stream))
+  agreed_rows(emitting(code, stream))
 }
 
 fn bytes_of(costs: Comparison) -> [Int; 3] {
   [costs.streams.bytes_fetched, costs.scalar.bytes_fetched, costs.galloping.bytes_fetched]
 }
 
-// The trap of the program, or of either of its translations.
-fn trap_of(code: Builder) -> Trap {
-  var program = code.finish()
-  if each(false, true) { program = streamcpu.to_scalar(program, each(Search.all)) }
-  _ = streamcpu.run(program, shop()) catch Trapped(trapped) { return trapped.cause }
-  panic("it didn't trap")
-}
+fn trap_of(code: Builder) -> Trap? { run_to_end(each_version(code.finish()), shop()).trap() }
 
 test "a part yields its count of entries from its position on" {
   expect all_rows(part_of(customers, 1, 2), 0) == [(2, 7), (3, 3)]
@@ -75,7 +61,7 @@ test "a part yields its count of entries from its position on" {
 
 test "a count of 0 or less yields nothing, and fetches nothing" {
   costs = emitting(part_of(customers, 1, each(0, -1, Int.min_value())), 0)
-  expect rows_of(costs) == [] and bytes_of(costs) == [0, 0, 0]
+  expect agreed_rows(costs) == [] and bytes_of(costs) == [0, 0, 0]
 
   (instructions, end_test, last_pull) = (3, 1, 12)
   expect costs.streams.cycles == instructions + end_test + last_pull
@@ -89,7 +75,7 @@ test "a part that reaches outside its list yields just the entries that are ther
 
   (position, count) = each((3, 1), (4, 1), (-2, 2), (most, most), (least, most), (least, least))
   costs = emitting(part_of(customers, position, count), 0)
-  expect rows_of(costs) == [] and bytes_of(costs) == [0, 0, 0]
+  expect agreed_rows(costs) == [] and bytes_of(costs) == [0, 0, 0]
 }
 
 test "a part that begins and ends among a key's rows joins just its own" {
@@ -126,7 +112,7 @@ test "a loop opens one batch after another, and changing a register doesn't move
   code.emit_all(2)
   code.close(2)
   code.branch(position, :less, code.register(6), again)
-  expect rows_of(streamcpu.compare(code.finish(), shop()))
+  expect agreed_rows(streamcpu.compare(code.finish(), shop()))
     == [(1, 20), (1, 40), (3, 90), (3, 120), (3, 120)]
 }
 
@@ -173,7 +159,7 @@ fn long_list() -> Memory {
 
 test "lines are counted from the list's start, and are read ahead past the part's end" {
   costs = emitting(part_of(0, 500, 10), 0, long_list())
-  expect rows_of(costs) == List.filled_by(10, n => (500 + n, 1))
+  expect agreed_rows(costs) == List.filled_by(10, n => (500 + n, 1))
 
   // The part is in lines 62 and 63, and moving to the second asks for three more.
   expect bytes_of(costs) == [320, 320, 320]
@@ -183,7 +169,7 @@ test "lines are counted from the list's start, and are read ahead past the part'
 
 test "a skip searches no further than the part's end" {
   costs = emitting(skipped_to(part_of(0, 1000, 100), 50_000), 0, long_list())
-  expect rows_of(costs) == []
+  expect agreed_rows(costs) == []
   expect (costs.streams.cycles, costs.streams.bytes_fetched) == (291, 768)
   expect costs.scalar.bytes_fetched < 1200 and costs.galloping.bytes_fetched < 1200
 }
@@ -210,7 +196,7 @@ test "a part takes the work that a list of its own would, and five more scalar i
   })
 
   (part, stored) = (costs[0], costs[1])
-  expect rows_of(part) == rows_of(stored)
+  expect agreed_rows(part) == agreed_rows(stored)
   expect work_of(part.streams) == work_of(stored.streams)
   expect work_of(part.scalar) == work_of(stored.scalar) + 5
   expect work_of(part.galloping) == work_of(stored.galloping) + 5

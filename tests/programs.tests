@@ -1,31 +1,23 @@
-import streamcpu { Builder, Entry, Memory, Program, Row, Run, Search, StreamRegister, Trapped }
-import ./model { Outcome, Scenario }
-
-fn outcome_of(program: Program, scenario: Scenario) -> Outcome {
-  report = streamcpu.run(program, scenario.memory(), scenario.hardware) catch Trapped(trapped) {
-    return Outcome { answers: trapped.so_far.answers, trap: trapped.cause }
-  }
-
-  Outcome { answers: report.answers, trap: none }
-}
+import streamcpu { Builder, Entry, Memory, Row, Run, Search, StreamRegister, Trapped }
+import ./model { Scenario }
+import ./runs { reports_of, versions_of }
 
 test "random programs give the model's answers and traps" {
   scenario = Scenario(u64(each(0..1500)))
-  expect outcome_of(scenario.program(), scenario) == scenario.expected()
+  expect scenario.run(scenario.program()).outcome() == scenario.expected()
 }
 
 test "their scalar translations give the model's answers and traps too" {
   scenario = Scenario(u64(each(0..1500)))
   scalar = streamcpu.to_scalar(scenario.program(), each(Search.all))
-  expect outcome_of(scalar, scenario) == scenario.expected()
+  expect scenario.run(scalar).outcome() == scenario.expected()
 }
 
 test "so do random programs on lists that repeat, and their translations" {
   scenario = Scenario.with_repeats(u64(each(0..3000)))
-  (program, expected) = (scenario.program(), scenario.expected())
-  expect outcome_of(program, scenario) == expected
-  for search in Search.all {
-    expect outcome_of(streamcpu.to_scalar(program, search), scenario) == expected
+  expected = scenario.expected()
+  for version in versions_of(scenario.program()) {
+    expect scenario.run(version).outcome() == expected
   }
 }
 
@@ -41,10 +33,9 @@ test "those often nest, finish and connect a junction in the middle of a key" {
 
 test "a part gives the rows and traps of a list of just its entries, in all three runs" {
   scenario = Scenario.with_parts(u64(each(0..3000)))
-  (program, expected) = (scenario.program(), scenario.expected())
-  expect outcome_of(program, scenario) == expected
-  for search in Search.all {
-    expect outcome_of(streamcpu.to_scalar(program, search), scenario) == expected
+  expected = scenario.expected()
+  for version in versions_of(scenario.program()) {
+    expect scenario.run(version).outcome() == expected
   }
 }
 
@@ -78,20 +69,8 @@ test "so it does for one intersection that's read to its end" {
 
 // The trap of the first of a comparison's three programs to trap when each is run alone.
 fn first_trap(scenario: Scenario) -> (Run, Trapped)? {
-  streams = scenario.program()
-  programs = [
-    streams,
-    streamcpu.to_scalar(streams, :linear),
-    streamcpu.to_scalar(streams, :galloping),
-  ]
-  for index, run in [Run.streams, :scalar, :galloping] {
-    _ = streamcpu.run(
-      programs[index],
-      scenario.memory(),
-      scenario.hardware,
-    ) catch Trapped(trapped) {
-      return (run, trapped)
-    }
+  for index, version in versions_of(scenario.program()) {
+    if scenario.run(version).trapped is some(trapped) { return (Run.all[index], trapped) }
   }
 
   none
@@ -105,7 +84,7 @@ test "a comparison's trap is that of its first run to trap, and names it in its 
     // Each limit is one short of what some run needs, so that any of them can be the first to trap.
     if scenario.expected().trap is none {
       costs = streamcpu.compare(scenario.program(), scenario.memory())
-      report = [costs.streams, costs.scalar, costs.galloping][seed % 3]
+      report = reports_of(costs)[seed % 3]
       scenario.hardware.instruction_limit = Size(report.instructions - 1)
     }
 

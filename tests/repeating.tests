@@ -1,9 +1,8 @@
 // Worked examples of lists that repeat keys. Each runs as a stream program and as both
 // translations.
 
-import streamcpu {
-  Builder, Entry, Hardware, Memory, Operation, Report, Search, StreamRegister, Trapped,
-}
+import streamcpu { Builder, Entry, Hardware, Memory, Operation, Report, StreamRegister, Trapped }
+import ./runs { agreed_rows, each_version, rows_of, run_to_end }
 
 type Rows = List<(u32, i32)>
 
@@ -55,19 +54,11 @@ fn Job.all_rows(take self, stream: StreamRegister) -> List<(Int, Int)> {
 
 fn with_key(key: Int, values: [Int]) -> List<(Int, Int)> { values.map(value => (key, value)) }
 
-// Runs the program, or either of its translations.
-fn Job.run(self) -> Report {
-  var program = @code.finish()
-  if each(false, true) { program = streamcpu.to_scalar(program, each(Search.all)) }
-  streamcpu.run(program, @memory)
-}
+fn Job.run(self) -> Report { streamcpu.run(each_version(@code.finish()), @memory) }
 
 fn Job.trap(self) -> Trapped {
-  _ = @run() catch Trapped(trapped) { return trapped }
-  panic("it didn't trap")
+  run_to_end(each_version(@code.finish()), @memory).trapped else panic("it didn't trap")
 }
-
-fn rows_of(report: Report) -> List<(Int, Int)> { report.answers.map(row => (row.key, row.value)) }
 
 test "opening a repeating list the old way traps, even if no key repeats" {
   var job = Job {}
@@ -246,10 +237,7 @@ test "a skip doesn't work through the pairs that it drops" {
   job.skip(2, 6)
   job.code.emit_all(2)
   costs = streamcpu.compare(job.code.finish(), job.memory)
-  for report in [costs.streams, costs.scalar, costs.galloping] {
-    expect rows_of(report) == [(5, 2), (9, 2)]
-  }
-
+  expect agreed_rows(costs) == [(5, 2), (9, 2)]
   expect costs.streams.cycles < 10_000 and costs.galloping.cycles < 10_000
   expect costs.scalar.cycles < 1_000_000
 }

@@ -1,19 +1,12 @@
 // Holds every number in a report against the plain model of the machine.
 
-import streamcpu {
-  Builder, Entry, Hardware, Memory, Program, Report, Search, StreamRegister, Trapped,
-}
+import streamcpu { Builder, Entry, Hardware, Memory, Program, Search, StreamRegister }
 import /core/plain_machine { expected_report }
 import ./model { Scenario }
-
-fn report_of(program: Program, scenario: Scenario) -> Report {
-  streamcpu.run(program, scenario.memory(), scenario.hardware) catch Trapped(trapped) {
-    trapped.so_far
-  }
-}
+import ./runs { Ending, versions_of }
 
 fn expect_plain_report(program: Program, scenario: Scenario) {
-  expect report_of(program, scenario)
+  expect scenario.run(program).report
     == expected_report(program, scenario.lists, scenario.hardware, scenario.repeating)
 }
 
@@ -96,14 +89,9 @@ fn total_counts(scenario_for: fn(u64) -> Scenario) -> [Int; 3] {
   var totals = [0, 0, 0]
   for seed in 0..1000 {
     scenario = scenario_for(u64(seed))
-    streams = scenario.program()
-    programs = [streams] + Search.all.map(search => streamcpu.to_scalar(streams, search))
-    for index, program in programs {
-      report = streamcpu.run(program, scenario.memory(), scenario.hardware) catch Trapped(trapped) {
-        totals[index] += trapped.address
-        trapped.so_far
-      }
-
+    for index, version in versions_of(scenario.program()) {
+      Ending { report, trapped } = scenario.run(version)
+      totals[index] += trapped?.address else 0
       totals[index] += report.cycles + report.bytes_fetched + report.instructions
       totals[index] += report.mispredictions + report.stall_cycles + report.queue_cycles
     }
