@@ -1,13 +1,13 @@
 import ./tests/runs { agreed_rows }
+import ./tests/samples { keys_below }
 
 // A program that skips to the last of 1000 keys, and its memory.
 fn long_skip() -> (Program, Memory) {
-  var memory = Memory(), code = Builder()
-  list = memory.add(List.filled_by(1000, n => Entry { key: u32(n), value: 1 }))
-  code.open(0, code.register(list))
+  var code = Builder()
+  code.open(0, code.register(0))
   code.skip(0, code.register(999))
   code.emit_all(0)
-  (code.finish(), memory)
+  (code.finish(), keys_below(1000))
 }
 
 test "the instruction limit applies to each run of a comparison" {

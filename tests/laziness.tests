@@ -3,14 +3,13 @@
 import random
 import streamcpu { Builder, Comparison, Entry, Memory, Program, Report, Search, StreamRegister }
 import ./runs { agreed_rows }
-
-type Rows = List<(u32, i32)>
+import ./samples { Rows, drop_next, emit_next, entries_of }
 
 // Opens list n in stream n, intersects the first two in stream 8, and adds whatever `write` does.
 fn compare_join(lists: [Rows], write: fn(edit Builder)) -> Comparison {
   var memory = Memory(), code = Builder()
   for stream, rows in lists {
-    list = memory.add(rows.map(((key, value)) => Entry { key, value }))
+    list = memory.add(entries_of(rows))
     code.open(StreamRegister(stream), code.register(list))
   }
 
@@ -24,13 +23,6 @@ fn orders() -> Rows { [(7, 2), (90_000, 3)] }
 
 fn every_other_key(first: Int) -> Rows {
   List.filled_by(100_000, n => (u32(first + 2 * n), i32(1)))
-}
-
-fn emit_next(edit code: Builder, stream: StreamRegister) {
-  (key, value, done) = (code.register(), code.register(), code.label())
-  code.pull(key, value, stream, done)
-  code.emit(key, value)
-  code.place(done)
 }
 
 fn expect_cheap(costs: Comparison) {
@@ -90,9 +82,7 @@ test "nor does a join inside an intersection" {
 
 test "a join that has been pulled brings only its remaining rows to a merge" {
   costs = compare_join([prices(), orders(), [(7, 1), (90_000, 1)]], code => {
-    (ignored, after) = (code.register(), code.label())
-    code.pull(ignored, ignored, 8, after)
-    code.place(after)
+    drop_next(edit code, 8)
     code.merge(9, 8, 2, :add)
     code.emit_all(9)
   })

@@ -3,12 +3,15 @@
 
 import random
 import streamcpu {
-  Builder, Comparison, Condition, Entry, Hardware, Memory, Operation, Program, Register, Row,
-  Search, StreamRegister, Trap,
+  Builder, Comparison, Condition, Hardware, Memory, Operation, Program, Register, Row, Search,
+  StreamRegister, Trap,
 }
 import ./runs { Ending, expect_same_outcome, reports_of, run_to_end }
+import ./samples { drop_next, emit_next, keys_below }
 
 const rounds = 100_000
+
+fn short_list() -> Memory { keys_below(12) }
 
 // Whether a loop is entered by falling into its body, or by a jump to its test at the bottom.
 type Start = at_body | at_test
@@ -28,12 +31,6 @@ fn count_up(
   code.compute(counter, :add, counter, code.register(1))
   code.place(check)
   code.branch(counter, :less, code.register(limit), again)
-}
-
-fn long_list() -> Memory {
-  var memory = Memory()
-  _ = memory.add(List.filled_by(rounds, n => Entry { key: u32(n), value: 1 }))
-  memory
 }
 
 test "counting costs all three runs the same, in a loop that's entered at its test" {
@@ -60,14 +57,14 @@ test "so does summing a list" {
   })
 
   code.emit(counter, total)
-  costs = streamcpu.compare(code.finish(), long_list())
+  costs = streamcpu.compare(code.finish(), keys_below(rounds))
   for report in reports_of(costs) {
     expect report.answers == [Row { key: 100_000, value: 100_000 }]
     expect (report.cycles, report.bytes_fetched) == (400_077, 800_000)
   }
 }
 
-// The cycles of the three runs of a loop that emits the long list in batches of one entry.
+// The cycles of the three runs of a loop that emits a long list in batches of one entry.
 fn batch_cycles(start: Start, closes: Bool) -> [Int; 3] {
   var code = Builder()
   position = code.register(0)
@@ -77,7 +74,7 @@ fn batch_cycles(start: Start, closes: Bool) -> [Int; 3] {
     if closes { body.close(0) }
   })
 
-  costs = streamcpu.compare(code.finish(), long_list())
+  costs = streamcpu.compare(code.finish(), keys_below(rounds))
   for report in reports_of(costs) {
     expect report.answers == List.filled_by(rounds, key => Row { key, value: 1 })
   }
@@ -102,9 +99,7 @@ fn scalar_instructions(starts_repeating: Bool) -> Int {
   (list, position) = (code.register(0), code.register(0))
   if starts_repeating { code.open_repeating(0, list) } else { code.open(0, list) }
   count_up(edit code, position, 10, :at_body, body => {
-    done = body.label()
-    body.pull(body.register(), body.register(), 0, done)
-    body.place(done)
+    drop_next(edit body, 0)
     body.open_part(0, list, position, body.register(1))
   })
 
@@ -139,12 +134,6 @@ fn program_without_streams(seed: u64) -> Program {
   }
 
   code.finish()
-}
-
-fn short_list() -> Memory {
-  var memory = Memory()
-  _ = memory.add(List.filled_by(12, n => Entry { key: u32(n), value: 1 }))
-  memory
 }
 
 fn run_on_short_list(program: Program, instruction_limit: Size = 200) -> Ending {
@@ -182,15 +171,7 @@ fn write_job(edit code: Builder, edit rng: random.Rng, counter: Register, closes
     }
   }
 
-  if rng.chance(0.5) {
-    code.emit_all(stream)
-  } else {
-    (key, value, done) = (code.register(), code.register(), code.label())
-    code.pull(key, value, stream, done)
-    code.emit(key, value)
-    code.place(done)
-  }
-
+  if rng.chance(0.5) { code.emit_all(stream) } else { emit_next(edit code, stream) }
   if closes { code.close(stream) }
 }
 

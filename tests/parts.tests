@@ -1,27 +1,20 @@
 // Worked examples of opening a part of a list. Each runs as a stream program and as both
 // translations.
 
-import streamcpu { Builder, Comparison, Entry, Memory, Report, StreamRegister, Trap }
+import streamcpu { Builder, Comparison, Memory, Report, StreamRegister, Trap }
 import ./runs { agreed_rows, each_version, run_to_end }
+import ./samples { entries_of, keys_below }
 
-// The lists' numbers.
+// The lists' numbers in the shop's memory.
 const customers = 0
 const orders = 1
 const payments = 2
 
-fn entries_of(rows: [(u32, i32)]) -> List<Entry> {
-  rows.map(((key, value)) => Entry { key, value })
-}
-
-fn order_entries() -> List<Entry> {
-  entries_of([(1, 10), (1, 20), (3, 30), (3, 40), (3, 40), (4, 50)])
-}
-
 fn shop() -> Memory {
   var memory = Memory()
-  _ = memory.add(entries_of([(1, 2), (2, 7), (3, 3)]))
-  _ = memory.add_repeating(order_entries())
-  _ = memory.add_repeating(entries_of([(3, 1), (3, 2), (5, 9)]))
+  _ = memory.add(entries_of(samples.customers))
+  _ = memory.add_repeating(entries_of(samples.orders))
+  _ = memory.add_repeating(entries_of(samples.payments))
   memory
 }
 
@@ -151,14 +144,8 @@ test "a bad list traps before a register that's in use does, whatever the part" 
   expect trap_of(code) == cause
 }
 
-fn long_list() -> Memory {
-  var memory = Memory()
-  _ = memory.add(List.filled_by(100_000, n => Entry { key: u32(n), value: 1 }))
-  memory
-}
-
 test "lines are counted from the list's start, and are read ahead past the part's end" {
-  costs = emitting(part_of(0, 500, 10), 0, long_list())
+  costs = emitting(part_of(0, 500, 10), 0, keys_below(100_000))
   expect agreed_rows(costs) == List.filled_by(10, n => (500 + n, 1))
 
   // The part is in lines 62 and 63, and moving to the second asks for three more.
@@ -168,7 +155,7 @@ test "lines are counted from the list's start, and are read ahead past the part'
 }
 
 test "a skip searches no further than the part's end" {
-  costs = emitting(skipped_to(part_of(0, 1000, 100), 50_000), 0, long_list())
+  costs = emitting(skipped_to(part_of(0, 1000, 100), 50_000), 0, keys_below(100_000))
   expect agreed_rows(costs) == []
   expect (costs.streams.cycles, costs.streams.bytes_fetched) == (291, 768)
   expect costs.scalar.bytes_fetched < 1200 and costs.galloping.bytes_fetched < 1200
@@ -181,7 +168,7 @@ test "a part takes the work that a list of its own would, and five more scalar i
   (first, end) = (each(0..=6), each(0..=6))
   if first > end { return }
   var memory = shop(), own = Builder()
-  own.open_repeating(0, own.register(memory.add_repeating(order_entries()[first..end])))
+  own.open_repeating(0, own.register(memory.add_repeating(entries_of(samples.orders)[first..end])))
   (left, is_merge, target) = (StreamRegister(each(0, 1)), each(true, false), each(0, 3, 4))
   costs = [some_orders(first, end - first), own].map(start => {
     var code = skipped_to(start, target)

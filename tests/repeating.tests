@@ -1,16 +1,9 @@
 // Worked examples of lists that repeat keys. Each runs as a stream program and as both
 // translations.
 
-import streamcpu { Builder, Entry, Hardware, Memory, Operation, Report, StreamRegister, Trapped }
+import streamcpu { Builder, Hardware, Memory, Operation, Report, StreamRegister, Trapped }
 import ./runs { agreed_rows, each_version, rows_of, run_to_end }
-
-type Rows = List<(u32, i32)>
-
-fn customers() -> Rows { [(1, 2), (2, 7), (3, 3)] }
-fn orders() -> Rows { [(1, 10), (1, 20), (3, 30), (3, 40), (3, 40), (4, 50)] }
-fn payments() -> Rows { [(3, 1), (3, 2), (5, 9)] }
-
-fn entries_of(rows: Rows) -> List<Entry> { rows.map(((key, value)) => Entry { key, value }) }
+import ./samples { Rows, customers, drop_next, emit_next, entries_of, orders, payments }
 
 // A program that's being written, and its memory.
 type Job { code: Builder = Builder(), memory: Memory = Memory() }
@@ -28,20 +21,7 @@ fn join(left: Rows, right: Rows, operation: Operation) -> Job {
   job
 }
 
-fn balance() -> Job { join(orders(), payments(), :subtract) }
-
-// Returns the registers that get the row.
-fn Job.pull(edit self, stream: StreamRegister) -> (streamcpu.Register, streamcpu.Register) {
-  (key, value, done) = (@code.register(), @code.register(), @code.label())
-  @code.pull(key, value, stream, done)
-  @code.place(done)
-  (key, value)
-}
-
-fn Job.emit_next(edit self, stream: StreamRegister) {
-  (key, value) = @pull(stream)
-  @code.emit(key, value)
-}
+fn balance() -> Job { join(orders, payments, :subtract) }
 
 fn Job.skip(edit self, stream: StreamRegister, target: Int) {
   @code.skip(stream, @code.register(target))
@@ -63,7 +43,7 @@ fn Job.trap(self) -> Trapped {
 test "opening a repeating list the old way traps, even if no key repeats" {
   var job = Job {}
   _ = job.memory.add([])
-  list = job.memory.add_repeating(entries_of(each(payments(), [(1, 1)], [])))
+  list = job.memory.add_repeating(entries_of(each(payments, [(1, 1)], [])))
   job.code.emit(job.code.register(1), job.code.register(2))
   job.code.open(0, job.code.register(list))
   trapped = job.trap()
@@ -87,7 +67,7 @@ test "that trap comes before the one for a register that's in use" {
 test "scalar loads read a repeating list" {
   var job = Job {}
   (base, size, value) = (job.code.base(), job.code.register(), job.code.register())
-  job.code.attach(base, job.code.register(job.memory.add_repeating(entries_of(payments()))), size)
+  job.code.attach(base, job.code.register(job.memory.add_repeating(entries_of(payments))), size)
   job.code.load_value(value, base, job.code.register(1))
   job.code.emit(size, value)
   expect rows_of(job.run()) == [(3, 2)]
@@ -96,8 +76,8 @@ test "scalar loads read a repeating list" {
 // Customers are in stream 0, and orders in stream 1.
 fn customers_and_orders() -> Job {
   var job = Job {}
-  job.code.open(0, job.code.register(job.memory.add(entries_of(customers()))))
-  job.open(1, orders())
+  job.code.open(0, job.code.register(job.memory.add(entries_of(customers))))
+  job.open(1, orders)
   job
 }
 
@@ -120,21 +100,21 @@ test "each left row goes with each right row in turn" {
 }
 
 test "so swapping the inputs changes the order" {
-  expect join(payments(), orders(), :subtract).all_rows(2)
+  expect join(payments, orders, :subtract).all_rows(2)
     == with_key(3, [-29, -39, -39, -28, -38, -38])
 }
 
 test "a merge yields the same pairs, among the rows of the keys that are in one input" {
   var job = Job {}
-  job.open(0, orders())
-  job.open(1, payments())
+  job.open(0, orders)
+  job.open(1, payments)
   job.code.merge(2, 0, 1, :subtract)
   expect job.all_rows(2)
     == with_key(1, [10, 20]) + with_key(3, [29, 28, 39, 38, 39, 38]) + [(4, 50), (5, 9)]
 }
 
 fn payments_times(take job: Job) -> List<(Int, Int)> {
-  job.open(3, payments())
+  job.open(3, payments)
   job.code.intersect(4, 3, 2, :multiply)
   job.all_rows(4)
 }
@@ -145,7 +125,7 @@ test "a join on the right is gone through again for each left row" {
 
 test "a join that's partly read brings only its remaining rows, unless a skip drops them" {
   var job = balance()
-  for _ in 0..3 { _ = job.pull(2) }
+  for _ in 0..3 { drop_next(edit job.code, 2) }
   target = each(3, 4)
   job.skip(2, target)
   expect payments_times(job) == if target == 3 { with_key(3, [38, 39, 38, 76, 78, 76]) } else { [] }
@@ -153,7 +133,7 @@ test "a join that's partly read brings only its remaining rows, unless a skip dr
 
 test "a list that was stored the old way can be opened as repeating" {
   var job = Job {}
-  job.code.open_repeating(0, job.code.register(job.memory.add(entries_of(customers()))))
+  job.code.open_repeating(0, job.code.register(job.memory.add(entries_of(customers))))
   expect job.all_rows(0) == [(1, 2), (2, 7), (3, 3)]
 }
 
@@ -168,7 +148,7 @@ test "a pair overflows when it's pulled" {
 
 test "a pair that's skipped can't overflow" {
   var job = packed()
-  job.emit_next(2)
+  emit_next(edit job.code, 2)
   job.skip(2, 6)
   expect job.all_rows(2) == [(5, 4_294_967_299)]
 }
@@ -222,7 +202,7 @@ test "it saves the streams cycles too when the port is slow" {
 fn ten_billion_pairs() -> Job {
   rows = fives(100_000) + [(9, 1)]
   var job = join(rows, rows, :add)
-  job.emit_next(2)
+  emit_next(edit job.code, 2)
   job
 }
 
