@@ -245,14 +245,26 @@ pub fn Scenario.program(self) -> Program {
   code.finish()
 }
 
-pub fn Scenario.new(seed: u64) -> Scenario {
+// The random programs only open whole lists with `open`, or also use lists that repeat, or mostly
+// open parts of either kind.
+pub type Family = unique | repeating | parts
+
+pub fn Scenario.new(family: Family, seed: u64) -> Scenario {
+  match family {
+    :unique => unique_scenario(seed)
+    :repeating => repeating_scenario(seed)
+    :parts => parts_scenario(seed)
+  }
+}
+
+fn unique_scenario(seed: u64) -> Scenario {
   var rng = random.new(seed)
   lists = List.filled_by(5, _ => random_list(edit rng))
   random_scenario(edit rng, lists, [])
 }
 
 // Three of its lists repeat. They have few keys, so that streams often meet in the middle of one.
-pub fn Scenario.with_repeats(seed: u64) -> Scenario {
+fn repeating_scenario(seed: u64) -> Scenario {
   var rng = random.new(seed)
   key_count = rng.between(1, 8)
   lists = List.filled_by(5, number => {
@@ -267,8 +279,8 @@ pub fn Scenario.with_repeats(seed: u64) -> Scenario {
 }
 
 // One of the two kinds of program above, in which most opens are of a part.
-pub fn Scenario.with_parts(seed: u64) -> Scenario {
-  var scenario = if seed % 3 == 0 { Scenario(seed) } else { Scenario.with_repeats(seed) }
+fn parts_scenario(seed: u64) -> Scenario {
+  var scenario = if seed % 3 == 0 { unique_scenario(seed) } else { repeating_scenario(seed) }
   var rng = random.new(~seed)
   for edit step in scenario.steps {
     if step is :open(stream, list) | :open_repeating(stream, list) and rng.chance(0.7) {

@@ -1,62 +1,57 @@
-import streamcpu { Builder, Entry, Memory, Row, Run, Search, StreamRegister, Trapped }
-import ./model { Scenario }
+import streamcpu { Builder, Entry, Memory, Row, Run, StreamRegister, Trap, Trapped }
+import ./model { Family, Scenario }
 import ./runs { reports_of, versions_of }
 
-test "random programs give the model's answers and traps" {
-  scenario = Scenario(u64(each(0..1500)))
-  expect scenario.run(scenario.program()).outcome() == scenario.expected()
-}
-
-test "their scalar translations give the model's answers and traps too" {
-  scenario = Scenario(u64(each(0..1500)))
-  scalar = streamcpu.to_scalar(scenario.program(), each(Search.all))
-  expect scenario.run(scalar).outcome() == scenario.expected()
-}
-
-test "so do random programs on lists that repeat, and their translations" {
-  scenario = Scenario.with_repeats(u64(each(0..3000)))
+test "random programs and both of their translations give the model's answers and traps" {
+  scenario = Scenario(each(Family.all), u64(each(0..3000)))
   expected = scenario.expected()
   for version in versions_of(scenario.program()) {
     expect scenario.run(version).outcome() == expected
   }
 }
 
-test "those often nest, finish and connect a junction in the middle of a key" {
-  scenarios = List.filled_by(500, seed => Scenario.with_repeats(u64(seed)))
-  expect scenarios.count(scenario => scenario.largest_stream() >= 7) > 50
-  expect scenarios.count(scenario => scenario.connects_in_mid_key()) > 25
-  outcomes = scenarios.map(scenario => scenario.expected())
-  expect outcomes.count(outcome => outcome.trap is none and outcome.answers.size > 20) > 100
-  traps = outcomes.filter_map(outcome => outcome.trap)
-  expect traps.any(trap => trap is :repeating_list(_)) and traps.has(:overflow)
+fn sample_of(family: Family) -> List<Scenario> {
+  List.filled_by(500, seed => Scenario(family, u64(seed)))
 }
 
-test "a part gives the rows and traps of a list of just its entries, in all three runs" {
-  scenario = Scenario.with_parts(u64(each(0..3000)))
-  expected = scenario.expected()
-  for version in versions_of(scenario.program()) {
-    expect scenario.run(version).outcome() == expected
-  }
+test "random programs often nest deeply, and finish with several rows" {
+  (family, rows, programs) =
+    each((Family.unique, 3, 100), (Family.repeating, 20, 100), (Family.parts, 20, 50))
+  scenarios = sample_of(family)
+  expect scenarios.count(scenario => scenario.largest_stream() >= 7) > 50
+  outcomes = scenarios.map(scenario => scenario.expected())
+  expect outcomes.count(outcome => outcome.trap is none and outcome.answers.size > rows) > programs
 }
 
-test "the programs with parts still nest, finish and connect in the middle of a key" {
-  scenarios = List.filled_by(500, seed => Scenario.with_parts(u64(seed)))
-  expect scenarios.count(scenario => scenario.largest_stream() >= 7) > 50
-  expect scenarios.count(scenario => scenario.connects_in_mid_key()) > 10
-  outcomes = scenarios.map(scenario => scenario.expected())
-  expect outcomes.count(outcome => outcome.trap is none and outcome.answers.size > 20) > 50
+test "random programs on lists that repeat often connect a junction in the middle of a key" {
+  (family, programs) = each((Family.repeating, 25), (Family.parts, 10))
+  expect sample_of(family).count(scenario => scenario.connects_in_mid_key()) > programs
+}
+
+fn traps_in(family: Family) -> List<Trap> {
+  sample_of(family).filter_map(scenario => scenario.expected().trap)
+}
+
+test "random programs reach each trap of a stream" {
+  traps = traps_in(:unique)
+  expect traps.any(trap => trap is :feeds_itself(_)) and traps.any(trap => trap is :in_use(_))
+  expect traps.any(trap => trap is :not_open(_)) and traps.any(trap => trap is :no_such_list(_))
+  expect traps.has(:overflow)
+
+  with_repeats = traps_in(:repeating)
+  expect with_repeats.any(trap => trap is :repeating_list(_)) and with_repeats.has(:overflow)
 }
 
 // A stream searches for an intersection's rows before they're needed, and so tests other keys.
 test "with no intersection, galloping scalar code fetches exactly as many bytes as the streams do" {
-  scenario = Scenario(u64(each(0..500))).with_merges_only()
+  scenario = Scenario(:unique, u64(each(0..500))).with_merges_only()
   if scenario.expected().trap is not none { return }
   costs = streamcpu.compare(scenario.program(), scenario.memory(), scenario.hardware)
   expect costs.galloping.bytes_fetched == costs.streams.bytes_fetched
 }
 
 test "so it does for one intersection that's read to its end" {
-  scenario = Scenario(u64(each(0..500)))
+  scenario = Scenario(:unique, u64(each(0..500)))
   var code = Builder()
   for list in 0..3 { code.open(StreamRegister(list), code.register(list)) }
   code.merge(3, 0, 1, :add)
@@ -79,7 +74,7 @@ fn first_trap(scenario: Scenario) -> (Run, Trapped)? {
 test "a comparison's trap is that of its first run to trap, and names it in its value and text" {
   var named = Set<Run>()
   for seed in 0..300 {
-    var scenario = Scenario(u64(seed))
+    var scenario = Scenario(:unique, u64(seed))
 
     // Each limit is one short of what some run needs, so that any of them can be the first to trap.
     if scenario.expected().trap is none {
@@ -106,17 +101,6 @@ test "a comparison's trap is that of its first run to trap, and names it in its 
   }
 
   expect named.size == 3
-}
-
-test "the random programs often nest and finish, and reach each trap of a stream" {
-  scenarios = List.filled_by(500, seed => Scenario(u64(seed)))
-  expect scenarios.count(scenario => scenario.largest_stream() >= 7) > 50
-  outcomes = scenarios.map(scenario => scenario.expected())
-  expect outcomes.count(outcome => outcome.trap is none and outcome.answers.size > 3) > 100
-  traps = outcomes.filter_map(outcome => outcome.trap)
-  expect traps.any(trap => trap is :feeds_itself(_)) and traps.any(trap => trap is :in_use(_))
-  expect traps.any(trap => trap is :not_open(_)) and traps.any(trap => trap is :no_such_list(_))
-  expect traps.has(:overflow)
 }
 
 test "a small join costs what it does when worked by hand" {

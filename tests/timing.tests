@@ -2,7 +2,7 @@
 
 import streamcpu { Builder, Entry, Hardware, Memory, Program, Search, StreamRegister }
 import /core/plain_machine { expected_report }
-import ./model { Scenario }
+import ./model { Family, Scenario }
 import ./runs { Ending, versions_of }
 
 fn expect_plain_report(program: Program, scenario: Scenario) {
@@ -11,37 +11,17 @@ fn expect_plain_report(program: Program, scenario: Scenario) {
 }
 
 test "random programs cost what the plain machine says" {
-  scenario = Scenario(u64(each(0..600)))
+  scenario = Scenario(each(Family.all), u64(each(0..600)))
   expect_plain_report(scenario.program(), scenario)
 }
 
-test "their scalar translations do too" {
-  scenario = Scenario(u64(each(0..200)))
-  expect_plain_report(streamcpu.to_scalar(scenario.program(), each(Search.all)), scenario)
-}
-
-test "so do programs on lists that repeat" {
-  scenario = Scenario.with_repeats(u64(each(0..600)))
-  expect_plain_report(scenario.program(), scenario)
-}
-
-test "and their translations" {
-  scenario = Scenario.with_repeats(u64(each(0..100)))
-  expect_plain_report(streamcpu.to_scalar(scenario.program(), each(Search.all)), scenario)
-}
-
-test "so do programs that open parts" {
-  scenario = Scenario.with_parts(u64(each(0..600)))
-  expect_plain_report(scenario.program(), scenario)
-}
-
-test "and the translations of those" {
-  scenario = Scenario.with_parts(u64(each(0..100)))
+test "random programs' translations cost what the plain machine says" {
+  scenario = Scenario(each(Family.all), u64(each(0..200)))
   expect_plain_report(streamcpu.to_scalar(scenario.program(), each(Search.all)), scenario)
 }
 
 test "so do all three runs of a comparison, on the caller's hardware" {
-  scenario = Scenario(u64(each(0..100)))
+  scenario = Scenario(:unique, u64(each(0..100)))
   if scenario.expected().trap is not none { return }
   (program, lists, hardware) = (scenario.program(), scenario.lists, scenario.hardware)
   expect streamcpu.compare(program, scenario.memory(), hardware) == streamcpu.Comparison {
@@ -52,7 +32,7 @@ test "so do all three runs of a comparison, on the caller's hardware" {
 }
 
 test "so do runs that the instruction limit cuts short" (seed: u64, limit: u8) {
-  var scenario = Scenario(seed)
+  var scenario = Scenario(:unique, seed)
   scenario.hardware.instruction_limit = Size(limit)
   expect_plain_report(scenario.program(), scenario)
 }
@@ -85,10 +65,10 @@ test "so do long skips, on hardware at the ends of its ranges" {
 }
 
 // Adds up every count in each of the three runs of 1000 programs, and where each trap happened.
-fn total_counts(scenario_for: fn(u64) -> Scenario) -> [Int; 3] {
+fn total_counts(family: Family) -> [Int; 3] {
   var totals = [0, 0, 0]
   for seed in 0..1000 {
-    scenario = scenario_for(u64(seed))
+    scenario = Scenario(family, u64(seed))
     for index, version in versions_of(scenario.program()) {
       Ending { report, trapped } = scenario.run(version)
       totals[index] += trapped?.address else 0
@@ -100,13 +80,9 @@ fn total_counts(scenario_for: fn(u64) -> Scenario) -> [Int; 3] {
   totals
 }
 
-// The stream runs' total was taken before lists could repeat. The other two also depend on how a
-// translation's blocks are shared and ordered.
-test "programs that open no list as repeating cost what they always have" {
-  expect total_counts(seed => Scenario(seed)) == [1_662_410, 2_268_616, 2_363_747]
-}
-
-// Here it was taken before a part of a list could be opened.
-test "so do programs that repeat, and open no part" {
-  expect total_counts(seed => Scenario.with_repeats(seed)) == [1_932_065, 3_381_384, 3_576_309]
+// The plain machine takes a translation as it's given, so only these totals show one that has grown
+// dearer. They also show if support for repeats or parts starts to cost a program that uses none.
+test "random programs that open no part have known total costs in all three runs" {
+  expect total_counts(:unique) == [1_662_410, 2_268_616, 2_363_747]
+  expect total_counts(:repeating) == [1_932_065, 3_381_384, 3_576_309]
 }
