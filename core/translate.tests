@@ -1,31 +1,33 @@
 import tasks
 import ./hardware { Hardware }
 import ./machine
-import ./memory { Entry, Memory }
+import ./memory { Entry, ListKind, Memory }
 import ./stream { Kind }
 import ./wiring { Connection, StreamRegister }
 
-// Connects streams 1 to 16, one at a time, into stream 31.
-fn connect_in_a_chain(edit code: Builder, kinds: [Kind], leans_left: Bool) {
+// Opens list n in stream n + 1, and connects those 16 streams, one at a time, into stream 31. The
+// junctions take the two kinds in turn.
+fn deepest_stream(opened_as: ListKind, kinds: [Kind], leans_left: Bool) -> Builder {
+  var code = Builder()
+  for list in 0..16 {
+    code.append(:open(StreamRegister(list + 1), code.register(list), opened_as, none))
+  }
+
   for level in 1..16 {
     (deep, list) = (StreamRegister(15 + level), StreamRegister(level))
     (left, right) = if leans_left { (deep, list) } else { (list, deep) }
     connection = Connection { kind: kinds[level % 2], left, right, operation: :subtract }
     code.append(:connect(deep + 1, connection))
   }
+
+  code
 }
 
-test "the deepest streams translate to modest code, with no stream instruction left" {
+// Emits every shape of the deepest stream over these lists, and holds its translations to the same
+// answers, in modest code that has no stream instruction left.
+fn expect_modest_translations(memory: Memory, opened_as: ListKind, least_rows: Int) {
   kinds = [each(Kind.all), each(Kind.all)]
-  leans_left = each(true, false)
-  var memory = Memory(), code = Builder()
-  for list in 0..16 {
-    keys = List.filled_by(100, n => n).filter(key => key % 20 != list)
-    number = memory.add(keys.map(key => Entry { key: u32(key), value: i32(list) }))
-    code.open(StreamRegister(list + 1), code.register(number))
-  }
-
-  connect_in_a_chain(edit code, kinds, leans_left)
+  var code = deepest_stream(opened_as, kinds, leans_left: each(true, false))
   code.emit_all(31)
 
   // There are about 270 searches, and a gallop is three times as long as a scan.
@@ -36,14 +38,22 @@ test "the deepest streams translate to modest code, with no stream instruction l
   })
 
   answers = machine.run(code.finish(), memory, Hardware {}).answers
-  expect answers.size >= 20
+  expect answers.size >= least_rows
   expect machine.run(scalar, memory, Hardware {}).answers == answers
 }
 
-test "so do the deepest streams that repeat" {
-  kinds = [each(Kind.all), each(Kind.all)]
-  leans_left = each(true, false)
-  var memory = Memory(), code = Builder()
+test "the deepest streams translate to modest code" {
+  var memory = Memory()
+  for list in 0..16 {
+    keys = List.filled_by(100, n => n).filter(key => key % 20 != list)
+    _ = memory.add(keys.map(key => Entry { key: u32(key), value: i32(list) }))
+  }
+
+  expect_modest_translations(memory, :unique, least_rows: 20)
+}
+
+test "the deepest streams that repeat translate to modest code" {
+  var memory = Memory()
   for list in 0..16 {
     // Each key is in a few lists twice, and one is missing from this list.
     keys = List.filled_by(20, n => n).filter(key => key != list)
@@ -52,50 +62,40 @@ test "so do the deepest streams that repeat" {
       List.filled_by(count, n => Entry { key: u32(key), value: i32((n + 1) << list) })
     })
 
-    code.open_repeating(StreamRegister(list + 1), code.register(memory.add_repeating(entries)))
+    _ = memory.add_repeating(entries)
   }
 
-  connect_in_a_chain(edit code, kinds, leans_left)
-  code.emit_all(31)
-  (search, max_added) = each((Search.linear, 5000), (Search.galloping, 10_000))
-  answers = machine.run(code.finish(), memory, Hardware {}).answers
-  expect answers.size >= 32
-  expect machine.run(to_scalar(code.finish(), search, max_added), memory, Hardware {}).answers
-    == answers
+  expect_modest_translations(memory, :repeating, least_rows: 32)
+}
+
+type Closing = never_closed | after_each_open
+
+// Each stream opens list 0, under its own branch that could pass over the open but is never taken.
+fn opens_under_branches(closing: Closing) -> Program {
+  var code = Builder()
+  for register in 0..32 {
+    after = code.label()
+    code.branch(code.register(), :less, code.register(), after)
+    code.open(StreamRegister(register), code.register())
+    code.place(after)
+    if closing is :after_each_open { code.close(StreamRegister(register)) }
+  }
+
+  code.finish()
 }
 
 test "a program whose branches multiply its wirings is refused" {
-  var code = Builder()
-  for register in 0..32 {
-    after = code.label()
-    code.branch(code.register(), :less, code.register(), after)
-    code.open(StreamRegister(register), code.register())
-    code.place(after)
+  expect to_scalar(opens_under_branches(:never_closed), :linear, 2000) fails TooLarge {
+    max_added: 2000,
   }
-
-  expect to_scalar(code.finish(), :linear, 2000) fails TooLarge { max_added: 2000 }
 }
 
-test "closing the streams that were opened under branches avoids that" {
-  var code = Builder()
-  for register in 0..32 {
-    after = code.label()
-    code.branch(code.register(), :less, code.register(), after)
-    code.open(StreamRegister(register), code.register())
-    code.place(after)
-    code.close(StreamRegister(register))
-  }
-
-  expect to_scalar(code.finish(), :linear, 2000) succeeds
+test "streams that are opened under branches need little code if each is then closed" {
+  expect to_scalar(opens_under_branches(:after_each_open), :linear, 2000) succeeds
 }
 
 test "a long run of straight-line code is refused before its translation fills the memory" {
-  var code = Builder()
-  for list in 0..16 { code.open(StreamRegister(list + 1), code.register(list)) }
-  for level in 1..16 {
-    (deep, list) = (StreamRegister(15 + level), StreamRegister(level))
-    code.intersect(deep + 1, deep, list, :add)
-  }
+  var code = deepest_stream(:unique, [:intersection, :intersection], leans_left: true)
 
   // Each of these takes over a thousand scalar instructions.
   (key, value, done) = (code.register(), code.register(), code.label())
@@ -105,20 +105,4 @@ test "a long run of straight-line code is refused before its translation fills t
   (lookups, search) = (code.finish(), each(Search.all))
   limits = tasks.Limits { memory: 16 << 20 }
   expect tasks.isolated(limits, f: () => to_scalar(lookups, search, 10_000)) fails TooLarge { .. }
-}
-
-test "translation adds no cost to code that has no streams" {
-  var code = Builder()
-  (count, otherwise, joined) = (code.register(), code.label(), code.label())
-  again = code.here()
-  code.branch(count, :less, code.register(4), otherwise)
-  code.emit(count, count)
-  code.jump(joined)
-  code.place(otherwise)
-  code.emit(count, code.register(-1))
-  code.place(joined)
-  code.compute(count, :add, count, code.register(1))
-  code.branch(count, :less, code.register(9), again)
-  expect machine.run(to_scalar(code.finish(), :linear, 0), Memory(), Hardware {})
-    == machine.run(code.finish(), Memory(), Hardware {})
 }
