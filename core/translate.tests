@@ -1,4 +1,7 @@
+import streamcpu
 import tasks
+import /tests/runs { reports_of }
+import /tests/samples { just_customers }
 import ./hardware { Hardware }
 import ./machine
 import ./memory { Entry, ListKind, Memory }
@@ -68,7 +71,7 @@ test "the deepest streams that repeat translate to modest code" {
   expect_modest_translations(memory, :repeating, least_rows: 32)
 }
 
-type Closing = never_closed | after_each_open
+type Closing = never_closed | after_each_open | at_the_end
 
 // Each stream opens list 0, under its own branch that could pass over the open but is never taken.
 fn opens_under_branches(closing: Closing) -> Program {
@@ -81,6 +84,10 @@ fn opens_under_branches(closing: Closing) -> Program {
     if closing is :after_each_open { code.close(StreamRegister(register)) }
   }
 
+  if closing is :at_the_end {
+    for register in 0..32 { code.close(StreamRegister(register)) }
+  }
+
   code.finish()
 }
 
@@ -88,6 +95,25 @@ test "a program whose branches multiply its wirings is refused" {
   expect to_scalar(opens_under_branches(:never_closed), :linear, 2000) fails TooLarge {
     max_added: 2000,
   }
+}
+
+test "a comparison's refusal gives the default limit, which 32 opens under branches pass" {
+  _ = streamcpu.compare(
+    opens_under_branches(:never_closed),
+    just_customers(),
+  ) catch TooLarge(refusal) {
+    expect refusal.text()
+      == "the scalar program needs more than max_added = 1000000 further instructions"
+    return
+  }
+
+  panic("it wasn't refused")
+}
+
+test "streams that are opened under branches are accepted if they're all closed at the very end" {
+  reports = reports_of(streamcpu.compare(opens_under_branches(:at_the_end), just_customers()))
+  expect reports.map(report => report.cycles) == [1505, 1537, 1537]
+  expect reports.map(report => report.bytes_fetched) == [768, 768, 768]
 }
 
 test "streams that are opened under branches need little code if each is then closed" {

@@ -13,6 +13,13 @@ pub const customers: Rows = [(1, 2), (2, 7), (3, 3)]
 pub const orders: Rows = [(1, 10), (1, 20), (3, 30), (3, 40), (3, 40), (4, 50)]
 pub const payments: Rows = [(3, 1), (3, 2), (5, 9)]
 
+// A memory whose only list is the customers.
+pub fn just_customers() -> Memory {
+  var memory = Memory()
+  _ = memory.add(entries_of(customers))
+  memory
+}
+
 // A memory whose only list has every key below `size`, each with the value 1.
 pub fn keys_below(size: Size) -> Memory {
   var memory = Memory()
