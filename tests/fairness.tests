@@ -5,9 +5,11 @@ import streamcpu { Builder, Entry, Hardware, Memory, Program }
 
 const free_guesses = Hardware { mispredict_cycles: 0 }
 
+type Job = intersection | merge
+
 // The textbook loop over lists 0 and 1, which adds the values of equal keys. It keeps both keys in
 // registers, and only reloads the one that moved.
-fn textbook(is_merge: Bool) -> Program {
+fn textbook(job: Job) -> Program {
   var code = Builder()
   bases = [code.base(), code.base()]
   (indexes, sizes) = ([code.register(), code.register()], [code.register(), code.register()])
@@ -38,7 +40,7 @@ fn textbook(is_merge: Bool) -> Program {
 
   for side in 0..2 {
     code.place(is_lower[side])
-    if is_merge {
+    if job is :merge {
       code.load_value(values[side], bases[side], indexes[side])
       code.emit(keys[side], values[side])
     }
@@ -51,7 +53,7 @@ fn textbook(is_merge: Bool) -> Program {
 
   for side in 0..2 {
     code.place(has_ended[1 - side])
-    if not is_merge { continue }
+    if job is :intersection { continue }
     code.branch(indexes[side], :equal, sizes[side], done)
     code.load_key(keys[side], bases[side], indexes[side])
     code.load_value(values[side], bases[side], indexes[side])
@@ -65,26 +67,26 @@ fn textbook(is_merge: Bool) -> Program {
 }
 
 // The translation's cycles, as a percentage of the textbook loop's.
-fn cost_percent(is_merge: Bool, densities: [F64; 2]) -> Int {
+fn cost_percent(job: Job, densities: [F64; 2]) -> Int {
   var rng = random.new(1), memory = Memory()
   for density in densities {
     keys = List.filled_by(5000, n => u32(n)).filter(_ => rng.chance(density))
     _ = memory.add(keys.map(key => Entry { key, value: i32(rng.below(100)) }))
   }
 
-  cost_percent_on(memory, is_merge, Hardware {})
+  cost_percent_on(memory, job, Hardware {})
 }
 
 // The same on any two lists, and any hardware.
-fn cost_percent_on(memory: Memory, is_merge: Bool, hardware: Hardware) -> Int {
+fn cost_percent_on(memory: Memory, job: Job, hardware: Hardware) -> Int {
   var code = Builder()
   code.open(0, code.register(0))
   code.open(1, code.register(1))
-  if is_merge { code.merge(2, 0, 1, :add) } else { code.intersect(2, 0, 1, :add) }
+  if job is :merge { code.merge(2, 0, 1, :add) } else { code.intersect(2, 0, 1, :add) }
   code.emit_all(2)
 
   translated = streamcpu.compare(code.finish(), memory, hardware).scalar
-  by_hand = streamcpu.run(textbook(is_merge), memory, hardware)
+  by_hand = streamcpu.run(textbook(job), memory, hardware)
   expect translated.answers == by_hand.answers
   expect translated.bytes_fetched == by_hand.bytes_fetched
   100 * translated.cycles / by_hand.cycles
@@ -95,49 +97,59 @@ const shapes = [[0.1, 0.1], [0.5, 0.5], [0.9, 0.9], [1.0, 1.0], [0.01, 0.9], [0.
 
 // README.md quotes these.
 test "the translation's cost is known against the textbook loops" {
-  expect shapes.map(shape => cost_percent(false, shape)) == [99, 104, 111, 115, 69, 82]
-  expect shapes.map(shape => cost_percent(true, shape)) == [111, 111, 118, 123, 112, 128]
+  expect shapes.map(shape => cost_percent(:intersection, shape)) == [99, 104, 111, 115, 69, 82]
+  expect shapes.map(shape => cost_percent(:merge, shape)) == [111, 111, 118, 123, 112, 128]
 
   // The textbook has a shorter loop for when one list has ended.
-  expect cost_percent(true, each([0.9, 0.0], [0.0, 0.9])) == 150
+  expect cost_percent(:merge, each([0.9, 0.0], [0.0, 0.9])) == 150
 }
 
-// Intersects two lists of keys below 20,000, each given by its first key and its gap. It returns
-// the percentages by default and then with free guesses.
-fn regular_percents(lists: [(Int, Int)]) -> List<Int> {
+type EvenlySpaced { first: Int = 0, gap: Int }
+
+// Intersects two lists of keys below 20,000. It returns the percentages by default and then with
+// free guesses.
+fn regular_percents(lists: [EvenlySpaced]) -> List<Int> {
   var memory = Memory()
-  for (first, gap) in lists {
-    keys = List.filled_by(20_000, n => n).filter(key => key % gap == first)
+  for list in lists {
+    keys = List.filled_by(20_000, n => n).filter(key => key % list.gap == list.first)
     _ = memory.add(keys.map(key => Entry { key: u32(key), value: 1 }))
   }
 
-  [Hardware {}, free_guesses].map(hardware => cost_percent_on(memory, false, hardware))
+  [Hardware {}, free_guesses].map(hardware => cost_percent_on(memory, :intersection, hardware))
 }
 
 // README.md quotes these.
 test "on regular keys, wrong guesses can move an intersection's cost far either way" {
-  expect regular_percents([(0, 5), (0, 2)]) == [153, 97]
-  expect regular_percents([(0, 2), (1, 2)]) == [34, 109]
+  expect regular_percents([EvenlySpaced { gap: 5 }, EvenlySpaced { gap: 2 }]) == [153, 97]
+  expect regular_percents([EvenlySpaced { gap: 2 }, EvenlySpaced { first: 1, gap: 2 }]) == [34, 109]
 }
 
 // Each percentage is rounded down, so it has to be below its limit.
 test "a merge stays within each shape's limit" {
   limits = [115, 115, 126, 130, 125, 130]
   shape = each(0..shapes.size)
-  expect cost_percent(true, shapes[shape]) < limits[shape]
+  expect cost_percent(:merge, shapes[shape]) < limits[shape]
 }
 
 test "at any densities, a merge costs at most 130% of the textbook loop" {
   densities = [0.01, 0.03, 0.1, 0.3, 0.5, 0.7, 0.9, 1.0]
-  expect cost_percent(true, [each(densities), each(densities)]) < 130
+  expect cost_percent(:merge, [each(densities), each(densities)]) < 130
 }
 
-// The textbook join of list `outer` with the other, which repeats. It holds an outer row's value
+// Orders repeat keys, and customers don't unless both do. List 0 is the left input, and `outer` is
+// the number of the customers' list.
+table Join        | outer: Int {
+  orders_on_left  | 1
+  orders_on_right | 0
+  both_repeat     | 0
+}
+
+// The textbook join of the outer list with the other, which repeats. It holds an outer row's value
 // while a tight loop goes through the inner rows with its key, and goes back over those if the
 // outer list repeats too.
-fn textbook_join(outer: Int, both_repeat: Bool) -> Program {
+fn textbook_join(join: Join) -> Program {
   var code = Builder()
-  inner = 1 - outer
+  (outer, inner, both_repeat) = (join.outer, 1 - join.outer, join is :both_repeat)
   bases = [code.base(), code.base()]
   (indexes, sizes) = ([code.register(), code.register()], [code.register(), code.register()])
   (keys, values) = ([code.register(), code.register()], [code.register(), code.register()])
@@ -194,24 +206,25 @@ fn textbook_join(outer: Int, both_repeat: Bool) -> Program {
   code.finish()
 }
 
-// The cycles of the translation and of that loop, where list n has the key k counts[n][k] times.
-// The outer list is opened the old way, unless both repeat.
+// The cycles of the translation and of that loop, where the key k has customers[k] rows in one list
+// and orders[k] in the other.
 fn join_cycles(
-  counts: [List<Int>],
-  outer: Int,
-  both_repeat: Bool,
+  customers: [Int],
+  orders: [Int],
+  join: Join,
   hardware: Hardware = Hardware {},
 ) -> (Int, Int) {
   var rng = random.new(1), memory = Memory(), code = Builder()
   for side in 0..2 {
     var entries = List<Entry>()
-    for key, count in counts[side] {
+    counts = if side == join.outer { customers } else { orders }
+    for key, count in counts {
       for _ in 0..count {
         entries.push(Entry { key: u32(key), value: i32(rng.below(100)) })
       }
     }
 
-    if side == outer and not both_repeat {
+    if side == join.outer and join is not :both_repeat {
       code.open(u8(side), code.register(memory.add(entries)))
     } else {
       code.open_repeating(u8(side), code.register(memory.add_repeating(entries)))
@@ -221,36 +234,42 @@ fn join_cycles(
   code.intersect(2, 0, 1, :subtract)
   code.emit_all(2)
   translated = streamcpu.run(streamcpu.to_scalar(code.finish(), :linear), memory, hardware)
-  by_hand = streamcpu.run(textbook_join(outer, both_repeat), memory, hardware)
+  by_hand = streamcpu.run(textbook_join(join), memory, hardware)
   expect translated.answers == by_hand.answers
   (translated.cycles, by_hand.cycles)
 }
 
-fn join_percent(counts: [List<Int>], outer: Int, both_repeat: Bool) -> Int {
-  (translated, by_hand) = join_cycles(counts, outer, both_repeat)
+fn join_percent(customers: [Int], orders: [Int], join: Join) -> Int {
+  (translated, by_hand) = join_cycles(customers, orders, join)
   100 * translated / by_hand
 }
 
+const either_side = [Join.orders_on_left, :orders_on_right]
+
 // The percentages with the orders on the left, and then on the right.
 fn foreign_key_percents(customers: [Int], orders: [Int]) -> List<Int> {
-  [join_percent([orders, customers], 1, false), join_percent([customers, orders], 0, false)]
+  either_side.map(join => join_percent(customers, orders, join))
 }
 
-// Each of 2000 keys has from `least` to `most` rows with this chance, and otherwise none.
-fn random_counts(seed: u64, least: Int, most: Int, chance: F64 = 1.0) -> List<Int> {
+// With this chance, each of 2000 keys has from `rows.0` to `rows.1` rows. Otherwise it has none.
+fn random_counts(seed: u64, rows: (Int, Int), chance: F64 = 1.0) -> List<Int> {
   var rng = random.new(seed)
-  List.filled_by(2000, _ => if rng.chance(chance) { rng.between(least, most) } else { 0 })
+  List.filled_by(2000, _ => if rng.chance(chance) { rng.between(rows.0, rows.1) } else { 0 })
 }
 
 // README.md quotes these.
 test "the cost of a join that repeats is known against the textbook loops" {
-  customers = random_counts(1, 1, 1)
-  expect foreign_key_percents(customers, random_counts(2, 0, 8)) == [118, 118]
+  customers = random_counts(seed: 1, rows: (1, 1))
+  expect foreign_key_percents(customers, random_counts(seed: 2, rows: (0, 8))) == [118, 118]
   expect [1, 2, 3, 4, 5, 6, 7, 8].map(count => {
-    foreign_key_percents(customers, random_counts(2, count, count)).max()
+    foreign_key_percents(customers, random_counts(seed: 2, rows: (count, count))).max()
   }) == [121, 84, 117, 119, 120, 121, 122, 122]
 
-  expect join_percent([random_counts(1, 0, 8), random_counts(2, 0, 8)], 0, true) == 117
+  expect join_percent(
+    random_counts(seed: 1, rows: (0, 8)),
+    random_counts(seed: 2, rows: (0, 8)),
+    :both_repeat,
+  ) == 117
 }
 
 // This test and the next three measure joins whose wrong guesses have their cost. README.md
@@ -260,8 +279,8 @@ test "with up to eight orders each, these foreign-key joins cost under 130% of t
   if least > most { return }
 
   // Some customers have no orders, and some orders have lost their customer.
-  customers = random_counts(1, 1, 1, each(0.05, 0.5, 1.0))
-  orders = random_counts(2, least, most, each(0.05, 0.5, 1.0))
+  customers = random_counts(seed: 1, rows: (1, 1), chance: each(0.05, 0.5, 1.0))
+  orders = random_counts(seed: 2, rows: (least, most), chance: each(0.05, 0.5, 1.0))
   expect foreign_key_percents(customers, orders).all(percent => percent < 130)
 }
 
@@ -278,9 +297,7 @@ test "so do these, whose counts of orders follow a pattern" {
 test "with up to three customers and no other orders, a join passes 130% by under 60 cycles" {
   orders = [each(0..=8), each(0..=8), each(0..=8)].first_items(each(0..=3))
   customers = List.filled(orders.size, 1)
-  outer = each(0, 1)
-  counts = if outer == 0 { [customers, orders] } else { [orders, customers] }
-  (translated, by_hand) = join_cycles(counts, outer, false)
+  (translated, by_hand) = join_cycles(customers, orders, each(either_side))
   expect translated < by_hand * 130 / 100 + 60
 }
 
@@ -292,13 +309,15 @@ test "on pairs of orders, one customer can decide which loop's predictor is alwa
 
 // The cycles of the translation and of the textbook loop, by default and then with free guesses.
 fn both_ways(customers: [Int], orders: [Int]) -> List<(Int, Int)> {
-  [Hardware {}, free_guesses].map(hardware => join_cycles([customers, orders], 0, false, hardware))
+  [Hardware {}, free_guesses].map(
+    hardware => join_cycles(customers, orders, :orders_on_right, hardware)
+  )
 }
 
 // README.md quotes the first and the last.
 test "wrong guesses can take a small join or a regular one well past 130%" {
-  expect both_ways([], [8]) == [(111, 16), (63, 4)]
-  expect both_ways([1, 1, 1, 1, 1], [3, 2, 2, 2, 4]) == [(445, 292), (265, 220)]
+  expect both_ways(customers: [], orders: [8]) == [(111, 16), (63, 4)]
+  expect both_ways(customers: [1, 1, 1, 1, 1], orders: [3, 2, 2, 2, 4]) == [(445, 292), (265, 220)]
 
   customers = List.filled_by(1200, key => [1, 0, 1][key % 3])
   orders = List.filled_by(1200, key => [0, 2, 1][key % 3])
@@ -313,8 +332,8 @@ type OrderCount = Int where 0 <= it <= 8
 fn expect_within_limit(keys: [KeyRows]) {
   customers = keys.map(key => if key.has_customer { 1 } else { 0 })
   orders = keys.map(key => Int(key.orders))
-  for outer, counts in [[customers, orders], [orders, customers]] {
-    (translated, by_hand) = join_cycles(counts, outer, false, free_guesses)
+  for join in either_side {
+    (translated, by_hand) = join_cycles(customers, orders, join, free_guesses)
     expect 100 * (translated - 60) <= 130 * by_hand
   }
 }

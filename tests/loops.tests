@@ -108,7 +108,8 @@ fn scalar_instructions(starts_repeating: Bool) -> Int {
 
 // README.md lists this among the overstated gains.
 test "where two paths leave different streams to be read, one still pays a jump as they meet" {
-  expect scalar_instructions(true) == scalar_instructions(false) + 9
+  expect scalar_instructions(starts_repeating: true)
+    == scalar_instructions(starts_repeating: false) + 9
 }
 
 // Scalar instructions of every kind, with jumps in either direction. It may trap, or never end.
@@ -215,7 +216,8 @@ test "entering loops at their tests adds as many instructions to each run as to 
 
 test "leaving out their closes changes nothing in the scalar runs' reports" {
   (seed, start) = (u64(each(0..500)), each(Start.all))
-  (closing, not_closing) = (costs_of_loops(seed, start, true), costs_of_loops(seed, start, false))
+  (closing, not_closing) =
+    (costs_of_loops(seed, start, closes: true), costs_of_loops(seed, start, closes: false))
   expect not_closing.scalar == closing.scalar
   expect not_closing.galloping == closing.galloping
 }
