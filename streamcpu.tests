@@ -40,7 +40,7 @@ fn readme_example() -> (Program, Memory) {
   (code.finish(), lists)
 }
 
-test "the example in README.md costs what it says" {
+test "README.md's first example costs what it says" {
   (example, lists) = readme_example()
   costs = compare(example, lists)
   expect costs.streams.answers == [Row { key: 7, value: 10 }, Row { key: 90_000, value: 15 }]
@@ -48,7 +48,7 @@ test "the example in README.md costs what it says" {
   expect (costs.scalar.cycles, costs.scalar.bytes_fetched) == (360_202, 720_272)
 }
 
-test "so does its foreign-key join" {
+test "README.md's foreign-key join costs what it says" {
   var lists = Memory(), code = Builder()
   customers = lists.add([Entry { key: 1, value: 2 }, Entry { key: 3, value: 3 }])
   orders = lists.add_repeating([
@@ -87,7 +87,7 @@ fn join_in_batches(customer_rows: [Entry], order_rows: [Entry], batch: Int) -> C
   compare(code.finish(), lists)
 }
 
-test "its join in batches gives the same rows, with a last batch that's short" {
+test "README.md's join in batches gives the whole join's rows, with a last batch that's short" {
   customers = [Entry { key: 1, value: 2 }, Entry { key: 3, value: 3 }]
   orders = [Entry { key: 1, value: 10 }, Entry { key: 1, value: 20 }, Entry { key: 3, value: 30 }]
   costs = join_in_batches(customers, orders, 2)

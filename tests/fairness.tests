@@ -274,7 +274,7 @@ test "the cost of a join that repeats is known against the textbook loops" {
 
 // This test and the next three measure joins whose wrong guesses have their cost. README.md
 // promises no bound for those.
-test "with up to eight orders each, these foreign-key joins cost under 130% of the textbook loop" {
+test "random foreign-key joins of up to eight orders each cost under 130% of the textbook loop" {
   (least, most) = (each(0..=8), each(1..=8))
   if least > most { return }
 
@@ -285,7 +285,7 @@ test "with up to eight orders each, these foreign-key joins cost under 130% of t
 }
 
 // A branch that goes each way in turn can be mispredicted every time.
-test "so do these, whose counts of orders follow a pattern" {
+test "foreign-key joins with a pattern of orders cost under 130% of the textbook loop" {
   pattern = [each(0..=8), each(0..=8), each(0..=8)].first_items(each(2, 3))
   if pattern.sum() == 0 { return }  // The next test has the joins that are over at once.
   orders = List.filled_by(300, key => pattern[key % pattern.size])
@@ -346,12 +346,12 @@ test "with free guesses, every join of three keys takes at most 130% of the text
   expect_within_limit([each_key(), each_key(), each_key()])
 }
 
-test "so does every long run of two keys' rows in turn" {
+test "with free guesses, two keys' rows in turn take at most 130% of the textbook loop plus 60" {
   pattern = [each_key(), each_key()]
   expect_within_limit(List.filled_by(1000, key => pattern[key % 2]))
 }
 
-test "so do patterns that follow one another, for any lengths" (
+test "with free guesses, any series of patterns takes at most 130% of the textbook loop plus 60" (
   stretches: List<(List<KeyRows>, u8)>,
 ) {
   var keys = List<KeyRows>()

@@ -70,7 +70,7 @@ test "a join inside a merge doesn't look for its next row" {
   expect_cheap(costs)
 }
 
-test "nor does a join inside an intersection" {
+test "a join inside an intersection doesn't look for its next row" {
   costs = compare_join([prices(), orders(), [(7, 1), (90_000, 1)]], code => {
     code.intersect(9, 8, 2, :add)
     emit_next(edit code, 9)

@@ -47,7 +47,7 @@ test "counting costs all three runs the same, in a loop that's entered at its te
   expect streamcpu.to_scalar(code.finish(), each(Search.all), max_added: 0) succeeds
 }
 
-test "so does summing a list" {
+test "summing a list costs all three runs the same, in a loop that's entered at its test" {
   var code = Builder()
   (base, counter, value, total) = (code.base(), code.register(), code.register(), code.register())
   code.attach(base, code.register(0), code.register())
@@ -214,7 +214,7 @@ test "entering loops at their tests adds as many instructions to each run as to 
   expect jumping.galloping.instructions - plain.galloping.instructions == added
 }
 
-test "leaving out their closes changes nothing in the scalar runs' reports" {
+test "leaving out random loops' needless closes changes nothing in the scalar runs' reports" {
   (seed, start) = (u64(each(0..500)), each(Start.all))
   (closing, not_closing) =
     (costs_of_loops(seed, start, closes: true), costs_of_loops(seed, start, closes: false))

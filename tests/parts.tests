@@ -18,7 +18,7 @@ fn shop() -> Memory {
   memory
 }
 
-// Starts a program by opening a part in stream 0, the old way.
+// Starts a program by opening a part in stream 0, with `open_part`.
 fn part_of(list: Int, position: Int, count: Int) -> Builder {
   var code = Builder()
   code.open_part(0, code.register(list), code.register(position), code.register(count))
@@ -52,7 +52,7 @@ test "a part yields its count of entries from its position on" {
   expect all_rows(part_of(customers, 0, 3), 0) == [(1, 2), (2, 7), (3, 3)]
 }
 
-test "a count of 0 or less yields nothing, and fetches nothing" {
+test "a part whose count is 0 or less yields nothing, and fetches nothing" {
   costs = emitting(part_of(customers, 1, each(0, -1, Int.min_value())), 0)
   expect agreed_rows(costs) == [] and bytes_of(costs) == [0, 0, 0]
 
@@ -128,7 +128,7 @@ test "a skip stays inside the part" {
   expect all_rows(skipped_to(some_orders(3, 3), 0), 0) == [(3, 40), (3, 40), (4, 50)]
 }
 
-test "a part of a repeating list can't be opened the old way, even if no key of it repeats" {
+test "open_part traps on a repeating list, even if no key of the part repeats" {
   expect trap_of(part_of(orders, 5, each(1, 0))) == :repeating_list(orders)
 }
 

@@ -50,7 +50,7 @@ test "with no intersection, galloping scalar code fetches exactly as many bytes 
   expect costs.galloping.bytes_fetched == costs.streams.bytes_fetched
 }
 
-test "so it does for one intersection that's read to its end" {
+test "on one intersection that's read to its end, galloping fetches as many bytes as the streams" {
   scenario = Scenario(:unique, u64(each(0..500)))
   var code = Builder()
   for list in 0..3 { code.open(StreamRegister(list), code.register(list)) }

@@ -40,7 +40,7 @@ fn Job.trap(self) -> Trapped {
   run_to_end(each_version(@code.finish()), @memory).trapped else panic("it didn't trap")
 }
 
-test "opening a repeating list the old way traps, even if no key repeats" {
+test "open traps on a list that's stored as repeating, even if no key repeats" {
   var job = Job {}
   _ = job.memory.add([])
   list = job.memory.add_repeating(entries_of(each(payments, [(1, 1)], [])))
@@ -53,7 +53,7 @@ test "opening a repeating list the old way traps, even if no key repeats" {
   expect (trapped.so_far.cycles, trapped.so_far.bytes_fetched) == (2, 0)
 }
 
-test "that trap comes before the one for a register that's in use" {
+test "open traps on a repeating list before it traps on a register that's in use" {
   var job = Job {}
   for stream in [0, 1] {
     job.code.open(u8(stream), job.code.register(job.memory.add([])))
@@ -88,7 +88,7 @@ test "each order is joined with its customer, on either side" {
   expect job.all_rows(2) == [(1, 20), (1, 40), (3, 90), (3, 120), (3, 120)]
 }
 
-test "their merge also keeps the rows that have no match" {
+test "a merge of customers and orders keeps the rows that have no match" {
   var job = customers_and_orders()
   left: StreamRegister = each(0, 1)
   job.code.merge(2, left, 1 - left, :multiply)
@@ -99,12 +99,12 @@ test "each left row goes with each right row in turn" {
   expect balance().all_rows(2) == with_key(3, [29, 28, 39, 38, 39, 38])
 }
 
-test "so swapping the inputs changes the order" {
+test "swapping a join's inputs changes the order of its pairs" {
   expect join(payments, orders, :subtract).all_rows(2)
     == with_key(3, [-29, -39, -39, -28, -38, -38])
 }
 
-test "a merge yields the same pairs, among the rows of the keys that are in one input" {
+test "a merge yields a shared key's pairs, among the rows of the keys that are in one input" {
   var job = Job {}
   job.open(0, orders)
   job.open(1, payments)
@@ -131,7 +131,7 @@ test "a join that's partly read brings only its remaining rows, unless a skip dr
   expect payments_times(job) == if target == 3 { with_key(3, [38, 39, 38, 76, 78, 76]) } else { [] }
 }
 
-test "a list that was stored the old way can be opened as repeating" {
+test "a list that's stored as unique can be opened as repeating" {
   var job = Job {}
   job.code.open_repeating(0, job.code.register(job.memory.add(entries_of(customers))))
   expect job.all_rows(0) == [(1, 2), (2, 7), (3, 3)]
@@ -193,7 +193,7 @@ test "a run that doesn't fit saves bytes on the left, but may still cost cycles"
   expect costs_of_runs(1, 3, 1000) == [15_309, 27_493, 24_024]
 }
 
-test "it saves the streams cycles too when the port is slow" {
+test "on a slow port, a run that doesn't fit saves the streams both bytes and cycles on the left" {
   slow_port = Hardware { port_bytes_per_cycle: 1 }
   expect costs_of_runs(1, 1000, 3, slow_port) == [17_338, 59_442, 8024]
   expect costs_of_runs(1, 3, 1000, slow_port) == [24_491, 27_794, 24_024]

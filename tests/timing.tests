@@ -20,7 +20,7 @@ test "random programs' translations cost what the plain machine says" {
   expect_plain_report(streamcpu.to_scalar(scenario.program(), each(Search.all)), scenario)
 }
 
-test "so do all three runs of a comparison, on the caller's hardware" {
+test "all three runs of a comparison cost what the plain machine says, on the caller's hardware" {
   scenario = Scenario(:unique, u64(each(0..100)))
   if scenario.expected().trap is not none { return }
   (program, lists, hardware) = (scenario.program(), scenario.lists, scenario.hardware)
@@ -31,7 +31,10 @@ test "so do all three runs of a comparison, on the caller's hardware" {
   }
 }
 
-test "so do runs that the instruction limit cuts short" (seed: u64, limit: u8) {
+test "runs that the instruction limit cuts short cost what the plain machine says" (
+  seed: u64,
+  limit: u8,
+) {
   var scenario = Scenario(:unique, seed)
   scenario.hardware.instruction_limit = Size(limit)
   expect_plain_report(scenario.program(), scenario)
@@ -40,7 +43,7 @@ test "so do runs that the instruction limit cuts short" (seed: u64, limit: u8) {
 const most: u16 = 65_535
 
 // The random programs have short lists, and hardware with small numbers.
-test "so do long skips, on hardware at the ends of its ranges" {
+test "long skips cost what the plain machine says, on hardware at the ends of its ranges" {
   hardware = each(
     Hardware {},
     Hardware { line_entries: most, port_bytes_per_cycle: 1 },
