@@ -74,6 +74,16 @@ internal fn Instruction.target(self) -> Label? {
   if self is :branch(_, _, _, to) | :jump(to) | :pull(_, _, _, to) { to } else { none }
 }
 
+// The same instruction, but jumping to this label if it jumps at all.
+internal fn Instruction.with_target(self, to: Label) -> Instruction {
+  match self {
+    :branch(left, condition, right, _) => :branch(left, condition, right, to)
+    :jump(_) => :jump(to)
+    :pull(key, value, stream, _) => :pull(key, value, stream, to)
+    else => self
+  }
+}
+
 // Whether the next instruction can follow it.
 internal fn Instruction.falls_through(self) -> Bool { self is not :jump(_) | :halt | :trap(_) }
 
