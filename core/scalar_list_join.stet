@@ -79,13 +79,6 @@ fn Writer.find_shared_key(edit self, outer: StreamState, inner: StreamState, at_
   @code.branch(outer.head, :less, inner.head, outer_is_lower)
 }
 
-fn Writer.move_toward(edit self, list: StreamState, target: Register) {
-  match @search {
-    :linear => @step(list)
-    :galloping => @gallop(list, target)
-  }
-}
-
 // Begins a skip. It jumps if the key that's begun is high enough, and otherwise lets go of that
 // key.
 fn Writer.leave_key_below(edit self, junction: StreamRegister, target: Register, done: Label) {

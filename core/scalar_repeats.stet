@@ -5,25 +5,6 @@
 
 part of scalar_loops
 
-// Whether any list in a stream was opened as repeating.
-fn repeats(wiring: Wiring, stream: StreamRegister) -> Bool {
-  lists_in(wiring, stream).any(list => wiring.sources[list] is :list(:repeating))
-}
-
-fn lists_in(wiring: Wiring, stream: StreamRegister) -> List<StreamRegister> {
-  :junction(inputs, _) = wiring.sources[stream] else return [stream]
-
-  // allow(may-not-terminate): It only goes down the wiring, which has no loop.
-  lists_in(wiring, inputs.left) + lists_in(wiring, inputs.right)
-}
-
-// Returns a junction's inputs as the outer and inner loops over a key's pairs. A right input that
-// doesn't repeat can be the outer one, since that gives the same order and never has to go back.
-fn loop_order(wiring: Wiring, inputs: Connection) -> (StreamRegister, StreamRegister) {
-  (left, right) = (inputs.left, inputs.right)
-  if repeats(wiring, right) { (left, right) } else { (right, left) }
-}
-
 // Takes the next row's value from a stream whose head is confirmed and up to date.
 fn Writer.pull_repeating(edit self, wiring: Wiring, stream: StreamRegister, value: Register) {
   @pull_value(wiring, stream, value, :stay)

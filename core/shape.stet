@@ -1,0 +1,36 @@
+// What the wiring says about a stream, which decides the scalar code that it gets.
+
+import ./wiring { Connection, StreamRegister, Wiring }
+
+pub fn lists_in(wiring: Wiring, stream: StreamRegister) -> List<StreamRegister> {
+  :junction(inputs, _) = wiring.sources[stream] else return [stream]
+
+  // allow(may-not-terminate): It only goes down the wiring, which has no loop.
+  lists_in(wiring, inputs.left) + lists_in(wiring, inputs.right)
+}
+
+// Whether any list in a stream was opened as repeating.
+pub fn repeats(wiring: Wiring, stream: StreamRegister) -> Bool {
+  lists_in(wiring, stream).any(list => wiring.sources[list] is :list(:repeating))
+}
+
+// Whether a stream has no intersection in it, so that its head is always confirmed.
+pub fn is_exact(wiring: Wiring, stream: StreamRegister) -> Bool {
+  :junction(inputs, _) = wiring.sources[stream] else return true
+
+  // allow(may-not-terminate): It only goes down the wiring, which has no loop.
+  inputs.kind is :merge and is_exact(wiring, inputs.left) and is_exact(wiring, inputs.right)
+}
+
+// An exact input moves first, since it may show that the other needn't be searched.
+pub fn search_order(wiring: Wiring, inputs: Connection) -> (StreamRegister, StreamRegister) {
+  (left, right) = (inputs.left, inputs.right)
+  if is_exact(wiring, right) and not is_exact(wiring, left) { (right, left) } else { (left, right) }
+}
+
+// Returns a junction's inputs as the outer and inner loops over a key's pairs. A right input that
+// doesn't repeat can be the outer one, since that gives the same order and never has to go back.
+pub fn loop_order(wiring: Wiring, inputs: Connection) -> (StreamRegister, StreamRegister) {
+  (left, right) = (inputs.left, inputs.right)
+  if repeats(wiring, right) { (left, right) } else { (right, left) }
+}
