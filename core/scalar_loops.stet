@@ -5,7 +5,8 @@
 //
 // Unlike a stream, it only searches for a row when a pull needs one. So a head is just a bound,
 // with no key left below it. It's *confirmed* once it's known to be a row, and the lists that make
-// that row all stand at it. A junction only keeps its head up to date while it's an input.
+// that row all stand at it. A *root* is a stream that isn't an input, so the program can pull it.
+// A junction that's a root doesn't keep its head up to date.
 //
 // This file has each instruction's outline, and its parts do the rest:
 // - scalar_lists moves along one list.
@@ -102,15 +103,15 @@ pub fn Writer.pull(
 ) {
   if list_join(wiring, stream) is some(join) { return @pull_list_join(join, key, value, at_end) }
   :junction(inputs, _) = wiring.sources[stream] else {
-    @pull_key(stream, key, at_end)
-    return @pull_value(wiring, stream, value, :step)
+    @get_key(stream, key, at_end)
+    return @get_value(wiring, stream, value, :drop_row)
   }
 
   match inputs.kind {
     :intersection => {
       @leapfrog(wiring, @states[stream], inputs, @no_limit, at_end)
-      @pull_key(inputs.left, key, at_end)
-      @pull_pair(wiring, stream, inputs, value)
+      @get_key(inputs.left, key, at_end)
+      @take_root_pair(wiring, stream, inputs, value)
     }
     :merge => {
       @find_lower_input(wiring, inputs, @no_limit)
@@ -137,13 +138,15 @@ fn Writer.update_head(edit self, wiring: Wiring, stream: StreamRegister) {
   @code.compute(@head(stream), operation, @head(inputs.left), @head(inputs.right))
 }
 
-fn Writer.pull_key(edit self, stream: StreamRegister, key: Register, at_end: Label) {
+// Copies a stream's confirmed head, or jumps if it has ended.
+fn Writer.get_key(edit self, stream: StreamRegister, key: Register, at_end: Label) {
   @code.branch(@head(stream), :equal, @ended, at_end)
   @code.move(key, @head(stream))
 }
 
-// Pulls from a junction that isn't an input, once both of its inputs are confirmed at the same key.
-fn Writer.pull_pair(
+// Gets the value of a root whose inputs are confirmed at the same key, and drops that row. Unlike
+// `get_value`, it only works out the root's head if that's needed to go through a key's rows.
+fn Writer.take_root_pair(
   edit self,
   wiring: Wiring,
   junction: StreamRegister,
@@ -152,9 +155,9 @@ fn Writer.pull_pair(
 ) {
   if repeats(wiring, junction) {
     @update_head(wiring, junction)
-    @pull_repeating(wiring, junction, value)
+    @get_value(wiring, junction, value, :drop_row)
   } else {
-    @pull_both_inputs(wiring, @states[junction], inputs, value, :step)
+    @combine_both_inputs(wiring, @states[junction], inputs, value, :drop_row)
   }
 }
 
@@ -173,14 +176,14 @@ fn Writer.pull_merge(
   (only_left, only_right, done) = (@code.label(), @code.label(), @code.label())
   @code.branch(@head(left), :less, @head(right), only_left)
   @code.branch(@head(right), :less, @head(left), only_right)
-  @pull_key(left, key, at_end)
-  @pull_pair(wiring, merge, inputs, value)
+  @get_key(left, key, at_end)
+  @take_root_pair(wiring, merge, inputs, value)
 
   for (only_this, input) in [(only_left, left), (only_right, right)] {
     @code.jump(done)
     @code.place(only_this)
     @code.move(key, @head(input))
-    @pull_input(wiring, input, value, :step)
+    @get_value(wiring, input, value, :drop_row)
   }
 
   @code.place(done)

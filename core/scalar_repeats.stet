@@ -5,13 +5,7 @@
 
 part of scalar_loops
 
-// Takes the next row's value from a stream whose head is confirmed and up to date.
-fn Writer.pull_repeating(edit self, wiring: Wiring, stream: StreamRegister, value: Register) {
-  @pull_value(wiring, stream, value, :stay)
-  @drop_row(wiring, stream)
-}
-
-// Moves such a stream past that row, and updates its head.
+// Moves a stream whose head is confirmed and up to date past its next row, and updates that head.
 fn Writer.drop_row(edit self, wiring: Wiring, stream: StreamRegister) {
   state = @states[stream]
   :junction(inputs, _) = wiring.sources[stream] else return @step(state)

@@ -2,65 +2,63 @@
 
 part of scalar_loops
 
-// Whether taking a row's value also steps the lists that it came from.
-type Motion = step | stay
+// What becomes of a row once its value has been read.
+type Afterward = keep_row | drop_row
 
-// Takes the value from a stream whose head is confirmed.
-fn Writer.pull_value(
+// Gets the value of any stream whose head is confirmed and up to date, and leaves it up to date.
+fn Writer.get_value(
   edit self,
   wiring: Wiring,
   stream: StreamRegister,
   value: Register,
-  motion: Motion,
+  afterward: Afterward,
 ) {
   state = @states[stream]
   :junction(inputs, _) = wiring.sources[stream] else {
     @code.load_value(value, state.base, state.index)
-    if motion is :step { @step(state) }
+    if afterward is :drop_row { @step(state) }
     return
   }
 
-  match inputs.kind {
-    :intersection => @pull_both_inputs(wiring, state, inputs, value, motion)
-    :merge => @pull_lower_input(wiring, state, inputs, value, motion)
+  // A junction that repeats may need its inputs' rows again, so they can't be dropped as they're
+  // read.
+  if afterward is :drop_row and repeats(wiring, stream) {
+    // allow(may-not-terminate): It only goes down the wiring, which has no loop.
+    @get_value(wiring, stream, value, :keep_row)
+    return @drop_row(wiring, stream)
   }
+
+  match inputs.kind {
+    :intersection => @combine_both_inputs(wiring, state, inputs, value, afterward)
+    :merge => @combine_lowest_inputs(wiring, state, inputs, value, afterward)
+  }
+
+  if afterward is :drop_row { @update_head(wiring, stream) }
 }
 
-fn Writer.pull_input(
-  edit self,
-  wiring: Wiring,
-  input: StreamRegister,
-  value: Register,
-  motion: Motion,
-) {
-  // allow(may-not-terminate): It only goes down the wiring, which has no loop.
-  if motion is :step and repeats(wiring, input) { return @pull_repeating(wiring, input, value) }
-  @pull_value(wiring, input, value, motion)
-  if motion is :step { @update_head(wiring, input) }
-}
-
-fn Writer.pull_both_inputs(
+// Combines the values of two inputs that are confirmed at the same key.
+fn Writer.combine_both_inputs(
   edit self,
   wiring: Wiring,
   junction: StreamState,
   inputs: Connection,
   value: Register,
-  motion: Motion,
+  afterward: Afterward,
 ) {
-  @pull_input(wiring, inputs.left, value, motion)
-  @pull_input(wiring, inputs.right, junction.operand, motion)
+  @get_value(wiring, inputs.left, value, afterward)
+  @get_value(wiring, inputs.right, junction.operand, afterward)
   @code.compute(value, inputs.operation, value, junction.operand)
 }
 
-// This is for a merge that's an input. One input's code is written twice to save a branch, so that
-// has to be the shallower one.
-fn Writer.pull_lower_input(
+// Gets the value of a merge's lower input, or combines both if they're level. One input's code is
+// written twice to save a branch, so that has to be the shallower one.
+fn Writer.combine_lowest_inputs(
   edit self,
   wiring: Wiring,
   merge: StreamState,
   inputs: Connection,
   value: Register,
-  motion: Motion,
+  afterward: Afterward,
 ) {
   (left, right) = (inputs.left, inputs.right)
   is_left_deep = wiring.sources[left].depth() >= wiring.sources[right].depth()
@@ -68,14 +66,14 @@ fn Writer.pull_lower_input(
   (only_shallow, done) = (@code.label(), @code.label())
 
   @code.branch(@head(shallow), :less, @head(deep), only_shallow)
-  @pull_input(wiring, deep, value, motion)
+  @get_value(wiring, deep, value, afterward)
   @code.branch(@head(shallow), :not_equal, merge.head, done)
-  @pull_input(wiring, shallow, merge.operand, motion)
+  @get_value(wiring, shallow, merge.operand, afterward)
   (first, second) = if is_left_deep { (value, merge.operand) } else { (merge.operand, value) }
   @code.compute(value, inputs.operation, first, second)
   @code.jump(done)
 
   @code.place(only_shallow)
-  @pull_input(wiring, shallow, value, motion)
+  @get_value(wiring, shallow, value, afterward)
   @code.place(done)
 }
