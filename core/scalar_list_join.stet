@@ -2,33 +2,10 @@
 // input. That's the join that a programmer would write as two tight loops, so this does too.
 //
 // It takes a row from the outer list and holds its value, and each pull pairs that with the inner
-// list's next row. So between pulls, the outer list is one row further on than other code expects.
+// list's next row. So between pulls, the outer list is one row further on than other code expects,
+// and it has its own code for each of the three things that can be done with a root.
 
 part of scalar_loops
-
-type ListJoin {
-  junction: StreamRegister,
-  outer: StreamRegister,
-  inner: StreamRegister,
-  operation: Operation,
-  is_outer_left: Bool,
-  // Whether both lists repeat, so that the inner one's rows are needed again.
-  goes_back: Bool,
-}
-
-fn list_join(wiring: Wiring, junction: StreamRegister) -> ListJoin? {
-  :junction(inputs, 1) = wiring.sources[junction] else return none
-  if inputs.kind is :merge or not repeats(wiring, junction) { return none }
-  (outer, inner) = loop_order(wiring, inputs)
-  ListJoin {
-    junction,
-    outer,
-    inner,
-    operation: inputs.operation,
-    is_outer_left: outer == inputs.left,
-    goes_back: repeats(wiring, outer),
-  }
-}
 
 fn Writer.pull_list_join(edit self, join: ListJoin, key: Register, value: Register, at_end: Label) {
   (state, outer, inner) = (@states[join.junction], @states[join.outer], @states[join.inner])
@@ -79,16 +56,17 @@ fn Writer.find_shared_key(edit self, outer: StreamState, inner: StreamState, at_
   @code.branch(outer.head, :less, inner.head, outer_is_lower)
 }
 
-// Begins a skip. It jumps if the key that's begun is high enough, and otherwise lets go of that
-// key.
-fn Writer.leave_key_below(edit self, junction: StreamRegister, target: Register, done: Label) {
-  begun = @states[junction].begun
+// If the key that's begun is high enough, nothing moves. Otherwise the join lets go of that key.
+fn Writer.skip_list_join(edit self, wiring: Wiring, join: ListJoin, target: Register) {
+  (begun, done) = (@states[join.junction].begun, @code.label())
   @code.branch(begun, :at_least, target, done)
   @code.move(begun, @no_key)
+  @skip_by_head(wiring, join.junction, target)
+  @code.place(done)
 }
 
-// Moves both lists to the next pair, as they have to be when the join becomes an input.
-fn Writer.put_back(edit self, join: ListJoin) {
+// Makes the join an input like any other, with both lists at the next pair and its head up to date.
+fn Writer.connect_list_join(edit self, wiring: Wiring, join: ListJoin) {
   (begun, outer, inner) = (@states[join.junction].begun, @states[join.outer], @states[join.inner])
   (is_used_up, done) = (@code.label(), @code.label())
   @code.branch(inner.head, :not_equal, begun, is_used_up)
@@ -105,4 +83,5 @@ fn Writer.put_back(edit self, join: ListJoin) {
   }
 
   @code.place(done)
+  @update_head(wiring, join.junction)
 }

@@ -21,7 +21,7 @@ import ./cursor { ended }
 import ./memory { ListKind }
 import ./operation { Operation }
 import ./program { Base, Builder, Label, Part, Register }
-import ./shape { is_exact, lists_in, loop_order, repeats, search_order }
+import ./shape { ListJoin, form_of, is_exact, lists_in, loop_order, repeats, search_order }
 import ./wiring { Connection, StreamRegister, Wiring, stream_count }
 
 // How scalar code looks for a key: one entry at a time, or with the probes that a stream makes.
@@ -86,8 +86,11 @@ pub fn Writer.open(edit self, stream: StreamRegister, list: Register, kind: List
 
 pub fn Writer.connect(edit self, wiring: Wiring, stream: StreamRegister, inputs: Connection) {
   for input in [inputs.left, inputs.right] {
-    if list_join(wiring, input) is some(join) { @put_back(join) }
-    @update_head(wiring, input)
+    match form_of(wiring, input) {
+      :list => {}
+      :list_join(join) => @connect_list_join(wiring, join)
+      :intersection(_) | :merge(_) => @update_head(wiring, input)
+    }
   }
 
   if repeats(wiring, stream) { @code.move(@states[stream].begun, @no_key) }
@@ -101,19 +104,18 @@ pub fn Writer.pull(
   stream: StreamRegister,
   at_end: Label,
 ) {
-  if list_join(wiring, stream) is some(join) { return @pull_list_join(join, key, value, at_end) }
-  :junction(inputs, _) = wiring.sources[stream] else {
-    @get_key(stream, key, at_end)
-    return @get_value(wiring, stream, value, :drop_row)
-  }
-
-  match inputs.kind {
-    :intersection => {
+  match form_of(wiring, stream) {
+    :list => {
+      @get_key(stream, key, at_end)
+      @get_value(wiring, stream, value, :drop_row)
+    }
+    :list_join(join) => @pull_list_join(join, key, value, at_end)
+    :intersection(inputs) => {
       @leapfrog(wiring, @states[stream], inputs, @no_limit, at_end)
       @get_key(inputs.left, key, at_end)
       @take_root_pair(wiring, stream, inputs, value)
     }
-    :merge => {
+    :merge(inputs) => {
       @find_lower_input(wiring, inputs, @no_limit)
       @pull_merge(wiring, stream, inputs, key, value, at_end)
     }
@@ -121,11 +123,18 @@ pub fn Writer.pull(
 }
 
 pub fn Writer.skip(edit self, wiring: Wiring, stream: StreamRegister, target: Register) {
+  match form_of(wiring, stream) {
+    :list_join(join) => @skip_list_join(wiring, join, target)
+    :list | :intersection(_) | :merge(_) => @skip_by_head(wiring, stream, target)
+  }
+}
+
+// Skips a root, unless its head shows that it's already there.
+fn Writer.skip_by_head(edit self, wiring: Wiring, root: StreamRegister, target: Register) {
   done = @code.label()
-  if list_join(wiring, stream) is not none { @leave_key_below(stream, target, done) }
-  @update_head(wiring, stream)
-  @code.branch(@head(stream), :at_least, target, done)
-  @advance(wiring, stream, target)
+  @update_head(wiring, root)
+  @code.branch(@head(root), :at_least, target, done)
+  @advance(wiring, root, target)
   @code.place(done)
 }
 

@@ -1,6 +1,38 @@
 // What the wiring says about a stream, which decides the scalar code that it gets.
 
+import ./operation { Operation }
 import ./wiring { Connection, StreamRegister, Wiring }
+
+// The forms of code that a stream can get while it isn't an input.
+pub type Form = list | list_join(ListJoin) | intersection(Connection) | merge(Connection)
+
+// An intersection of two lists, of which one or both repeat.
+pub data ListJoin {
+  junction: StreamRegister,
+  outer: StreamRegister,
+  inner: StreamRegister,
+  operation: Operation,
+  is_outer_left: Bool,
+  // Whether both lists repeat, so that the inner one's rows are needed again.
+  goes_back: Bool,
+}
+
+pub fn form_of(wiring: Wiring, stream: StreamRegister) -> Form {
+  :junction(inputs, _) = wiring.sources[stream] else return :list
+  if inputs.kind is :merge { return :merge(inputs) }
+  reads_lists = wiring.sources[inputs.left] is :list(_) and wiring.sources[inputs.right] is :list(_)
+  if not reads_lists or not repeats(wiring, stream) { return :intersection(inputs) }
+
+  (outer, inner) = loop_order(wiring, inputs)
+  :list_join(ListJoin {
+    junction: stream,
+    outer,
+    inner,
+    operation: inputs.operation,
+    is_outer_left: outer == inputs.left,
+    goes_back: repeats(wiring, outer),
+  })
+}
 
 pub fn lists_in(wiring: Wiring, stream: StreamRegister) -> List<StreamRegister> {
   :junction(inputs, _) = wiring.sources[stream] else return [stream]
