@@ -59,8 +59,9 @@ fn Writer.leapfrog(
   (first_is_level, done) = (@code.label(), @code.label())
 
   // If the first input isn't exact, it's only confirmed where it was last tried.
-  confirmed = if is_exact(wiring, first) { first_head } else { state.tried }
-  if confirmed != first_head { @code.move(confirmed, second_head) }
+  is_first_exact = is_exact(wiring, first)
+  first_confirmed_at = if is_first_exact { first_head } else { state.tried }
+  if not is_first_exact { @code.move(state.tried, second_head) }
   @branch_if_reached(wiring, first, second_head, first_is_level)
   @code.branch(second_head, :greater, limit, passed)
 
@@ -70,8 +71,8 @@ fn Writer.leapfrog(
   if is_exact(wiring, second) { @code.branch(first_head, :equal, second_head, done) }
   @code.branch(first_head, :greater, limit, passed)
   @advance(wiring, second, first_head)
-  @code.branch(second_head, :equal, confirmed, done)
-  if confirmed != first_head { @code.move(confirmed, second_head) }
+  @code.branch(second_head, :equal, first_confirmed_at, done)
+  if not is_first_exact { @code.move(state.tried, second_head) }
   @code.branch(second_head, :at_most, limit, again)
   @code.jump(passed)
   @code.place(done)
