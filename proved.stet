@@ -5,7 +5,7 @@ import ./core/cursor { Cursor, ended }
 import ./core/memory { ListKind, SortedList, Span }
 import ./core/operation { Operation }
 import ./core/pairs { all_pairs, combined }
-import ./core/stream { Kind, Stream, has_rows, joined }
+import ./core/stream { JunctionMode, Stream, has_rows, joined }
 import ./core/stream_unit { Row, StreamUnit }
 import ./core/trap { Trap }
 import ./core/wiring { Connection, StreamRegister, Wiring }
@@ -85,7 +85,7 @@ spec fn strictly_rise(keys: [Int]) -> Bool {
 // Pulling all of a join yields, for any key, each pair of the rows that its inputs had left. The
 // inputs may be any streams, after any pulls and skips.
 pub fn values_of_join(
-  kind: Kind,
+  mode: JunctionMode,
   take left: Stream,
   take right: Stream,
   operation: Operation,
@@ -98,16 +98,16 @@ pub fn values_of_join(
   claim if lefts.size > 0 and rights.size > 0 {
     result == all_pairs(operation, lefts, rights)
   } else {
-    result == if kind is :merge { lefts + rights } else { [] }
+    result == if mode is :merge { lefts + rights } else { [] }
   }
 
   claim terminates
 
-  var rest = Stream.connect(kind, operation, left, right, edit bus), values = List<Int?>()
+  var rest = Stream.connect(mode, operation, left, right, edit bus), values = List<Int?>()
   while rest.head() != ended {
     decreases (ended - rest.head(), rest.rows(rest.head()).size)
 
-    invariant values + rest.rows(key) == joined(kind, operation, lefts, rights)
+    invariant values + rest.rows(key) == joined(mode, operation, lefts, rights)
 
     proof has_rows(rest)
     has_key = rest.head() == key
@@ -129,7 +129,7 @@ pub fn values_of_part_and_copy(
   opened_as: ListKind,
   other: Stream,
   is_on_left: Bool,
-  kind: Kind,
+  mode: JunctionMode,
   operation: Operation,
   key: Int,
   edit bus: Bus,
@@ -143,11 +143,11 @@ pub fn values_of_part_and_copy(
   part = Stream.list(Cursor(Frozen.of(list), edit bus, opened_as, span))
   whole = Stream.list(Cursor(Frozen.of(copied), edit bus, opened_as))
   if is_on_left {
-    from_part = values_of_join(kind, part, other, operation, key, edit bus)
-    (from_part, values_of_join(kind, whole, other, operation, key, edit bus))
+    from_part = values_of_join(mode, part, other, operation, key, edit bus)
+    (from_part, values_of_join(mode, whole, other, operation, key, edit bus))
   } else {
-    from_part = values_of_join(kind, other, part, operation, key, edit bus)
-    (from_part, values_of_join(kind, other, whole, operation, key, edit bus))
+    from_part = values_of_join(mode, other, part, operation, key, edit bus)
+    (from_part, values_of_join(mode, other, whole, operation, key, edit bus))
   }
 }
 
@@ -186,7 +186,7 @@ pub fn look_up_difference(left: SortedList, right: SortedList, key: u32, edit bu
   unit.open(1, Frozen.of(right), edit bus)
   unit.connect(
     2,
-    Connection { kind: :intersection, left: 0, right: 1, operation: :subtract },
+    Connection { mode: :intersection, left: 0, right: 1, operation: :subtract },
     edit bus,
   )
 

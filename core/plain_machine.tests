@@ -173,7 +173,7 @@ fn PlainMachine.head(self, stream: StreamRegister) -> Int {
     @wiring.sources[stream] else return @streams[stream].key_at(@streams[stream].at)
 
   (left, right) = (@head(inputs.left), @head(inputs.right))
-  if inputs.kind is :merge { min(left, right) } else if left == right { left } else { no_key }
+  if inputs.mode is :merge { min(left, right) } else if left == right { left } else { no_key }
 }
 
 fn PlainMachine.test_key(edit self, stream: StreamRegister, index: Int) -> Int {
@@ -189,7 +189,7 @@ fn PlainMachine.compare_inputs(edit self, stream: StreamRegister) {
   loop {
     @memory.pass(@hardware.compare_cycles)
     (left, right) = (@head(inputs.left), @head(inputs.right))
-    if inputs.kind is :merge or left == right or left == no_key or right == no_key { break }
+    if inputs.mode is :merge or left == right or left == no_key or right == no_key { break }
     if left < right { @skip(inputs.left, right) } else { @skip(inputs.right, left) }
   }
 
@@ -272,7 +272,7 @@ fn PlainMachine.skip(edit self, stream: StreamRegister, target: Int) {
   if @head(stream) >= target { return }
   :junction(inputs, _) = @wiring.sources[stream] else return @gallop(stream, target)
   @skip(inputs.left, target)
-  if inputs.kind is :merge { @skip(inputs.right, target) }
+  if inputs.mode is :merge { @skip(inputs.right, target) }
   @compare_inputs(stream)
 }
 

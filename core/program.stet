@@ -252,7 +252,7 @@ pub fn Builder.intersect(
   right: StreamRegister,
   operation: Operation,
 ) {
-  @append(:connect(stream, Connection { kind: :intersection, left, right, operation }))
+  @append(:connect(stream, Connection { mode: :intersection, left, right, operation }))
 }
 
 // The same for the keys that are in either input. A key that's in just one keeps its rows.
@@ -263,7 +263,7 @@ pub fn Builder.merge(
   right: StreamRegister,
   operation: Operation,
 ) {
-  @append(:connect(stream, Connection { kind: :merge, left, right, operation }))
+  @append(:connect(stream, Connection { mode: :merge, left, right, operation }))
 }
 
 // Takes a stream's next key and value. If there's none, it leaves both registers alone and jumps.

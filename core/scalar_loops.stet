@@ -143,7 +143,7 @@ fn Writer.head(self, stream: StreamRegister) -> Register { @states[stream].head 
 // Works out a junction's head from its inputs' heads, and moves nothing.
 fn Writer.update_head(edit self, wiring: Wiring, stream: StreamRegister) {
   :junction(inputs, _) = wiring.sources[stream] else return
-  operation: Operation = if inputs.kind is :merge { :min } else { :max }
+  operation: Operation = if inputs.mode is :merge { :min } else { :max }
   @code.compute(@head(stream), operation, @head(inputs.left), @head(inputs.right))
 }
 

@@ -10,7 +10,7 @@ fn Writer.drop_row(edit self, wiring: Wiring, stream: StreamRegister) {
   state = @states[stream]
   :junction(inputs, _) = wiring.sources[stream] else return @step(state)
   (outer, inner) = loop_order(wiring, inputs)
-  (key, is_merge, goes_back) = (state.head, inputs.kind is :merge, repeats(wiring, outer))
+  (key, is_merge, goes_back) = (state.head, inputs.mode is :merge, repeats(wiring, outer))
   (drop_outer, moved, done) = (@code.label(), @code.label(), @code.label())
 
   if is_merge { @code.branch(@head(inner), :not_equal, key, drop_outer) }

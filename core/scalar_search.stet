@@ -32,7 +32,7 @@ fn Writer.find_up_to(
   (state, searched, done) = (@states[input], @code.label(), @code.label())
   @code.compute(state.limit, :min, other_head, merge_limit)
   @code.branch(state.head, :greater, state.limit, done)
-  match inputs.kind {
+  match inputs.mode {
     :intersection => @leapfrog(wiring, state, inputs, state.limit, searched)
     // allow(may-not-terminate): It only goes down the wiring, which has no loop.
     :merge => @find_lower_input(wiring, inputs, state.limit)
@@ -110,7 +110,7 @@ fn Writer.advance(edit self, wiring: Wiring, stream: StreamRegister, target: Reg
 
   // An intersection's second input moves even if its first lacks the target. Otherwise a search
   // could go on for a long time without seeing that the second has nothing left.
-  if inputs.kind is :intersection { @code.branch(@head(first), :equal, @ended, done) }
+  if inputs.mode is :intersection { @code.branch(@head(first), :equal, @ended, done) }
   @code.place(first_is_level)
   @branch_if_reached(wiring, second, target, done)
   @advance(wiring, second, target)

@@ -28,7 +28,7 @@ fn Writer.get_value(
     return @drop_row(wiring, stream)
   }
 
-  match inputs.kind {
+  match inputs.mode {
     :intersection => @combine_both_inputs(wiring, state, inputs, value, afterward)
     :merge => @combine_lowest_inputs(wiring, state, inputs, value, afterward)
   }

@@ -19,7 +19,7 @@ pub data ListJoin {
 
 pub fn form_of(wiring: Wiring, stream: StreamRegister) -> Form {
   :junction(inputs, _) = wiring.sources[stream] else return :list
-  if inputs.kind is :merge { return :merge(inputs) }
+  if inputs.mode is :merge { return :merge(inputs) }
   reads_lists = wiring.sources[inputs.left] is :list(_) and wiring.sources[inputs.right] is :list(_)
   if not reads_lists or not repeats(wiring, stream) { return :intersection(inputs) }
 
@@ -51,7 +51,7 @@ pub fn is_exact(wiring: Wiring, stream: StreamRegister) -> Bool {
   :junction(inputs, _) = wiring.sources[stream] else return true
 
   // allow(may-not-terminate): It only goes down the wiring, which has no loop.
-  inputs.kind is :merge and is_exact(wiring, inputs.left) and is_exact(wiring, inputs.right)
+  inputs.mode is :merge and is_exact(wiring, inputs.left) and is_exact(wiring, inputs.right)
 }
 
 // An exact input moves first, since it may show that the other needn't be searched.

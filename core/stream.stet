@@ -12,7 +12,7 @@ import ./cursor { Cursor, ended }
 import ./operation { Operation }
 import ./pairs { all_pairs, combined, with_each }
 
-pub type Kind = intersection | merge
+pub type JunctionMode = intersection | merge
 pub type Stream = list(Cursor) | junction(Box<Junction>)
 
 // An index for each list in a stream. It holds no rows.
@@ -20,7 +20,7 @@ type Place = list(Int) | junction(Box<Places>)
 type Places { left: Place, right: Place }
 
 pub type Junction {
-  kind: Kind,
+  mode: JunctionMode,
   operation: Operation,
   left: Stream,
   right: Stream,
@@ -29,8 +29,8 @@ pub type Junction {
   // in the middle of a key if the input was partly read before it was connected.
   restart: Place?,
 }
-  claim @head == next_head(@kind, @left.head(), @right.head())
-  claim if @kind is :intersection { @left.head() == @right.head() or @head == ended }
+  claim @head == next_head(@mode, @left.head(), @right.head())
+  claim if @mode is :intersection { @left.head() == @right.head() or @head == ended }
   claim (@restart is not none) == (@left.repeats() or @right.repeats())
   claim if @restart is some(place) { @right.fits(place) }
 
@@ -38,7 +38,7 @@ pub type Junction {
 pub spec fn Stream.has(self, key: Int) -> Bool {
   match self {
     :list(cursor) => cursor.has(key)
-    :junction(junction) => match junction.kind {
+    :junction(junction) => match junction.mode {
       :intersection => junction.left.has(key) and junction.right.has(key)
       :merge => junction.left.has(key) or junction.right.has(key)
     }
@@ -53,14 +53,14 @@ pub spec fn Stream.rows(self, key: Int) -> [Int?] {
       (left, right) = (junction.left.rows(key), junction.right.rows(key))
       if key == junction.head and junction.restart is some(restart) {
         resumed(
-          junction.kind,
+          junction.mode,
           junction.operation,
           left,
           right,
           junction.right.rows_from(restart, key),
         )
       } else {
-        joined(junction.kind, junction.operation, left, right)
+        joined(junction.mode, junction.operation, left, right)
       }
     }
   }
@@ -77,35 +77,40 @@ spec fn Stream.rows_from(self, place: Place, key: Int) -> [Int?] {
       right = junction.right.rows_from(places.right, key)
       if junction.restart is some(restart) {
         resumed(
-          junction.kind,
+          junction.mode,
           junction.operation,
           left,
           right,
           junction.right.rows_from(restart, key),
         )
       } else {
-        joined(junction.kind, junction.operation, left, right)
+        joined(junction.mode, junction.operation, left, right)
       }
     }
   }
 }
 
 // A key that's in both inputs gets every pair of their rows, and a merge keeps any other's rows.
-pub spec fn joined(kind: Kind, operation: Operation, left: [Int?], right: [Int?]) -> [Int?] {
-  if kind is :merge and right.size == 0 { return left }
-  if kind is :merge and left.size == 0 { return right }
+pub spec fn joined(
+  mode: JunctionMode,
+  operation: Operation,
+  left: [Int?],
+  right: [Int?],
+) -> [Int?] {
+  if mode is :merge and right.size == 0 { return left }
+  if mode is :merge and left.size == 0 { return right }
   all_pairs(operation, left, right)
 }
 
 // The same when the first left row has only these right rows to go, and the others have `again`.
 spec fn resumed(
-  kind: Kind,
+  mode: JunctionMode,
   operation: Operation,
   left: [Int?],
   right: [Int?],
   again: [Int?],
 ) -> [Int?] {
-  if left.size == 0 or right.size == 0 { return joined(kind, operation, left, right) }
+  if left.size == 0 or right.size == 0 { return joined(mode, operation, left, right) }
   with_each(operation, left[0], right) + all_pairs(operation, left[1..], again)
 }
 
@@ -208,21 +213,21 @@ pub proof fn rows_match_keys(stream: Stream) {
 }
 
 pub fn Stream.connect(
-  kind: Kind,
+  mode: JunctionMode,
   operation: Operation,
   take left: Stream,
   take right: Stream,
   edit bus: Bus,
 ) -> Stream {
   claim every key: Int {
-    result.has(key) == match kind {
+    result.has(key) == match mode {
       :intersection => (old left).has(key) and (old right).has(key)
       :merge => (old left).has(key) or (old right).has(key)
     }
   }
 
   claim every key: Int {
-    result.rows(key) == joined(kind, operation, (old left).rows(key), (old right).rows(key))
+    result.rows(key) == joined(mode, operation, (old left).rows(key), (old right).rows(key))
   }
 
   claim result.repeats() == ((old left).repeats() or (old right).repeats())
@@ -230,11 +235,11 @@ pub fn Stream.connect(
 
   proof has_rows(left)
   proof has_rows(right)
-  head = settle(kind, edit left, edit right, edit bus)
+  head = settle(mode, edit left, edit right, edit bus)
   proof has_rows(left)
   proof has_rows(right)
   restart: Place? = if left.repeats() or right.repeats() { right.place() } else { none }
-  :junction(Box.of(Junction { kind, operation, left, right, head, restart }))
+  :junction(Box.of(Junction { mode, operation, left, right, head, restart }))
 }
 
 // Returns the next row's value, and moves past that row. The value is none if it overflowed.
@@ -368,7 +373,7 @@ fn Stream.pull_unique(edit self, edit bus: Bus) -> Int? {
         combine(junction.operation, left, right)
       }
 
-      junction.head = settle(junction.kind, edit junction.left, edit junction.right, edit bus)
+      junction.head = settle(junction.mode, edit junction.left, edit junction.right, edit bus)
       proof has_rows(junction.left)
       proof has_rows(junction.right)
       value
@@ -393,8 +398,8 @@ pub fn Stream.skip(edit self, target: Int, edit bus: Bus) {
       junction.left.skip(target, edit bus)
 
       // An intersection's right input catches up as it settles, which may take it further.
-      if junction.kind is :merge { junction.right.skip(target, edit bus) }
-      junction.head = settle(junction.kind, edit junction.left, edit junction.right, edit bus)
+      if junction.mode is :merge { junction.right.skip(target, edit bus) }
+      junction.head = settle(junction.mode, edit junction.left, edit junction.right, edit bus)
       if junction.restart is not none { junction.restart = junction.right.place() }
       proof has_rows(junction.left)
       proof has_rows(junction.right)
@@ -407,12 +412,12 @@ pub fn Stream.skip(edit self, target: Int, edit bus: Bus) {
 
 // Returns a junction's head after its inputs have moved. An intersection's inputs first leapfrog
 // each other, until they agree or one runs out.
-fn settle(kind: Kind, edit left: Stream, edit right: Stream, edit bus: Bus) -> Int {
+fn settle(mode: JunctionMode, edit left: Stream, edit right: Stream, edit bus: Bus) -> Int {
   decreases 2 * max(left.height(), right.height()) + 1
 
-  claim result == next_head(kind, left.head(), right.head())
-  claim if kind is :merge { identical(left, old left) and identical(right, old right) }
-  claim if kind is :intersection { left.head() == right.head() or result == ended }
+  claim result == next_head(mode, left.head(), right.head())
+  claim if mode is :merge { identical(left, old left) and identical(right, old right) }
+  claim if mode is :intersection { left.head() == right.head() or result == ended }
   claim share_same_keys(left, right, old left, old right)
   claim left.keeps_rows_of(old left) and right.keeps_rows_of(old right)
   claim left.repeats() == (old left).repeats() and right.repeats() == (old right).repeats()
@@ -428,8 +433,8 @@ fn settle(kind: Kind, edit left: Stream, edit right: Stream, edit bus: Bus) -> I
     invariant share_same_keys(left, right, old left, old right)
 
     bus.spend_comparison()
-    head = next_head(kind, left.head(), right.head())
-    if kind is :merge or left.head() == right.head() or head == ended { return head }
+    head = next_head(mode, left.head(), right.head())
+    if mode is :merge or left.head() == right.head() or head == ended { return head }
     proof head_is_least(left)
     proof head_is_least(right)
     if left.head() < head { left.skip(head, edit bus) } else { right.skip(head, edit bus) }
@@ -442,8 +447,8 @@ spec fn share_same_keys(left: Stream, right: Stream, old_left: Stream, old_right
   }
 }
 
-fn next_head(kind: Kind, left: Int, right: Int) -> Int {
-  match kind {
+fn next_head(mode: JunctionMode, left: Int, right: Int) -> Int {
+  match mode {
     :intersection => max(left, right)
     :merge => min(left, right)
   }

@@ -20,13 +20,13 @@ fn drain(take stream: Stream, edit bus: Bus) -> List<(Int, Int?)> {
   rows
 }
 
-fn difference(kind: Kind, left: Int?, right: Int?) -> Int? {
+fn difference(mode: JunctionMode, left: Int?, right: Int?) -> Int? {
   if left is some(a) and right is some(b) { return a - b }
-  if kind is :merge { left else right } else { none }
+  if mode is :merge { left else right } else { none }
 }
 
 test "every pair of connections over three tiny lists gives the right rows, after any skip" {
-  (inner, outer) = (each(Kind.all), each(Kind.all))
+  (inner, outer) = (each(JunctionMode.all), each(JunctionMode.all))
   target = each(0..=4)
   for bits in 0..1 << 12 {
     var bus = Bus(Hardware {})
@@ -82,23 +82,23 @@ fn Tracked.after_pulls(take self, count: Int, edit bus: Bus) -> Tracked {
   self
 }
 
-fn joined(kind: Kind, take left: Tracked, take right: Tracked, edit bus: Bus) -> Tracked {
+fn joined(mode: JunctionMode, take left: Tracked, take right: Tracked, edit bus: Bus) -> Tracked {
   var rows = List<(Int, Int?)>()
   for key in 0..2 {
     (lefts, rights) =
       (left.rows.filter(row => row.0 == key), right.rows.filter(row => row.0 == key))
     for (_, a) in lefts {
-      for (_, b) in rights { rows.push((key, difference(kind, a, b))) }
+      for (_, b) in rights { rows.push((key, difference(mode, a, b))) }
     }
 
-    if kind is :merge and (lefts.is_empty() or rights.is_empty()) { rows.append(lefts + rights) }
+    if mode is :merge and (lefts.is_empty() or rights.is_empty()) { rows.append(lefts + rights) }
   }
 
-  Tracked { stream: Stream.connect(kind, :subtract, left.stream, right.stream, edit bus), rows }
+  Tracked { stream: Stream.connect(mode, :subtract, left.stream, right.stream, edit bus), rows }
 }
 
 test "streams that are connected in the middle of a key, at every level, yield each pair once" {
-  kinds = [each(Kind.all), each(Kind.all), each(Kind.all)]
+  modes = [each(JunctionMode.all), each(JunctionMode.all), each(JunctionMode.all)]
   is_on_right = [each(true, false), each(true, false), each(true, false)]
   for counts in 0..81 {
     for pulls in 0..64 {
@@ -107,7 +107,7 @@ test "streams that are connected in the middle of a key, at every level, yield e
         deep = deep.after_pulls(pulls / 4.pow(level) % 4, edit bus)
         list = repeating(counts / 3.pow(level + 1) % 3, 10.pow(level + 1), edit bus)
         (left, right) = if is_on_right[level] { (list, deep) } else { (deep, list) }
-        deep = joined(kinds[level], left, right, edit bus)
+        deep = joined(modes[level], left, right, edit bus)
       }
 
       expect drain(deep.stream, edit bus) == deep.rows

@@ -118,7 +118,7 @@ pub fn StreamUnit.connect(
   claim if fails { identical(self, old self) and identical(bus, old bus) }
   claim if succeeds {
     every key: Int {
-      @has(register, key) == match connection.kind {
+      @has(register, key) == match connection.mode {
         :intersection =>
           (old self).has(connection.left, key) and (old self).has(connection.right, key)
         :merge => (old self).has(connection.left, key) or (old self).has(connection.right, key)
@@ -129,7 +129,7 @@ pub fn StreamUnit.connect(
   claim if succeeds {
     every key: Int {
       @rows(register, key) == joined(
-        connection.kind,
+        connection.mode,
         connection.operation,
         (old self).rows(connection.left, key),
         (old self).rows(connection.right, key),
@@ -150,7 +150,7 @@ pub fn StreamUnit.connect(
   @wiring.connect(register, connection)
   left = @streams[connection.left].take() else panic("a readable register holds a stream")
   right = @streams[connection.right].take() else panic("a readable register holds a stream")
-  @streams[register] = Stream.connect(connection.kind, connection.operation, left, right, edit bus)
+  @streams[register] = Stream.connect(connection.mode, connection.operation, left, right, edit bus)
 }
 
 pub fn StreamUnit.close(edit self, register: StreamRegister) fails Trap {

@@ -6,7 +6,7 @@ fn list_of(keys: [u32]) -> Frozen<SortedList> {
 }
 
 fn both(left: StreamRegister, right: StreamRegister) -> Connection {
-  Connection { kind: :intersection, left, right, operation: :add }
+  Connection { mode: :intersection, left, right, operation: :add }
 }
 
 // Stream 4 reads 2 and 3, and stream 2 reads 0 and 1. Streams 5 and 6 are spare lists.

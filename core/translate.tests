@@ -5,12 +5,12 @@ import /tests/samples { just_customers }
 import ./hardware { Hardware }
 import ./machine
 import ./memory { Entry, ListKind, Memory }
-import ./stream { Kind }
+import ./stream { JunctionMode }
 import ./wiring { Connection, StreamRegister }
 
 // Opens list n in stream n + 1, and connects those 16 streams, one at a time, into stream 31. The
-// junctions take the two kinds in turn.
-fn deepest_stream(opened_as: ListKind, kinds: [Kind], leans_left: Bool) -> Builder {
+// junctions take the two modes in turn.
+fn deepest_stream(opened_as: ListKind, modes: [JunctionMode], leans_left: Bool) -> Builder {
   var code = Builder()
   for list in 0..16 {
     code.append(:open(StreamRegister(list + 1), code.register(list), opened_as, none))
@@ -19,7 +19,7 @@ fn deepest_stream(opened_as: ListKind, kinds: [Kind], leans_left: Bool) -> Build
   for level in 1..16 {
     (deep, list) = (StreamRegister(15 + level), StreamRegister(level))
     (left, right) = if leans_left { (deep, list) } else { (list, deep) }
-    connection = Connection { kind: kinds[level % 2], left, right, operation: :subtract }
+    connection = Connection { mode: modes[level % 2], left, right, operation: :subtract }
     code.append(:connect(deep + 1, connection))
   }
 
@@ -29,8 +29,8 @@ fn deepest_stream(opened_as: ListKind, kinds: [Kind], leans_left: Bool) -> Build
 // Emits every shape of the deepest stream over these lists, and holds its translations to the same
 // answers, in modest code that has no stream instruction left.
 fn expect_modest_translations(memory: Memory, opened_as: ListKind, least_rows: Int) {
-  kinds = [each(Kind.all), each(Kind.all)]
-  var code = deepest_stream(opened_as, kinds, leans_left: each(true, false))
+  modes = [each(JunctionMode.all), each(JunctionMode.all)]
+  var code = deepest_stream(opened_as, modes, leans_left: each(true, false))
   code.emit_all(31)
 
   // There are about 270 searches, and a gallop is three times as long as a scan.

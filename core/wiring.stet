@@ -5,7 +5,7 @@ part proofs/wiring
 
 import ./memory { ListKind }
 import ./operation { Operation }
-import ./stream as streams { Kind }
+import ./stream as streams { JunctionMode }
 import ./trap { Trap }
 
 pub const stream_count = 32
@@ -13,7 +13,7 @@ pub const stream_count = 32
 pub type StreamRegister = u8 where it < stream_count
 
 pub data Connection {
-  kind: Kind,
+  mode: JunctionMode,
   left: StreamRegister,
   right: StreamRegister,
   operation: Operation,
