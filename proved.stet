@@ -2,7 +2,7 @@
 
 import ./core/bus { Bus }
 import ./core/cursor { Cursor, ended }
-import ./core/memory { ListKind, SortedList, Span }
+import ./core/memory { OpenedAs, SortedList, Span }
 import ./core/operation { Operation }
 import ./core/pairs { all_pairs, combined }
 import ./core/stream { JunctionMode, Stream, has_rows, joined }
@@ -126,7 +126,7 @@ pub fn values_of_part_and_copy(
   list: SortedList,
   span: Span,
   copied: SortedList,
-  opened_as: ListKind,
+  opened_as: OpenedAs,
   other: Stream,
   is_on_left: Bool,
   mode: JunctionMode,

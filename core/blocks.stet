@@ -42,7 +42,7 @@ pub fn Blocks.walk<E>(self, block: Block, visit: fn(Instruction, Wiring, Block?)
 // Does what an instruction does to the wiring. It fails if the instruction is sure to trap.
 fn rewire(edit wiring: Wiring, instruction: Instruction) fails Trap {
   match instruction {
-    :open(stream, _, kind, _) => wiring.open(stream, kind)
+    :open(stream, _, opened_as, _) => wiring.open(stream, opened_as)
     :connect(stream, connection) => wiring.connect(stream, connection)
     :pull(_, _, stream, _) | :skip(stream, _) => wiring.check_readable(stream)
     :close(stream) => wiring.close(stream)

@@ -5,7 +5,7 @@ part proofs/cursor
 
 import ./buffer { Buffer }
 import ./bus { Bus }
-import ./memory { Entry, ListKind, SortedList, Span, whole_list }
+import ./memory { Entry, OpenedAs, SortedList, Span, whole_list }
 
 // The head of a stream that has run out. It's above every key and no target is above it, so
 // comparisons need no special case for it.
@@ -17,11 +17,10 @@ pub type Cursor {
   // The index after its last entry. The buffer knows nothing of it, and may read ahead past it.
   end: Int,
   pub readonly head: Int,
-  // Whether the list was opened as repeating, whatever its keys are.
-  pub readonly repeats: Bool,
+  pub readonly opened_as: OpenedAs,
 }
   claim 0 <= @at <= @end <= @buffer.size() and @head == head_at(@buffer.list.entries[..@end], @at)
-  claim @repeats or @buffer.list.kind is :unique
+  claim @opened_as is :repeating or @buffer.list.kind is :unique
 
 spec fn head_at(entries: [Entry], index: Int) -> Int {
   if 0 <= index < entries.size { entries[index].key } else { ended }
@@ -58,15 +57,17 @@ pub spec fn Cursor.fits(self, index: Int) -> Bool {
 
 // Whether it's on the same list, with the same end, and opened in the same way.
 pub spec fn Cursor.is_on_list_of(self, before: Cursor) -> Bool {
-  identical(@buffer.list, before.buffer.list) and @end == before.end and @repeats == before.repeats
+  identical(@buffer.list, before.buffer.list)
+    and @end == before.end
+    and @opened_as == before.opened_as
 }
 
 pub proof fn rows_match_keys(cursor: Cursor) {
   claim every key: Int { cursor.has(key) == (cursor.rows(key).size > 0) }
-  claim every key: Int { cursor.repeats or cursor.rows(key).size <= 1 }
+  claim every key: Int { cursor.opened_as is :repeating or cursor.rows(key).size <= 1 }
 
   has_values(cursor.entries(), cursor.at)
-  if not cursor.repeats { has_one_value(cursor.entries(), cursor.at) }
+  if cursor.opened_as is :unique { has_one_value(cursor.entries(), cursor.at) }
 }
 
 pub proof fn head_is_least(cursor: Cursor) {
@@ -79,12 +80,12 @@ pub proof fn head_is_least(cursor: Cursor) {
 pub fn Cursor.new(
   take list: Frozen<SortedList>,
   edit bus: Bus,
-  kind: ListKind = :unique,
+  opened_as: OpenedAs = :unique,
   span: Span = whole_list,
 ) -> Cursor {
-  proved require kind is :repeating or list.kind is :unique
+  proved require opened_as is :repeating or list.kind is :unique
 
-  claim result.repeats == (kind is :repeating)
+  claim result.opened_as == opened_as
   claim every key: Int {
     result.has(key) == any entry in (old list).entries_in(span) { entry.key == key }
   }
@@ -95,12 +96,12 @@ pub fn Cursor.new(
   proof values_are_filtered(list.entries[..end], at)
   var buffer = Buffer(list, bus.hardware)
   head = probe(edit buffer, at, end, edit bus)
-  Cursor { buffer, at, end, head, repeats: kind is :repeating }
+  Cursor { buffer, at, end, head, opened_as }
 }
 
 // Returns the head's value, and moves to the next entry.
 pub fn Cursor.pull(edit self, edit bus: Bus) -> Int {
-  proved require @head != ended and not @repeats
+  proved require @head != ended and @opened_as is :unique
 
   claim every key: Int { @has(key) == ((old self).has(key) and key > old @head) }
   claim (old self).rows(old @head) == [some(result)]
@@ -134,7 +135,7 @@ pub fn Cursor.step(edit self, edit bus: Bus) -> Bool {
   claim @is_on_list_of(old self) and @head == old @head
 
   proof has_values(@entries(), @at + 1)
-  if not @repeats or probe(edit @buffer, @at + 1, @end, edit bus) != @head { return false }
+  if @opened_as is :unique or probe(edit @buffer, @at + 1, @end, edit bus) != @head { return false }
   @at += 1
   true
 }

@@ -4,7 +4,7 @@
 import ./buffer { Buffer }
 import ./bus { Bus }
 import ./hardware { Hardware }
-import ./memory { Entry, ListKind, Memory, SortedList, Span, whole_list }
+import ./memory { Entry, Memory, OpenedAs, SortedList, Span, whole_list }
 import ./program { Part, Program }
 import ./stream_unit { Row, StreamUnit }
 import ./trap { Trap }
@@ -91,8 +91,8 @@ fn Machine.execute(edit self, program: Program, memory: Memory) fails Trap {
         if is_taken { next = program.label_addresses[to.number] }
       }
       :jump(to) => next = program.label_addresses[to.number]
-      :attach(base, list, size, kind) => {
-        buffer = Buffer(find_list(memory, values[list.number], kind), @bus.hardware)
+      :attach(base, list, size, opened_as) => {
+        buffer = Buffer(find_list(memory, values[list.number], opened_as), @bus.hardware)
         values[size.number] = buffer.size()
         buffers[base.number] = buffer
       }
@@ -106,9 +106,9 @@ fn Machine.execute(edit self, program: Program, memory: Memory) fails Trap {
         @answers.push(Row { key: values[key.number], value: values[value.number] })
       }
       :halt => return
-      :open(stream, list, kind, part) => {
-        found = find_list(memory, values[list.number], kind)
-        streams.open(stream, found, edit @bus, kind, span_of(part, values))
+      :open(stream, list, opened_as, part) => {
+        found = find_list(memory, values[list.number], opened_as)
+        streams.open(stream, found, edit @bus, opened_as, span_of(part, values))
       }
       :connect(stream, connection) => streams.connect(stream, connection, edit @bus)
       :pull(key, value, stream, at_end) => {
@@ -137,10 +137,10 @@ inline fn Machine.resolve_branch(edit self, edit predictor: Predictor, is_taken:
   }
 }
 
-// Finds a list for an instruction that expects this kind.
-fn find_list(memory: Memory, number: Int, kind: ListKind) -> Frozen<SortedList> fails Trap {
+// Finds a list, and refuses a repeating one if it's being opened as unique.
+fn find_list(memory: Memory, number: Int, opened_as: OpenedAs?) -> Frozen<SortedList> fails Trap {
   claim if memory.list(number) is some(stored) {
-    if stored.kind is :repeating and kind is :unique {
+    if stored.kind is :repeating and opened_as == :unique {
       fails cause and cause == :repeating_list(number)
     } else {
       succeeds and identical(result, stored)
@@ -148,7 +148,7 @@ fn find_list(memory: Memory, number: Int, kind: ListKind) -> Frozen<SortedList> 
   }
 
   list = memory.list(number) else fail :no_such_list(number)
-  if list.kind is :repeating and kind is :unique { fail :repeating_list(number) }
+  if list.kind is :repeating and opened_as == :unique { fail :repeating_list(number) }
   list
 }
 

@@ -4,8 +4,12 @@ pub data Entry { key: u32, value: i32 }
 
 pub const entry_bytes = 8
 
-// Whether a list may repeat a key. It's declared when a list is stored, and again when it's opened.
+// How a list was stored, which says whether it may repeat a key.
 pub type ListKind = unique | repeating
+
+// How a stream opens a list, which decides what its pulls cost. A list of either kind can be opened
+// as repeating, but only a unique one as unique.
+pub type OpenedAs = unique | repeating
 
 pub type SortedList { pub readonly entries: List<Entry>, pub readonly kind: ListKind }
   claim keys_never_fall(@entries)

@@ -6,7 +6,7 @@
 import /tests/plain_memory { PlainMemory }
 import ./hardware { Hardware }
 import ./machine { Report }
-import ./memory { Entry, ListKind }
+import ./memory { Entry, OpenedAs }
 import ./program { Instruction, Program }
 import ./stream_unit { Row }
 import ./trap { Trap }
@@ -87,8 +87,8 @@ fn PlainMachine.perform(edit self, instruction: Instruction) -> u32? fails Trap 
       if is_taken { return to.number }
     }
     :jump(to) => return to.number
-    :attach(base, list, size, kind) => {
-      reader = @new_reader(@values[list.number], kind)
+    :attach(base, list, size, opened_as) => {
+      reader = @new_reader(@values[list.number], opened_as)
       @values[size.number] = reader.entries.size
       @bases[base.number] = reader
     }
@@ -102,13 +102,13 @@ fn PlainMachine.perform(edit self, instruction: Instruction) -> u32? fails Trap 
     :emit(key, value) => {
       @answers.push(Row { key: @values[key.number], value: @values[value.number] })
     }
-    :open(stream, list, kind, part) => {
-      var reader = @new_reader(@values[list.number], kind)
+    :open(stream, list, opened_as, part) => {
+      var reader = @new_reader(@values[list.number], opened_as)
       if part is some(wanted) {
         reader.narrow(@values[wanted.position.number], @values[wanted.count.number])
       }
 
-      @wiring.open(stream, kind)
+      @wiring.open(stream, opened_as)
       @streams[stream] = reader
       _ = @test_key(stream, reader.at)
     }
@@ -151,9 +151,9 @@ fn PlainMachine.predict(edit self, is_taken: Bool) {
   confidence = (confidence + if is_taken { 1 } else { -1 }).clamp(0, 3)
 }
 
-fn PlainMachine.new_reader(edit self, list: Int, kind: ListKind) -> Reader fails Trap {
+fn PlainMachine.new_reader(edit self, list: Int, opened_as: OpenedAs?) -> Reader fails Trap {
   entries = @lists.get(list) else fail :no_such_list(list)
-  if kind is :unique and @repeating.has(list) { fail :repeating_list(list) }
+  if opened_as == :unique and @repeating.has(list) { fail :repeating_list(list) }
   Reader { entries, buffer: @memory.add_buffer(entries.size) }
 }
 

@@ -1,6 +1,6 @@
 // The instruction set, and the builder that programs are written with.
 
-import ./memory { ListKind }
+import ./memory { OpenedAs }
 import ./operation { Operation }
 import ./trap { Trap }
 import ./wiring { Connection, StreamRegister }
@@ -33,14 +33,15 @@ internal type Instruction =
   | compute(Register, Operation, Register, Register)
   | branch(Register, Condition, Register, Label)
   | jump(Label)
-  // A caller's takes either kind of list. One that stands in for `open` traps as that would.
-  | attach(Base, Register, Register, ListKind)
+  // In a translation, this stands in for an open, and traps as that would. A caller's opens
+  // nothing, so it has no OpenedAs, and takes either kind of list.
+  | attach(Base, Register, Register, OpenedAs?)
   | load_key(Register, Base, Register)
   | load_value(Register, Base, Register)
   | emit(Register, Register)
   | halt
   // This is all four ways of opening. With no part, it opens the whole list.
-  | open(StreamRegister, Register, ListKind, Part?)
+  | open(StreamRegister, Register, OpenedAs, Part?)
   // This is both intersect and merge.
   | connect(StreamRegister, Connection)
   | pull(Register, Register, StreamRegister, Label)
@@ -189,7 +190,7 @@ pub fn Builder.jump(edit self, to: Label) { @append(:jump(to)) }
 // Points a base at the list whose number is in `list`, and sets `size` to its count of entries. The
 // list may be of either kind.
 pub fn Builder.attach(edit self, base: Base, list: Register, size: Register) {
-  @append(:attach(base, list, size, :repeating))
+  @append(:attach(base, list, size, none))
 }
 
 pub fn Builder.load_key(edit self, to: Register, base: Base, index: Register) {

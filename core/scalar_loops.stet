@@ -18,7 +18,7 @@
 part scalar_list_join, scalar_lists, scalar_repeats, scalar_search, scalar_values
 
 import ./cursor { ended }
-import ./memory { ListKind }
+import ./memory { OpenedAs }
 import ./operation { Operation }
 import ./program { Base, Builder, Label, Part, Register }
 import ./shape { ListJoin, form_of, is_exact, lists_in, loop_order, repeats, search_order }
@@ -77,9 +77,15 @@ pub fn Writer.new(take code: Builder, search: Search) -> Writer {
   Writer { code, search, states, zero, one, ended: end, no_limit, no_key }
 }
 
-pub fn Writer.open(edit self, stream: StreamRegister, list: Register, kind: ListKind, part: Part?) {
+pub fn Writer.open(
+  edit self,
+  stream: StreamRegister,
+  list: Register,
+  opened_as: OpenedAs,
+  part: Part?,
+) {
   state = @states[stream]
-  @code.append(:attach(state.base, list, state.size, kind))
+  @code.append(:attach(state.base, list, state.size, opened_as))
   if part is some(wanted) { @narrow(state, wanted) } else { @code.move(state.index, @zero) }
   @load_head(state)
 }

@@ -164,7 +164,7 @@ pub inline fn Stream.head(self) -> Int {
 // Whether any of its lists was opened as repeating.
 pub inline fn Stream.repeats(self) -> Bool {
   match self {
-    :list(cursor) => cursor.repeats
+    :list(cursor) => cursor.opened_as is :repeating
     :junction(junction) => junction.restart is not none
   }
 }

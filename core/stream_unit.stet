@@ -5,7 +5,7 @@
 
 import ./bus { Bus }
 import ./cursor { Cursor, ended }
-import ./memory { ListKind, SortedList, Span, whole_list }
+import ./memory { OpenedAs, SortedList, Span, whole_list }
 import ./stream { Stream, joined }
 import ./trap { Trap }
 import ./wiring { Connection, StreamRegister, Wiring, stream_count }
@@ -69,11 +69,11 @@ pub fn StreamUnit.open(
   register: StreamRegister,
   take list: Frozen<SortedList>,
   edit bus: Bus,
-  kind: ListKind = :unique,
+  opened_as: OpenedAs = :unique,
   span: Span = whole_list,
 ) fails Trap {
   // No list that may repeat is ever opened as one that can't.
-  proved require kind is :repeating or list.kind is :unique
+  proved require opened_as is :repeating or list.kind is :unique
 
   claim succeeds == not (old @wiring).is_input(register)
   claim if fails cause { cause == :in_use(register) }
@@ -88,15 +88,15 @@ pub fn StreamUnit.open(
     every key: Int { @rows(register, key) == (old list).rows_in(span, key) }
   }
 
-  claim if succeeds { @repeats(register) == (kind is :repeating) }
+  claim if succeeds { @repeats(register) == (opened_as is :repeating) }
   claim @changed_only([register], old self)
   claim if succeeds { @wiring.closed_only_inputs_of(register, old @wiring) }
-  claim if succeeds { @wiring.sources[register] == :list(kind) }
+  claim if succeeds { @wiring.sources[register] == :list(opened_as) }
   claim terminates
   claim never panics except [Bus.spend, Bus.fetch, Bus.wait_until, "deep recursion"]
 
-  @wiring.open(register, kind)
-  @streams[register] = :list(Cursor(list, edit bus, kind, span))
+  @wiring.open(register, opened_as)
+  @streams[register] = :list(Cursor(list, edit bus, opened_as, span))
 }
 
 pub fn StreamUnit.connect(

@@ -109,7 +109,7 @@ fn Translator.write(edit self, instruction: Instruction, wiring: Wiring) {
   proved require @writer.code.size() <= @limit.original_size + @limit.max_added
 
   match instruction {
-    :open(stream, list, kind, part) => @writer.open(stream, list, kind, part)
+    :open(stream, list, opened_as, part) => @writer.open(stream, list, opened_as, part)
     :connect(stream, connection) => @writer.connect(wiring, stream, connection)
     :pull(key, value, stream, at_end) => @writer.pull(wiring, key, value, stream, at_end)
     :skip(stream, target) => @writer.skip(wiring, stream, target)

@@ -4,13 +4,13 @@ import /tests/runs { reports_of }
 import /tests/samples { just_customers }
 import ./hardware { Hardware }
 import ./machine
-import ./memory { Entry, ListKind, Memory }
+import ./memory { Entry, Memory, OpenedAs }
 import ./stream { JunctionMode }
 import ./wiring { Connection, StreamRegister }
 
 // Opens list n in stream n + 1, and connects those 16 streams, one at a time, into stream 31. The
 // junctions take the two modes in turn.
-fn deepest_stream(opened_as: ListKind, modes: [JunctionMode], leans_left: Bool) -> Builder {
+fn deepest_stream(opened_as: OpenedAs, modes: [JunctionMode], leans_left: Bool) -> Builder {
   var code = Builder()
   for list in 0..16 {
     code.append(:open(StreamRegister(list + 1), code.register(list), opened_as, none))
@@ -28,7 +28,7 @@ fn deepest_stream(opened_as: ListKind, modes: [JunctionMode], leans_left: Bool) 
 
 // Emits every shape of the deepest stream over these lists, and holds its translations to the same
 // answers, in modest code that has no stream instruction left.
-fn expect_modest_translations(memory: Memory, opened_as: ListKind, least_rows: Int) {
+fn expect_modest_translations(memory: Memory, opened_as: OpenedAs, least_rows: Int) {
   modes = [each(JunctionMode.all), each(JunctionMode.all)]
   var code = deepest_stream(opened_as, modes, leans_left: each(true, false))
   code.emit_all(31)

@@ -3,7 +3,7 @@
 
 part proofs/wiring
 
-import ./memory { ListKind }
+import ./memory { OpenedAs }
 import ./operation { Operation }
 import ./stream as streams { JunctionMode }
 import ./trap { Trap }
@@ -20,7 +20,7 @@ pub data Connection {
 }
 
 // A junction's number is its depth, which counts the junctions on the longest path down to a list.
-pub type Source = closed | list(ListKind) | junction(Connection, u8)
+pub type Source = closed | list(OpenedAs) | junction(Connection, u8)
 
 pub type Wiring { pub readonly sources: [Source; stream_count] }
   // Depths fall along every path, so no path can come back to where it began.
@@ -116,7 +116,7 @@ pub fn Wiring.check_readable(self, stream: StreamRegister) fails Trap {
   @check_unused(stream)
 }
 
-pub fn Wiring.open(edit self, stream: StreamRegister, kind: ListKind) fails Trap {
+pub fn Wiring.open(edit self, stream: StreamRegister, opened_as: OpenedAs) fails Trap {
   claim if succeeds {
     every each: StreamRegister {
       @is_readable(each) == (each == stream or (old self).is_readable(each))
@@ -125,7 +125,7 @@ pub fn Wiring.open(edit self, stream: StreamRegister, kind: ListKind) fails Trap
 
   @check_unused(stream)
   @close_with_inputs(stream)
-  @sources[stream] = :list(kind)
+  @sources[stream] = :list(opened_as)
 }
 
 pub fn Wiring.connect(edit self, stream: StreamRegister, connection: Connection) fails Trap {
