@@ -62,21 +62,6 @@ pub spec fn Cursor.is_on_list_of(self, before: Cursor) -> Bool {
     and @opened_as == before.opened_as
 }
 
-pub proof fn rows_match_keys(cursor: Cursor) {
-  claim every key: Int { cursor.has(key) == (cursor.rows(key).size > 0) }
-  claim every key: Int { cursor.opened_as is :repeating or cursor.rows(key).size <= 1 }
-
-  has_values(cursor.entries(), cursor.at)
-  if cursor.opened_as is :unique { has_one_value(cursor.entries(), cursor.at) }
-}
-
-pub proof fn head_is_least(cursor: Cursor) {
-  claim cursor.head == ended or cursor.has(cursor.head)
-  claim every key: Int {
-    if cursor.has(key) { cursor.head <= key < ended }
-  }
-}
-
 pub fn Cursor.new(
   take list: Frozen<SortedList>,
   edit bus: Bus,

@@ -4,8 +4,10 @@
 // A stream that repeats goes through a key's rows as an odometer does, with its right input moving
 // fastest. No head changes until the key's last row is pulled, so going back over the rows only has
 // to restore each list's index, and never repeats a search.
+//
+// The terms that the claims use are in stream_meaning.stet, and the lemmas are in proofs/.
 
-part proofs/stream
+part proofs/stream, stream_meaning
 
 import ./bus { Bus }
 import ./cursor { Cursor, ended }
@@ -34,126 +36,6 @@ pub type Junction {
   claim (@restart is not none) == (@left.repeats() or @right.repeats())
   claim if @restart is some(place) { @right.fits(place) }
 
-// Whether this key is still to come. This is what it means to intersect or merge.
-pub spec fn Stream.has(self, key: Int) -> Bool {
-  match self {
-    :list(cursor) => cursor.has(key)
-    :junction(junction) => match junction.mode {
-      :intersection => junction.left.has(key) and junction.right.has(key)
-      :merge => junction.left.has(key) or junction.right.has(key)
-    }
-  }
-}
-
-// The values that are still to come with this key, in order. One is none if it overflows.
-pub spec fn Stream.rows(self, key: Int) -> [Int?] {
-  match self {
-    :list(cursor) => cursor.rows(key)
-    :junction(junction) => {
-      (left, right) = (junction.left.rows(key), junction.right.rows(key))
-      if key == junction.head and junction.restart is some(restart) {
-        resumed(
-          junction.mode,
-          junction.operation,
-          left,
-          right,
-          junction.right.rows_from(restart, key),
-        )
-      } else {
-        joined(junction.mode, junction.operation, left, right)
-      }
-    }
-  }
-}
-
-// The same if the stream went back to this place, or none of them unless the key is its head.
-spec fn Stream.rows_from(self, place: Place, key: Int) -> [Int?] {
-  if key != @head() { return [] }
-  match self {
-    :list(cursor) => if place is :list(index) { cursor.rows_from(index, key) } else { [] }
-    :junction(junction) => {
-      :junction(places) = place else return []
-      left = junction.left.rows_from(places.left, key)
-      right = junction.right.rows_from(places.right, key)
-      if junction.restart is some(restart) {
-        resumed(
-          junction.mode,
-          junction.operation,
-          left,
-          right,
-          junction.right.rows_from(restart, key),
-        )
-      } else {
-        joined(junction.mode, junction.operation, left, right)
-      }
-    }
-  }
-}
-
-// A key that's in both inputs gets every pair of their rows, and a merge keeps any other's rows.
-pub spec fn joined(
-  mode: JunctionMode,
-  operation: Operation,
-  left: [Int?],
-  right: [Int?],
-) -> [Int?] {
-  if mode is :merge and right.size == 0 { return left }
-  if mode is :merge and left.size == 0 { return right }
-  all_pairs(operation, left, right)
-}
-
-// The same when the first left row has only these right rows to go, and the others have `again`.
-spec fn resumed(
-  mode: JunctionMode,
-  operation: Operation,
-  left: [Int?],
-  right: [Int?],
-  again: [Int?],
-) -> [Int?] {
-  if left.size == 0 or right.size == 0 { return joined(mode, operation, left, right) }
-  with_each(operation, left[0], right) + all_pairs(operation, left[1..], again)
-}
-
-// Whether this place has the stream's shape, and each list would have the same head there.
-spec fn Stream.fits(self, place: Place) -> Bool {
-  match self {
-    :list(cursor) => place is :list(index) and cursor.fits(index)
-    :junction(junction) => {
-      place is :junction(places)
-        and junction.left.fits(places.left)
-        and junction.right.fits(places.right)
-    }
-  }
-}
-
-// Whether each key that's still to come has the rows that it had before.
-pub spec fn Stream.keeps_rows_of(self, before: Stream) -> Bool {
-  every key: Int {
-    if @has(key) { @rows(key) == before.rows(key) }
-  }
-}
-
-// Whether it has only moved among its head's rows, so that every place means what it did.
-spec fn Stream.stays_at_key_of(self, before: Stream) -> Bool {
-  @head() == before.head()
-    and @repeats() == before.repeats()
-    and every key: Int { key == @head() or @rows(key) == before.rows(key) }
-    and every place: Place { @fits(place) == before.fits(place) }
-    and every place: Place {
-      @rows_from(place, @head()) == before.rows_from(place, @head())
-    }
-}
-
-// How many junctions are on the longest path down to a list.
-pub spec fn Stream.height(self) -> Int {
-  claim result >= 0
-
-  match self {
-    :list(_) => 0
-    :junction(junction) => 1 + max(junction.left.height(), junction.right.height())
-  }
-}
-
 pub inline fn Stream.head(self) -> Int {
   match self {
     :list(cursor) => cursor.head
@@ -166,49 +48,6 @@ pub inline fn Stream.repeats(self) -> Bool {
   match self {
     :list(cursor) => cursor.opened_as is :repeating
     :junction(junction) => junction.restart is not none
-  }
-}
-
-fn Stream.place(self) -> Place {
-  claim @fits(result)
-  claim @rows_from(result, @head()) == @rows(@head())
-  claim terminates
-
-  proof inputs_have_rows(self)
-  match self {
-    :list(cursor) => :list(cursor.at)
-    :junction(junction) => {
-      :junction(Box.of(Places { left: junction.left.place(), right: junction.right.place() }))
-    }
-  }
-}
-
-pub proof fn head_is_least(stream: Stream) {
-  claim stream.head() == ended or stream.has(stream.head())
-  claim every key: Int {
-    if stream.has(key) { stream.head() <= key < ended }
-  }
-
-  match stream {
-    :list(list) => cursor.head_is_least(list)
-    :junction(junction) => {
-      head_is_least(junction.left)
-      head_is_least(junction.right)
-    }
-  }
-}
-
-// A stream has rows for just the keys that it has, and only one for each unless it repeats.
-pub proof fn rows_match_keys(stream: Stream) {
-  claim every key: Int { stream.has(key) == (stream.rows(key).size > 0) }
-  claim every key: Int { stream.repeats() or stream.rows(key).size <= 1 }
-
-  match stream {
-    :list(list) => cursor.rows_match_keys(list)
-    :junction(junction) => {
-      rows_match_keys(junction.left)
-      rows_match_keys(junction.right)
-    }
   }
 }
 
@@ -317,6 +156,21 @@ fn Stream.step(edit self, edit bus: Bus) -> Bool {
 
       bus.spend_comparison()
       true
+    }
+  }
+}
+
+// Where its lists are now.
+fn Stream.place(self) -> Place {
+  claim @fits(result)
+  claim @rows_from(result, @head()) == @rows(@head())
+  claim terminates
+
+  proof inputs_have_rows(self)
+  match self {
+    :list(cursor) => :list(cursor.at)
+    :junction(junction) => {
+      :junction(Box.of(Places { left: junction.left.place(), right: junction.right.place() }))
     }
   }
 }
@@ -438,12 +292,6 @@ fn settle(mode: JunctionMode, edit left: Stream, edit right: Stream, edit bus: B
     proof head_is_least(left)
     proof head_is_least(right)
     if left.head() < head { left.skip(head, edit bus) } else { right.skip(head, edit bus) }
-  }
-}
-
-spec fn share_same_keys(left: Stream, right: Stream, old_left: Stream, old_right: Stream) -> Bool {
-  every key: Int {
-    (left.has(key) and right.has(key)) == (old_left.has(key) and old_right.has(key))
   }
 }
 

@@ -3,6 +3,8 @@
 // The functions that are excepted from `never panics` keep the 64-bit counts of cycles and bytes,
 // which an endless run would overflow.
 
+part proofs/stream_unit
+
 import ./bus { Bus }
 import ./cursor { Cursor, ended }
 import ./memory { OpenedAs, SortedList, Span, whole_list }
@@ -40,17 +42,6 @@ pub spec fn StreamUnit.next_row_overflows(self, register: StreamRegister) -> Boo
       and @rows(register, key)[0] is none
       and every earlier: Int { earlier >= key or not @has(register, earlier) }
   }
-}
-
-// A register has rows for just the keys that it has, and only one for each unless it repeats.
-pub proof fn rows_match_keys(unit: StreamUnit, register: StreamRegister) {
-  claim every key: Int {
-    unit.has(register, key) == (unit.rows(register, key).size > 0)
-  }
-
-  claim every key: Int { unit.repeats(register) or unit.rows(register, key).size <= 1 }
-
-  if unit.streams[register] is some(found) { stream.rows_match_keys(found) }
 }
 
 // Whether every other register holds what it did, down to its place in each list and its buffers.

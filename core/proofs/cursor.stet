@@ -1,6 +1,21 @@
-// Lemmas about the values that a list has for a key.
+// Lemmas about a cursor's keys, and the values that its list has for each.
 
 part of cursor
+
+pub proof fn head_is_least(cursor: Cursor) {
+  claim cursor.head == ended or cursor.has(cursor.head)
+  claim every key: Int {
+    if cursor.has(key) { cursor.head <= key < ended }
+  }
+}
+
+pub proof fn rows_match_keys(cursor: Cursor) {
+  claim every key: Int { cursor.has(key) == (cursor.rows(key).size > 0) }
+  claim every key: Int { cursor.opened_as is :repeating or cursor.rows(key).size <= 1 }
+
+  has_values(cursor.entries(), cursor.at)
+  if cursor.opened_as is :unique { has_one_value(cursor.entries(), cursor.at) }
+}
 
 proof fn values_are_filtered(entries: [Entry], index: Int) {
   decreases entries.size - index

@@ -2,6 +2,35 @@
 
 part of stream
 
+pub proof fn head_is_least(stream: Stream) {
+  claim stream.head() == ended or stream.has(stream.head())
+  claim every key: Int {
+    if stream.has(key) { stream.head() <= key < ended }
+  }
+
+  match stream {
+    :list(list) => cursor.head_is_least(list)
+    :junction(junction) => {
+      head_is_least(junction.left)
+      head_is_least(junction.right)
+    }
+  }
+}
+
+// A stream has rows for just the keys that it has, and only one for each unless it repeats.
+pub proof fn rows_match_keys(stream: Stream) {
+  claim every key: Int { stream.has(key) == (stream.rows(key).size > 0) }
+  claim every key: Int { stream.repeats() or stream.rows(key).size <= 1 }
+
+  match stream {
+    :list(list) => cursor.rows_match_keys(list)
+    :junction(junction) => {
+      rows_match_keys(junction.left)
+      rows_match_keys(junction.right)
+    }
+  }
+}
+
 // The least key with a row is the head.
 pub proof fn has_rows(stream: Stream) {
   claim every key: Int { stream.has(key) == (stream.rows(key).size > 0) }
