@@ -5,7 +5,7 @@ import ./core/cursor { Cursor, ended }
 import ./core/memory { OpenedAs, SortedList, Span }
 import ./core/operation { Operation }
 import ./core/pairs { all_pairs, combined }
-import ./core/stream { JunctionMode, Stream, has_rows, joined }
+import ./core/stream { JunctionMode, Stream, joined, rows_match_keys }
 import ./core/stream_unit { Row, StreamUnit }
 import ./core/trap { Trap }
 import ./core/wiring { Connection, StreamRegister, Wiring }
@@ -64,13 +64,13 @@ fn pull_all(take rest: Stream, edit bus: Bus) -> List<Int> {
     invariant rest.repeats() == (old rest).repeats()
     invariant every key in keys { key < rest.head() or (key == rest.head() and rest.repeats()) }
 
-    proof has_rows(rest)
+    proof rows_match_keys(rest)
     keys.push(rest.head())
     _ = rest.pull(edit bus)
-    proof has_rows(rest)
+    proof rows_match_keys(rest)
   }
 
-  proof has_rows(rest)
+  proof rows_match_keys(rest)
   keys
 }
 
@@ -109,14 +109,14 @@ pub fn values_of_join(
 
     invariant values + rest.rows(key) == joined(mode, operation, lefts, rights)
 
-    proof has_rows(rest)
+    proof rows_match_keys(rest)
     has_key = rest.head() == key
     value = rest.pull(edit bus)
     if has_key { values.push(value) }
-    proof has_rows(rest)
+    proof rows_match_keys(rest)
   }
 
-  proof has_rows(rest)
+  proof rows_match_keys(rest)
   values
 }
 

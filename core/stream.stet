@@ -72,11 +72,11 @@ pub fn Stream.connect(
   claim result.repeats() == ((old left).repeats() or (old right).repeats())
   claim terminates
 
-  proof has_rows(left)
-  proof has_rows(right)
+  proof rows_match_keys(left)
+  proof rows_match_keys(right)
   head = settle(mode, edit left, edit right, edit bus)
-  proof has_rows(left)
-  proof has_rows(right)
+  proof rows_match_keys(left)
+  proof rows_match_keys(right)
   restart: Place? = if left.repeats() or right.repeats() { right.place() } else { none }
   :junction(Box.of(Junction { mode, operation, left, right, head, restart }))
 }
@@ -93,18 +93,18 @@ pub fn Stream.pull(edit self, edit bus: Bus) -> Int? {
   claim @repeats() == (old self).repeats()
   claim terminates
 
-  proof has_rows(self)
+  proof rows_match_keys(self)
   if not @repeats() {
     value = @pull_unique(edit bus)
-    proof has_rows(self)
+    proof rows_match_keys(self)
     return value
   }
 
   value = @read(edit bus)
   if not @step(edit bus) {
-    proof has_rows(self)
+    proof rows_match_keys(self)
     @skip(@head() + 1, edit bus)
-    proof has_rows(self)
+    proof rows_match_keys(self)
   }
 
   value
@@ -140,7 +140,7 @@ fn Stream.step(edit self, edit bus: Bus) -> Bool {
   claim @stays_at_key_of(old self)
   claim terminates
 
-  proof has_rows(self)
+  proof rows_match_keys(self)
   proof inputs_have_rows(self)
   match edit self {
     :list(cursor) => cursor.step(edit bus)
@@ -228,8 +228,8 @@ fn Stream.pull_unique(edit self, edit bus: Bus) -> Int? {
       }
 
       junction.head = settle(junction.mode, edit junction.left, edit junction.right, edit bus)
-      proof has_rows(junction.left)
-      proof has_rows(junction.right)
+      proof rows_match_keys(junction.left)
+      proof rows_match_keys(junction.right)
       value
     }
   }
@@ -255,8 +255,8 @@ pub fn Stream.skip(edit self, target: Int, edit bus: Bus) {
       if junction.mode is :merge { junction.right.skip(target, edit bus) }
       junction.head = settle(junction.mode, edit junction.left, edit junction.right, edit bus)
       if junction.restart is not none { junction.restart = junction.right.place() }
-      proof has_rows(junction.left)
-      proof has_rows(junction.right)
+      proof rows_match_keys(junction.left)
+      proof rows_match_keys(junction.right)
     }
   }
 

@@ -94,6 +94,15 @@ spec fn Stream.fits(self, place: Place) -> Bool {
   }
 }
 
+// Whether it has rows for just the keys that it has, and only one for each unless it repeats, and
+// the least key with a row is its head.
+pub spec fn Stream.rows_agree_with_keys(self) -> Bool {
+  every key: Int { @has(key) == (@rows(key).size > 0) }
+    and every key: Int { @repeats() or @rows(key).size <= 1 }
+    and (@head() != ended) == (@rows(@head()).size > 0)
+    and every key: Int { @rows(key).size == 0 or @head() <= key < ended }
+}
+
 // Whether each key that's still to come has the rows that it had before.
 pub spec fn Stream.keeps_rows_of(self, before: Stream) -> Bool {
   every key: Int {

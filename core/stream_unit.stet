@@ -210,11 +210,11 @@ pub fn StreamUnit.pull(edit self, register: StreamRegister, edit bus: Bus) -> Ro
   claim never panics except [Bus.spend, Bus.fetch, Bus.wait_until, "deep recursion"]
 
   edit found = @streams[register] else fail why_unreadable(@wiring, register)
-  proof stream.has_rows(found)
+  proof stream.rows_match_keys(found)
   key = found.head()
   if key == ended { return none }
   value = found.pull(edit bus)
-  proof stream.has_rows(found)
+  proof stream.rows_match_keys(found)
   Row { key, value: value else fail :overflow }
 }
 
@@ -240,9 +240,9 @@ pub fn StreamUnit.skip(edit self, register: StreamRegister, target: Int, edit bu
   claim never panics except [Bus.spend, Bus.fetch, Bus.wait_until, "deep recursion"]
 
   edit found = @streams[register] else fail why_unreadable(@wiring, register)
-  proof stream.has_rows(found)
+  proof stream.rows_match_keys(found)
   found.skip(target, edit bus)
-  proof stream.has_rows(found)
+  proof stream.rows_match_keys(found)
 }
 
 fn why_unreadable(current: Wiring, register: StreamRegister) -> Trap {

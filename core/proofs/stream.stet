@@ -1,7 +1,11 @@
 // Lemmas about which keys of a stream have rows.
+//
+// Use `head_is_least` in a proof that's only about keys, and `rows_match_keys` in one about rows.
+// In code that goes down into a junction, `inputs_have_rows` gives the latter for both inputs.
 
 part of stream
 
+// A stream's head is its least key, or `ended` if it has none.
 pub proof fn head_is_least(stream: Stream) {
   claim stream.head() == ended or stream.has(stream.head())
   claim every key: Int {
@@ -17,11 +21,11 @@ pub proof fn head_is_least(stream: Stream) {
   }
 }
 
-// A stream has rows for just the keys that it has, and only one for each unless it repeats.
+// Every stream's rows agree with its keys.
 pub proof fn rows_match_keys(stream: Stream) {
-  claim every key: Int { stream.has(key) == (stream.rows(key).size > 0) }
-  claim every key: Int { stream.repeats() or stream.rows(key).size <= 1 }
+  claim stream.rows_agree_with_keys()
 
+  head_is_least(stream)
   match stream {
     :list(list) => cursor.rows_match_keys(list)
     :junction(junction) => {
@@ -31,22 +35,10 @@ pub proof fn rows_match_keys(stream: Stream) {
   }
 }
 
-// The least key with a row is the head.
-pub proof fn has_rows(stream: Stream) {
-  claim every key: Int { stream.has(key) == (stream.rows(key).size > 0) }
-  claim every key: Int { stream.repeats() or stream.rows(key).size <= 1 }
-  claim (stream.head() != ended) == (stream.rows(stream.head()).size > 0)
-  claim every key: Int {
-    if stream.rows(key).size > 0 { stream.head() <= key < ended }
-  }
-
-  rows_match_keys(stream)
-}
-
-// Each input of a junction has rows for its key just if that's its own head, and so has a restart.
+// The same goes for both inputs of a junction, and its right one has a row where it would restart.
 proof fn inputs_have_rows(stream: Stream) {
   claim if stream is :junction(junction) {
-    knows_rows(junction.left) and knows_rows(junction.right)
+    junction.left.rows_agree_with_keys() and junction.right.rows_agree_with_keys()
   }
 
   claim if stream is :junction(junction) and junction.restart is some(restart) {
@@ -55,16 +47,10 @@ proof fn inputs_have_rows(stream: Stream) {
   }
 
   if stream is :junction(junction) {
-    has_rows(junction.left)
-    has_rows(junction.right)
+    rows_match_keys(junction.left)
+    rows_match_keys(junction.right)
     if junction.restart is some(restart) { place_has_rows(junction.right, restart) }
   }
-}
-
-spec fn knows_rows(stream: Stream) -> Bool {
-  every key: Int { stream.has(key) == (stream.rows(key).size > 0) }
-    and (stream.head() != ended) == (stream.rows(stream.head()).size > 0)
-    and every key: Int { stream.rows(key).size == 0 or stream.head() <= key < ended }
 }
 
 proof fn place_has_rows(stream: Stream, place: Place) {
