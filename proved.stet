@@ -64,7 +64,6 @@ fn pull_all(take rest: Stream, edit bus: Bus) -> List<Int> {
     invariant rest.repeats() == (old rest).repeats()
     invariant every key in keys { key < rest.head() or (key == rest.head() and rest.repeats()) }
 
-    proof rows_match_keys(rest)
     keys.push(rest.head())
     _ = rest.pull(edit bus)
     proof rows_match_keys(rest)
@@ -203,7 +202,6 @@ pub fn look_up_difference(left: SortedList, right: SortedList, key: u32, edit bu
   proof first_difference(left, right, key)
   unit.skip(2, key, edit bus)
   proof stream_unit.rows_match_keys(unit, 2)
-  prove not unit.next_row_overflows(2)
   unit.pull(2, edit bus)
 }
 

@@ -25,6 +25,7 @@ pub proof fn head_is_least(stream: Stream) {
 pub proof fn rows_match_keys(stream: Stream) {
   claim stream.rows_agree_with_keys()
 
+  // This gives the facts about the head, and the rest follow from the inputs'.
   head_is_least(stream)
   match stream {
     :list(list) => cursor.rows_match_keys(list)
@@ -48,6 +49,8 @@ proof fn inputs_have_rows(stream: Stream) {
 
   if stream is :junction(junction) {
     rows_match_keys(junction.left)
+
+    // The prover can find this step itself, but the claim rests on both inputs alike.
     rows_match_keys(junction.right)
     if junction.restart is some(restart) { place_has_rows(junction.right, restart) }
   }
