@@ -1,12 +1,17 @@
 # streamcpu
 
-Does joining sorted lists deserve its own instructions? This Stet package emulates a processor with
-32 *stream registers*. Each names a sorted list of keys and values, or the intersection or merge of
-two other streams. You build a program by calls, and get its answers, cycles and bytes fetched,
-beside those of an equivalent scalar program that the package writes for you.
+Does joining sorted lists deserve its own instructions? This Stet package helps a database researcher
+to find out. It emulates a processor with 32 *stream registers*. Each names a sorted list of keys and
+values, or a *junction*, which is the intersection or the merge of two other streams. You build a
+program by calls, and get its answers, cycles and bytes fetched. Beside those, you get the same for an
+equivalent *scalar* program, which the package writes for you from ordinary loads, compares and
+branches.
+
+Before you quote a result, read [How far to trust a gain](#how-far-to-trust-a-gain).
 
 ## Start here
-Add the package to your project with `stet add DIR lab/streamcpu`, where DIR is this folder.
+Add the package to your project with `stet add DIR lab/streamcpu`, where DIR is this folder. This
+program joins 100,000 prices with two orders. Save it as main.stet, and run `stet run main.stet`.
 
 ```stet
 import lab/streamcpu { Builder, Entry, Memory }
@@ -29,6 +34,8 @@ fn main() {
 }
 ```
 
+It prints this:
+
     7: 10
     90000: 15
     streams: 1306 cycles, 2064 bytes
@@ -39,7 +46,7 @@ fn main() {
 needs no new instructions. `run` runs one program, and `to_scalar` returns a translation.
 
 The demo measures seven jobs, and one of them on five processors. demo/workloads.stet has their
-programs.
+programs. Run it from this folder, and it prints these results, along with their answers and bytes.
 
     stet build demo/main.stet -o tmp/demo && tmp/demo
 
@@ -58,6 +65,7 @@ about 45 seconds and 1.4 GB.
 
 ## Keys that repeat
 A customer has many orders. Store such a list with `add_repeating`, and open it with `open_repeating`.
+This example and the next are pieces of a `main` like the one above.
 
 ```stet
 var memory = Memory()
@@ -117,16 +125,13 @@ code.branch(position, :less, order_count, next_batch)  // It has the same answer
 ```
 
 A part gives the same rows as a list of just its entries would, even if it begins or ends among a
-key's rows. Positions that the list lacks are left out, so the last batch may be short. A count of 0
-or less yields nothing. Batch an intersection's left input to keep the order of its rows.
+key's rows. Positions that the list lacks are left out, so the last batch may be short, and five
+entries from position -2 are the first three. A count of 0 or less yields nothing. Batch an
+intersection's left input to keep the order of its rows.
 
 A part's end stands in for the list's when a pull finds it or a skip searches. But lines are counted
 from the start of the whole list, and are read ahead even past the part's end. The scalar programs go
 straight to the first entry, in five more instructions than a whole list takes.
-
-**Compare batches with `galloping`.** This loop opens the customers afresh for each batch, and
-`scalar` scans them from the start each time. With 10,000 customers of four orders each, batches of
-1,000 take 115% of a single batch's cycles with streams and 108% in `galloping`, but 310% in `scalar`.
 
 ## Instructions
 Keys are u32s, and values are i32s. A list's keys strictly rise, or never fall if it's repeating.
@@ -154,10 +159,17 @@ The operations are `:add`, `:subtract`, `:multiply`, `:min`, `:max`, `:midpoint`
 and `:pack`, which is left × 2³² + right. The conditions are `:equal`, `:not_equal`, `:less`,
 `:at_most`, `:greater` and `:at_least`.
 
-A run fails with `Trapped`, which has the cause, the instruction and the report so far, if a stream
-would feed itself, if one is used while it's closed or feeding another, if a list or an index doesn't
-exist, if `open` or `open_part` is given a list that was stored as repeating, or if a result overflows.
-From `compare`, its `run` field and its text also say which run trapped: `streams`, `scalar` or
+A run fails with `Trapped`, which has the cause, the instruction and the report so far. It traps if:
+- A connection would make a stream feed itself.
+- A stream is read while it's closed.
+- A stream is pulled, skipped, replaced, closed or shared while it feeds another. One register can't
+  be both of a junction's inputs either, so to join a list with itself, open it in two.
+- A list or an index doesn't exist, or a load's base isn't attached.
+- `open` or `open_part` is given a list that was stored as repeating, even if no key repeats.
+- A result overflows.
+- The run reaches the hardware's `instruction_limit`.
+
+From `compare`, a trap's `run` field and its text also say which run trapped: `streams`, `scalar` or
 `galloping`, and the first in that order if several would. The cause, the instruction and the report
 are that run's.
 
@@ -165,7 +177,7 @@ are that run's.
 instructions, which is a million by default. Each stream that's opened under a branch and left open
 can double the code after it, so 16 of them may be too many. Closing each after its use avoids that.
 
-## What things cost
+## The hardware's settings
 Pass a `Hardware` to `compare` or `run` to change these, as in `Hardware { latency_cycles: 200 }`.
 
 | Field | Default | Meaning |
@@ -186,34 +198,63 @@ has the exact rules, including those for going through a key's rows.
 Keep `buffer_lines` at least two above `read_ahead_lines`, or a search that steps back a line fetches
 its whole buffer again. Reading thousands of lines ahead also makes the emulator itself slow.
 
-The scalar programs only look for an intersection's row when a pull needs it, however deeply it's
-nested. So a program that stops early, as an EXISTS or a LIMIT does, can show the streams at a loss.
+## How far to trust a gain
+A gain is the scalar program's cycles divided by the streams', so it's only as good as that program.
+The cycles follow this package's own rules, and aren't measured from a real chip. The scalar core
+issues one instruction at a time, has no vector instructions, and never spills a register.
 
-The scalar core issues one instruction at a time, has no vector instructions, and never spills a
-register. Its generated loops aren't hand-tuned. On six shapes of input, in which a list has from 1%
-to all of the keys, they take 69% to 115% of a textbook intersection's cycles, and 111% to 128% of a
-textbook merge's. Where customers have from 0 to 8 orders, their join takes **118%** of a textbook
-loop's cycles, with the orders on either side. Where both sides have from 0 to 8 rows of a key, it
-takes **117%**. So **some gains are overstated:**
-- A merge's, by 11% to 28% on those shapes, and by 50% on a long list and an empty one.
-- A dense intersection's, by up to 15% on those shapes.
-- That of a join of two lists that repeat, by about those figures, and by 22% if every customer has
-  eight orders.
-- That of any other junction that repeats, which is a merge, a nested join or a join of joins. Those
-  use more general code, which in one measurement took 152% and 168% on the two joins above.
-- That of an intersection inside another stream, if it's read to the end. The scalar code keeps
-  stopping its search to see whether it's still needed. In one measurement of 48 such programs,
-  `scalar` took 90% to 158% of the cycles of code that searched ahead, and `galloping` 86% to 207%.
-- That of a program in which two paths leave different streams still to be read, or to cause a trap.
-  Each path gets its own scalar code, and one may pay **an extra cycle** to jump to where they meet.
-  It can pay that each time round a loop, even if only the first round's streams are different.
-  Entering a loop by a jump to its test costs nothing of the kind, and nor does leaving out a close
-  that the next open makes needless.
+To check a gain:
+1. Compare it with `galloping`, which shows how much of it needs no new instructions.
+2. Run it again with free wrong guesses, as `Hardware { mispredict_cycles: 0 }` gives.
+3. Look for your kind of program among the overstated gains below.
+4. If it matters, write your own baseline with the scalar calls and `run` it, as tests/fairness.tests
+   does.
 
-**One limit holds for customers and their orders.** On the default hardware with wrong guesses made
-free, a join of customers with up to eight orders each takes **at most 130% of the textbook loop's
-cycles plus 60**, whatever its size or pattern. That's the `scalar` run of emitting the intersection
-of customers from `open` with orders from `open_repeating`, on either side.
+### The scalar programs against loops written by hand
+The generated loops aren't hand-tuned, so they're measured against *textbook loops*. A textbook loop
+is what a programmer would write by hand for just one join of two lists: it keeps both keys in
+registers, and steps the list whose key is lower. These run on the same emulated core, and
+tests/fairness.tests has them.
+
+| Job | `scalar`'s cycles, as a share of the textbook loop's |
+|-|-:|
+| An intersection, on six shapes of input in which a list has from 1% to all of the keys | 69% to 115% |
+| A merge, on the same shapes | 111% to 128% |
+| A join of customers with from 0 to 8 orders each, with the orders on either side | **118%** |
+| A join in which both sides have from 0 to 8 rows of a key | **117%** |
+
+### Some gains are overstated
+- **A merge's gain** is overstated by 11% to 28% on those shapes, and by 50% on a long list and an
+  empty one.
+- **A dense intersection's gain** is overstated by up to 15% on those shapes.
+- **An intersection of two lists, where either repeats,** has its gain overstated by about 17% or 18%,
+  and by 22% if every customer has eight orders.
+- **Any other junction that repeats** uses more general code. That covers a merge, a nested join and a
+  join of joins. In one measurement, that code took 152% and 168% of the textbook loop's cycles on the
+  table's last two joins.
+- **An intersection inside another stream** costs the scalar code more if it's read to the end. The
+  code keeps stopping its search to see whether it's still needed. In one measurement of 48 such
+  programs, `scalar` took 90% to 158% of the cycles of code that searched ahead, and `galloping` 86% to
+  207%.
+- **A join in batches should be compared with `galloping`.** The loop in [A join in
+  batches](#a-join-in-batches) opens the customers afresh for each batch, and `scalar` scans them from
+  the start each time. With 10,000 customers of four orders each, batches of 1,000 take 115% of a
+  single batch's cycles with streams and 108% in `galloping`, but 310% in `scalar`.
+- **Two paths that leave different streams still to be read, or to cause a trap,** each get their own
+  scalar code, and one may pay **an extra cycle** to jump to where they meet. It can pay that each time
+  round a loop, even if only the first round's streams are different. Entering a loop by a jump to its
+  test costs nothing of the kind, and nor does leaving out a close that the next open makes needless.
+
+### A program that stops early can show a loss
+A stream always finds its next key straight away. The scalar programs only look for an intersection's
+row when a pull needs it, however deeply it's nested. So a program that stops early, as an EXISTS or a
+LIMIT does, can show the streams at a loss.
+
+### One limit holds for customers and their orders
+On the default hardware with wrong guesses made free, a join of customers with up to eight orders each
+takes **at most 130% of the textbook loop's cycles plus 60**, whatever its size or pattern. That's the
+`scalar` run of emitting the intersection of customers from `open` with orders from `open_repeating`,
+on either side.
 
 Where wrong guesses have their cost, no bound is promised, and these are only measurements:
 - The tested mixes of 2,000 keys took under 130%. So did 300 customers whose orders follow a pattern
@@ -223,10 +264,10 @@ Where wrong guesses have their cost, no bound is promised, and these are only me
 - If every customer has two orders, a branch goes each way in turn, and is guessed wrong either half
   the time or always. That took 84%, but 151% if just the first customer has three.
 
-**Regular keys can move these figures far either way.** For every kind of join, the figures in this
-file are from keys drawn at random, unless it says otherwise. A pattern can cause far more wrong
-guesses in one loop than in another. So check a gain on such keys by running again with free wrong
-guesses, as `Hardware { mispredict_cycles: 0 }` gives. This is what `scalar` took, as a share of the
+### Regular keys can move these figures far either way
+For every kind of join, the figures in this file are from keys drawn at random, unless it says
+otherwise. A pattern can cause far more wrong guesses in one loop than in another. So check a gain on
+such keys by running again with free wrong guesses. This is what `scalar` took, as a share of the
 textbook loop's cycles:
 
 | Intersection | Default | Free wrong guesses |
@@ -235,13 +276,11 @@ textbook loop's cycles:
 | The even keys with the odd ones, below 20,000 | **34%** | 109% |
 | 1,200 keys in threes: a customer with no orders, two orders with no customer, and a customer with one order | **172%** | 112% |
 
-To use your own baseline, write it with the scalar calls and `run` it, as tests/fairness.tests does.
-
 ## What's proved and what's tested
 The proofs cover what each stream instruction does. They don't cover the loop that runs a program's
 instructions, the scalar programs' answers, or any report's cycles. Those are only tested.
 
-Proved of the stream instructions, for any lists and nesting:
+These are proved of the stream instructions, for any lists and nesting:
 - An intersection yields exactly the keys in both inputs, and a merge exactly those in either. Keys
   never fall, and where no list repeats, each comes once.
 - An opened list yields its entries as they're stored. A join yields every pair of its inputs'
@@ -266,7 +305,7 @@ Proved of the stream instructions, for any lists and nesting:
   and panics in the code that counts cycles and bytes, whose 64-bit counts could overflow. All the
   other proofs are about calls that don't panic.
 
-Proved of the rest:
+These are proved of the rest:
 - No stream or load reads or fetches outside a list, even on going back over a key's rows.
 - `add` accepts a list exactly when its keys strictly rise, and `add_repeating` exactly when they never
   fall. It's stored as given, and changes no other. `add_repeating`'s refusal names the first key that
@@ -283,30 +322,32 @@ Proved of the rest:
 - No further instruction is translated once a translation has grown by more than `max_added`. That a
   smaller one is accepted is only tested.
 
-Only tested:
-- **The cycles, and every other count in a report.** Random programs and their translations have to
-  get exactly the report of a plain machine, whose memory ticks one cycle at a time, on random
-  hardware. That includes waiting for each line to arrive. Each kind of cost is also worked by hand.
-  NOTES.md has the rules of timing. They're this package's own, and aren't measured from a real chip.
-- That the builder writes the instruction that was asked for, that a run hands it the right
-  operands and reports the rows that were emitted, and that `instruction_limit` stops an endless
-  program. The same goes for the traps about missing lists and scalar loads.
-- That translating ends, and that both translations give the same answers and traps as the program.
-  They're compared with a plain model, and with the program itself, on random programs. That
-  includes every rule above about keys that repeat, and about parts.
-- That rows which are needed again are fetched at the usual cost, that a skip doesn't work through the
-  pairs that it drops, and that a program pays nothing for repeating lists unless it opens one.
-- That a part's registers are read when it's opened, that the scalar programs go straight to its first
-  entry, and that a program pays nothing for parts unless it opens one.
-- That the translations search for no row that a pull doesn't need. Random programs have to cost
-  exactly the same when the keys that they never reach are replaced.
-- That a program with no stream instruction gets the same report from all three runs, however it
-  jumps, and needs no room to grow. Random loops also have to cost the scalar runs no more for being
-  entered at their tests, or for leaving out needless closes.
-- The limit of 130% plus 60 cycles. It's tried on every join of up to three keys, and on long
+These are only tested:
+- **The cycles, and every other count in a report, follow the rules of timing** in NOTES.md. Random
+  programs and their translations have to get exactly the report of a plain machine, whose memory ticks
+  one cycle at a time, on random hardware. That includes waiting for each line to arrive. Each kind of
+  cost is also worked by hand.
+- The builder writes the instruction that was asked for, a run hands it the right operands and reports
+  the rows that were emitted, and `instruction_limit` stops an endless program. Missing lists and bad
+  scalar loads trap.
+- Translating ends, and both translations give the same answers and traps as the program. They're
+  compared with a plain model, and with the program itself, on random programs. That includes every
+  rule above about keys that repeat, and about parts.
+- Rows that are needed again are fetched at the usual cost, a skip doesn't work through the pairs that
+  it drops, and a program pays nothing for repeating lists unless it opens one.
+- A part's registers are read when it's opened, the scalar programs go straight to its first entry,
+  and a program pays nothing for parts unless it opens one.
+- The translations search for no row that a pull doesn't need. Random programs have to cost exactly
+  the same when the keys that they never reach are replaced.
+- A program with no stream instruction gets the same report from all three runs, however it jumps, and
+  needs no room to grow. Random loops also have to cost the scalar runs no more for being entered at
+  their tests, or for leaving out needless closes.
+- The limit of 130% plus 60 cycles holds. It's tried on every join of up to three keys, and on long
   patterns.
-- That the translations are a fair baseline. Tests pin their cost against the textbook loops, and the
-  cycles and bytes that the example and the demo print.
+- The translations are a fair baseline. Tests pin their cost against the textbook loops, and the cycles
+  and bytes that the example and the demo print.
 
-Checked at run time, by a panic: a `Hardware` whose buffers are too small for its read-ahead, and a
-register, base or label that its builder doesn't have.
+Two mistakes are checked at run time, by a panic: a `Hardware` whose buffers are too small for its
+read-ahead, and a register, base or label that its builder doesn't have.
+
+To check all of this, run `stet prove --thorough` and then `stet test --thorough --scripts`.
